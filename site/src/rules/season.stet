@@ -1,0 +1,108 @@
+// The town's year. The rains come on a fixed date and wait for nobody, so this file has to see
+// that the work is done by then, wherever a visitor sends the town and however often.
+
+// The walls are in the order in which the town goes round them when it's left alone.
+pub table Wall | title: Str {
+  south_tower  | "south tower"
+  middle_tower | "middle tower"
+  north_tower  | "north tower"
+  east         | "east wall"
+  north        | "north wall"
+  west         | "west wall"
+  south        | "south wall"
+}
+
+pub const wall_count = 7
+
+// Time is counted in ticks from the start of each year.
+pub const ticks_per_second = 30
+pub const plastering_starts = 90
+pub const plastering_deadline = 1920
+pub const rains_start = 2040
+pub const year_length = 2400
+pub const work_per_wall = 180
+const walk_length = 70
+
+pub type Phase = treading | plastering | drying | rains
+type Work = Int where 0 <= it <= work_per_wall
+
+pub type Season {
+  pub readonly year: Int = 1,
+  pub readonly tick: Int = 0,
+  pub readonly at: Wall = :south_tower,  // The town is at this wall, or on its way there.
+  pub readonly promised: Wall? = none,   // The town will begin here next year.
+  pub readonly work_left: [Work; wall_count] = [work_per_wall; wall_count],
+  walk_left: Int = 0,
+}
+  claim @year >= 1 and 0 <= @tick < year_length
+  // The work that's left always fits in the time that's left.
+  claim @work_left.sum() <= working_time_after(@tick)
+  // The town doesn't stand at a finished wall while another one waits.
+  claim @work_left[Int(@at)] > 0 or @work_left.sum() == 0
+
+fn working_time_after(tick: Int) -> Int {
+  plastering_deadline - tick.clamp(plastering_starts, plastering_deadline)
+}
+
+pub fn Season.new() -> Season { Season {} }
+
+pub fn Season.work_done(self, wall: Wall) -> Int { work_per_wall - @work_left[Int(wall)] }
+pub fn Season.is_finished(self, wall: Wall) -> Bool { @work_left[Int(wall)] == 0 }
+
+pub fn Season.phase(self) -> Phase {
+  if @tick < plastering_starts { return :treading }
+  if @tick >= rains_start { return :rains }
+  if @is_finished(@at) { :drying } else { :plastering }
+}
+
+// The work stops for a walk only while there's time to spare. After that, a wall's own masons
+// begin without waiting for the others to arrive.
+pub fn Season.is_walking(self) -> Bool {
+  @walk_left > 0 and @work_left.sum() < working_time_after(@tick)
+}
+
+// Returns the wall that the next tick's work will go to.
+pub fn Season.working_on(self) -> Wall? {
+  if @phase() == :plastering and not @is_walking() { @at } else { none }
+}
+
+// Sends the town to a wall. If that has had its coat, they promise to begin there next year.
+pub fn Season.call_to(edit self, wall: Wall) {
+  claim if @is_finished(wall) { @promised == wall } else { @at == wall }
+  claim @year == old @year and @tick == old @tick and @work_left == old @work_left
+
+  if @is_finished(wall) {
+    @promised = wall
+  } else if wall != @at {
+    @at = wall
+    @walk_left = walk_length
+  }
+}
+
+pub fn Season.step(edit self) {
+  if @tick + 1 == year_length {
+    self = Season { year: @year + 1, at: @promised else :south_tower }
+    return
+  }
+
+  is_working = @working_on() is not none
+  if @walk_left > 0 { @walk_left -= 1 }
+  @tick += 1
+  if not is_working { return }
+
+  @work_left[Int(@at)] -= 1
+  if @work_left[Int(@at)] == 0 and next_unfinished(@work_left, @at) is some(next) {
+    @at = next
+    @walk_left = walk_length
+  }
+}
+
+fn next_unfinished(work_left: [Work; wall_count], from: Wall) -> Wall? {
+  ahead = Wall.all.first_where(wall => Int(wall) > Int(from) and work_left[Int(wall)] > 0)
+  if ahead is none { Wall.all.first_where(wall => work_left[Int(wall)] > 0) } else { ahead }
+}
+
+pub proof fn every_wall_is_finished_before_the_rains(season: Season, wall: Wall) {
+  claim if season.tick >= plastering_deadline { season.is_finished(wall) }
+  claim if season.phase() == :rains { season.is_finished(wall) }
+}
