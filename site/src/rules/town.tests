@@ -1,0 +1,66 @@
+import vectors { vec3 }
+import ./place { Turn }
+
+type Pause = Int where 0 <= it <= 1500
+type Calls = List<(Wall, Pause)> where it.size <= 20
+
+const windward = 0
+const leeward = 1
+
+fn facing(wall: Wall, south: F64, turn: Turn) -> Place {
+  Place { wall, bay: 0, turn, position: vec3(0.0, 2.0, 0.0), normal: vec3(0.0, 0.0, south) }
+}
+
+fn small_town(seed: Int) -> Town {
+  Town(seed, [facing(:south, 1.0, 180), facing(:north, -1.0, 1), facing(:south_tower, 0.0, 40)])
+}
+
+test "a spot is coated on the very tick that its mason gets to it" {
+  var town = small_town(1)
+  town.advance(90 + 39)
+  expect town.spots[2].plaster.coats.is_empty()
+  town.advance(1)
+  expect town.spots[2].plaster.coats.size == 1 and town.spots[2].coated_at == 130
+}
+
+test "the windward side loses more, and ends up thinner" (seed: u16) {
+  var town = small_town(seed)
+  town.advance(10 * season.year_length)
+  (south, north) = (town.spots[windward].plaster, town.spots[leeward].plaster)
+  expect south.total_washed > north.total_washed and south.depth() < north.depth()
+}
+
+test "a wall is still under a meter thick after five centuries" {
+  var town = small_town(3)
+  town.advance(500 * season.year_length)
+  expect town.spots.all(spot => 0 < spot.plaster.depth() < 1000)
+}
+
+// This model has no ticks, walls or storms. It returns the year of each millimeter of mud.
+fn modeled_pile(seed: Int, place: Place, years: Int) -> List<Int> {
+  var pile = List<Int>()
+  for year in 1..=years {
+    pile.grow_by(spreading.coat_thickness(seed, year, place, pile.size), year)
+    loss = weather.yearly_loss(weather.strength(seed, year), weather.exposure(place.normal))
+    for _ in 0..loss { _ = pile.pop() }
+  }
+
+  pile
+}
+
+test "wherever the town is called, each year leaves its coat less its rain" (
+  seed: u16,
+  calls: Calls,
+) {
+  var town = small_town(seed)
+  for (wall, pause) in calls {
+    town.call_to(wall)
+    town.advance(pause)
+  }
+
+  town.advance(season.year_length - town.season.tick)
+  for spot in town.spots {
+    expect spot.plaster.coats.flat_map(coat => List.filled(coat.left(), coat.year))
+      == modeled_pile(seed, spot.place, town.season.year - 1)
+  }
+}
