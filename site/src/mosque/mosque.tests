@@ -1,0 +1,33 @@
+import ../rules/town { Town }
+
+test "each edge is shared by the two facets that it names" {
+  for part in Mosque().parts {
+    for edge in part.edges {
+      for facet in [part.facets[edge.left], part.facets[edge.right]] {
+        expect facet.corners.has(edge.from) and facet.corners.has(edge.to)
+      }
+    }
+  }
+}
+
+test "every spot is in the care of a mason who climbs its wall" {
+  expect Mosque().places.all(place => plan.climbs[place.bay].wall == place.wall)
+}
+
+test "a wall's middle is on that wall, and faces outward" {
+  mosque = Mosque()
+  for wall in Wall.all {
+    place = mosque.places[mosque.middle_of(wall)]
+    expect place.wall == wall and place.normal.dot(plan.side_of(wall).outward()) > 0.99
+  }
+}
+
+test "in forty years a sharp corner becomes a curve that's wider than a hand" {
+  mosque = Mosque()
+  tower = mosque.parts.first_where(part => mosque.places[part.first_spot].wall == :middle_tower)
+  corner = tower?.first_spot else panic("there's a middle tower")
+  var town = Town(1, mosque.places[corner..corner + 3])
+  expect (surface(town.spots[0]) - surface(town.spots[2])).length() < 0.04
+  town.advance(40 * season.year_length)
+  expect (surface(town.spots[0]) - surface(town.spots[2])).length() > 0.2
+}
