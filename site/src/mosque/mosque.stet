@@ -84,7 +84,7 @@ fn Mosque.add_block(edit self, block: Block) {
 fn Mosque.add_ladder(edit self, footing: Footing) {
   side = footing.side
   var beams = List<Fixture>()
-  for row in 1..=4 {
+  for row in 1..=3 {
     for right in [-0.25, 0.25] {
       root = side.point(footing.along + right, 0.0, F64(row) * plan.beam_spacing)
       beams.push(@fixture(Int(side), root, side.outward()))

@@ -2,9 +2,9 @@
 import vectors { Vec3, vec3 }
 import ../rules/season { Wall }
 
-pub const wall_height = 6.4
-pub const roof_height = 5.7
-pub const beam_spacing = 1.5
+pub const wall_height = 5.6
+pub const roof_height = 5.0
+pub const beam_spacing = 1.6
 
 // A side of the hall is `distance` from the center, and looks in the direction (`x`, `z`).
 pub table Side | x: F64 | z: F64 | distance: F64 | half_length: F64 | wall: Wall {
@@ -62,9 +62,9 @@ pub fn Block.scale_at(self, height: F64) -> F64 {
 
 pub fn blocks() -> List<Block> {
   var all = Side.all.map(slab)
-  all += tower(:south_tower, -6.9, 1.55, [8.0, 10.0, 11.3])
-  all += tower(:middle_tower, 0.0, 1.9, [9.4, 11.6, 13.1])
-  all += tower(:north_tower, 6.9, 1.55, [8.0, 10.0, 11.3])
+  all += tower(:south_tower, -6.9, 1.55, [8.8, 10.7, 12.1])
+  all += tower(:middle_tower, 0.0, 1.9, [10.4, 12.4, 14.0])
+  all += tower(:north_tower, 6.9, 1.55, [8.8, 10.7, 12.1])
   all += porch(:north) + porch(:south)
   for sign in [-1.0, 1.0] {
     all += [pier(:east, sign), pier(:west, sign)]
@@ -84,7 +84,7 @@ fn slab(side: Side) -> Block {
     footing: Footing { side, along: 0.0, row: :in_wall },
     along: 0.0,
     out: -0.3,
-    half_width: side.half_length - 0.7,
+    half_width: side.half_length - 0.65,
     half_depth: 0.3,
     top: wall_height,
   }
@@ -96,17 +96,17 @@ fn against_wall(side: Side, along: F64, half_width: F64, half_depth: F64, top: F
 }
 
 fn buttress(side: Side, along: F64) -> Block {
-  Block { ..against_wall(side, along, 0.27, 0.27, 6.8), taper: 0.85, point: 1.1 }
+  Block { ..against_wall(side, along, 0.27, 0.27, 5.9), taper: 0.85, point: 1.1 }
 }
 
 fn pier(side: Side, sign: F64) -> Block {
   along = sign * (side.half_length - 0.15)
   Block {
-    ..against_wall(side, along, 0.7, 0.7, 7.0),
+    ..against_wall(side, along, 0.6, 0.6, 6.2),
     footing: Footing { side, along, row: :at_corner },
     out: -0.15,
     taper: 0.8,
-    point: 1.7,
+    point: 1.5,
   }
 }
 
@@ -117,7 +117,7 @@ fn porch(side: Side) -> List<Block> {
 
 fn tower(wall: Wall, along: F64, half_width: F64, tier_tops: [F64]) -> List<Block> {
   base = against_wall(:east, along, half_width, 1.4, tier_tops[0])
-  var tier = Block { ..base, wall, taper: 0.84, beams_across: 4 }
+  var tier = Block { ..base, wall, taper: 0.84, beams_across: 3 }
   var parts: List<Block> = [tier]
   for top in tier_tops[1..] {
     (across, deep) = (tier.half_width * tier.taper, tier.half_depth * tier.taper)
@@ -125,11 +125,7 @@ fn tower(wall: Wall, along: F64, half_width: F64, tier_tops: [F64]) -> List<Bloc
       parts.push(pinnacle(tier, right * (across - 0.15), forward * (deep - 0.15), 0.15))
     }
 
-    tier = Block {
-      ..on_top_of(tier, across - 0.36, deep - 0.3, top),
-      taper: 0.9,
-      beams_across: tier.beams_across - 1,
-    }
+    tier = Block { ..on_top_of(tier, across - 0.36, deep - 0.3, top), taper: 0.9, beams_across: 2 }
 
     parts.push(tier)
   }
@@ -164,9 +160,9 @@ fn pinnacle(below: Block, right: F64, forward: F64, radius: F64) -> Block {
 pub data Climb { wall: Wall, footing: Footing, foot: Vec3<F64>, top: Vec3<F64> }
 
 // There's a climb for each bay, in the bays' order.
-pub const climbs: List<Climb> = up_tower(:south_tower, -6.9, 1.0, 10.5)
-  + up_tower(:middle_tower, 0.0, 1.25, 12.0)
-  + up_tower(:north_tower, 6.9, 1.0, 10.5)
+pub const climbs: List<Climb> = up_tower(:south_tower, -6.9, 1.0, 11.2)
+  + up_tower(:middle_tower, 0.0, 1.25, 12.8)
+  + up_tower(:north_tower, 6.9, 1.0, 11.2)
   + up_wall(:east, [-3.62, 3.62])
   + up_wall(:north, [-2.87, 2.87])
   + up_wall(:west, [-6.95, 0.0, 6.95])
@@ -191,6 +187,6 @@ fn up_wall(side: Side, gaps: [F64]) -> List<Climb> {
     wall: side.wall,
     footing: Footing { side, along, row: :before_wall },
     foot: side.point(along, 0.95, 0.0),
-    top: side.point(along, 0.85, 6.0),
+    top: side.point(along, 0.85, 4.8),
   })
 }

@@ -74,12 +74,11 @@ fn point_at(block: Block, level: Level, station: Station) -> Point {
     level.height,
   )
 
-  (heading, tilt) = (station.heading.to_radians(), level.tilt.to_radians())
-
   // Where a block meets the hall, its plaster mustn't grow back into the wall.
-  is_tucked = block.leans_on_wall() and level.height <= plan.wall_height
-  forward = if is_tucked { heading.cos().abs() } else { heading.cos() }
-  level_normal = side.outward() * forward + side.rightward() * heading.sin()
+  is_tucked = block.leans_on_wall() and level.height <= plan.wall_height and station.forward == -1.0
+  heading = (if is_tucked { 55.0 * station.right } else { station.heading }).to_radians()
+  tilt = level.tilt.to_radians()
+  level_normal = side.outward() * heading.cos() + side.rightward() * heading.sin()
   Point {
     position,
     normal: level_normal * tilt.cos() + vec3(0.0, tilt.sin(), 0.0),

@@ -8,8 +8,8 @@ const usual_coat = 13.5
 // Mud slumps off a wall that's already thick, and sooner off a corner, so the coats thin out as
 // they near these depths. That's what rounds the corners, and it keeps an old wall from growing
 // without end.
-const fullest_face = 900.0
-const fullest_corner = 620.0
+const fullest_face = 820.0
+const fullest_corner = 540.0
 
 // Returns the thickness in millimeters of the year's coat, over plaster that's `depth` deep.
 pub fn coat_thickness(seed: Int, year: Int, place: Place, depth: Int) -> Int {

@@ -1,0 +1,108 @@
+// Paints the mosque, one part at a time.
+import vectors { Vec3, vec3 }
+import ../mosque/mosque { Fixture, Part }
+import ../mosque/plan
+import ../rules/town { Spot, Town }
+import ./camera { Camera }
+import ./flat { Shape }
+import ./inks
+import ./outline { Outline }
+import ./press { Press }
+
+const tone_count = 12
+const stippled_tones = 3
+const beam_length = 1.05
+const depth_that_hides_creases = 220.0
+
+pub fn draw_part(sheet: Press, part: Part, town: Town, eye: Camera) {
+  seen = Outline(part, town.spots, eye)
+  draw_beams(sheet, part.beams.filter(beam => not eye.faces(beam.outward)), town.spots, eye)
+  draw_facets(sheet, part, seen, eye)
+  draw_edges(sheet, part, seen, town.spots[part.first_spot].plaster.depth(), eye)
+  if part.door is some(door) and eye.faces(door.outward) { draw_door(sheet, door, town.spots, eye) }
+  draw_beams(sheet, part.beams.filter(beam => eye.faces(beam.outward)), town.spots, eye)
+}
+
+fn tone_of(normal: Vec3<F64>, sun: Vec3<F64>) -> Int {
+  ((normal.dot(sun) + 0.35) / 1.15 * F64(tone_count)).to_int_clamped(0, tone_count - 1)
+}
+
+fn draw_facets(sheet: Press, part: Part, seen: Outline, eye: Camera) {
+  sun = eye.toward_sun()
+  var by_tone = List.filled_by(tone_count, _ => List<Shape>())
+  for index, facet in part.facets {
+    normal = seen.normals[index]
+    if eye.faces(normal) { by_tone[tone_of(normal, sun)].push(seen.shape_of(facet)) }
+  }
+
+  for tone, shapes in by_tone {
+    sheet.color(shapes, inks.deep_ochre.mixed(inks.pale_ochre, F64(tone) / F64(tone_count - 1)))
+    if tone < stippled_tones { sheet.stipple(shapes) }
+  }
+}
+
+// A corner is inked for as long as it's sharp, and its line fades as the mud rounds it.
+fn draw_edges(sheet: Press, part: Part, seen: Outline, depth: Int, eye: Camera) {
+  shows = seen.normals.map(normal => eye.faces(normal))
+  var contour = List<Shape>(), creases = List<Shape>()
+  sharpness = 1.0 - F64(depth) / depth_that_hides_creases
+  for edge in part.edges {
+    if shows[edge.left] != shows[edge.right] {
+      contour.push([seen.points[edge.from], seen.points[edge.to]])
+    } else if sharpness > 0.0
+        and shows[edge.left]
+        and seen.normals[edge.left].dot(seen.normals[edge.right]) < 0.85 {
+      creases.push([seen.points[edge.from], seen.points[edge.to]])
+    }
+  }
+
+  for at in 0..part.ring_size {
+    if shows[at] and part.base.y == 0.0 {
+      contour.push([seen.points[at], seen.points[(at + 1) % part.ring_size]])
+    }
+  }
+
+  sheet.lines(creases, 0.6, ink: inks.black.thinned(sharpness))
+  sheet.lines(contour, 1.0)
+}
+
+fn emerges_at(fixture: Fixture, spots: [Spot]) -> Vec3<F64> {
+  fixture.root + fixture.outward * mosque.thickness(spots[fixture.spot])
+}
+
+fn draw_beams(sheet: Press, beams: [Fixture], spots: [Spot], eye: Camera) {
+  sun = eye.toward_sun()
+  var timbers = List<Shape>(), shadows = List<Shape>()
+  for beam in beams {
+    (root, tip) = (emerges_at(beam, spots), beam.root + beam.outward * beam_length)
+    timbers.push([eye.project(root), eye.project(tip)])
+    if eye.faces(beam.outward) and beam.outward.dot(sun) > 0.1 {
+      down_the_wall = beam.outward * beam.outward.dot(sun) - sun
+      shadows.push([eye.project(root), eye.project(root + down_the_wall * 0.7)])
+    }
+  }
+
+  sheet.lines(shadows, 2.4, ink: inks.timber.thinned(0.22))
+  sheet.lines(timbers, 2.7, ink: inks.timber)
+}
+
+fn draw_door(sheet: Press, door: Fixture, spots: [Spot], eye: Camera) {
+  sill = emerges_at(door, spots)
+  corners = [(-0.5, 0.0), (-0.5, 1.9), (-0.3, 2.3), (0.0, 2.45), (0.3, 2.3), (0.5, 1.9), (0.5, 0.0)]
+  shape = corners.map(((east, up)) => eye.project(sill + vec3(east, up, 0.0)))
+  sheet.color([shape], inks.timber)
+  sheet.outline(shape, 0.9)
+}
+
+// The roof has rows of clay lids, which are lifted to let the hot air out.
+pub fn draw_roof(sheet: Press, eye: Camera) {
+  sheet.color([outline.roof(eye)], inks.pale_ochre.mixed(inks.paper, 0.65))
+  sheet.outline(outline.roof(eye), 0.5)
+  for east in [-2.6, 0.0, 2.6] {
+    for row in -3..=3 {
+      lid = flat.oval(eye.project(vec3(east, plan.roof_height + 0.1, F64(row) * 2.6)), 4.5, 2.4)
+      sheet.color([lid], inks.madder.mixed(inks.deep_ochre, 0.6))
+      sheet.outline(lid, 0.6)
+    }
+  }
+}

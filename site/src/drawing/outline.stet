@@ -1,0 +1,76 @@
+// The mosque as the camera sees it. Drawing and touching both go by this, so they agree.
+import vectors { Vec3 }
+import ../mosque/mosque { Facet, Mosque, Part }
+import ../mosque/plan
+import ../rules/town { Spot }
+import ./camera { Camera }
+import ./flat { Point, Shape }
+
+// There's a point for each of a part's spots, and a normal for each of its facets.
+pub data Outline { points: List<Point>, normals: List<Vec3<F64>> }
+
+pub fn Outline.new(part: Part, spots: [Spot], eye: Camera) -> Outline {
+  surface = spots[part.first_spot..part.first_spot + part.spot_count].map(mosque.surface)
+  Outline {
+    points: surface.map(point => eye.project(point)),
+    normals: part.facets.map(facet => normal_of(facet, surface)),
+  }
+}
+
+fn normal_of(facet: Facet, surface: [Vec3<F64>]) -> Vec3<F64> {
+  corners = facet.corners
+  one_diagonal = surface[corners[corners.size / 2]] - surface[corners[0]]
+  other_diagonal = surface[corners[corners.size * 3 / 4]] - surface[corners[corners.size / 4]]
+  cross = one_diagonal.cross(other_diagonal)
+  cross / max(cross.length_squared().sqrt(), 1e-12)
+}
+
+pub fn Outline.shape_of(self, facet: Facet) -> Shape {
+  facet.corners.map(corner => @points[corner])
+}
+
+// Returns the parts' indexes in an order in which each may be painted over those before it.
+pub fn back_to_front(parts: [Part], eye: Camera) -> List<Int> {
+  keys = parts.map(part => {
+    footing = part.footing
+    along = footing.along * eye.nearness(footing.side.rightward()).sign()
+    (layer(part, eye), along, part.base.y, eye.nearness(part.base))
+  })
+
+  List.filled_by(parts.size, index => index).sorted_by(index => keys[index])
+}
+
+// Counts the steps from the roof to a part, where those toward the viewer are positive.
+pub fn layer(part: Part, eye: Camera) -> Int {
+  footing = part.footing
+  outward = if eye.faces(footing.side.outward()) { 1 } else { -1 }
+  sideways = if eye.faces(footing.side.rightward() * footing.along) { 1 } else { -1 }
+  match footing.row {
+    :in_wall => outward
+    :before_wall => 2 * outward
+    :at_corner => 2 * outward + 2 * sideways
+  }
+}
+
+// Returns the spot that's nearest to a point of the figure, on whichever part shows there.
+pub fn spot_at(point: Point, building: Mosque, spots: [Spot], eye: Camera) -> Int? {
+  is_on_roof = flat.contains(roof(eye), point)
+  for index in reverse back_to_front(building.parts, eye) {
+    part = building.parts[index]
+    if is_on_roof and layer(part, eye) <= 0 { return none }
+
+    seen = Outline(part, spots, eye)
+    for at, facet in reverse part.facets {
+      if eye.faces(seen.normals[at]) and flat.contains(seen.shape_of(facet), point) {
+        nearest = try facet.corners.min_by(corner => (seen.points[corner] - point).length())
+        return part.first_spot + nearest
+      }
+    }
+  }
+
+  none
+}
+
+pub fn roof(eye: Camera) -> Shape {
+  plan.Side.all.map(side => eye.project(side.point(side.half_length - 0.6, -0.6, plan.roof_height)))
+}

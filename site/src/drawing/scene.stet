@@ -1,0 +1,16 @@
+// Puts Figure 1 together, from the back to the front.
+import ../mosque/mosque { Mosque }
+import ../rules/town { Town }
+import ./building
+import ./camera { Camera }
+import ./outline
+import ./press { Press }
+
+pub fn draw(sheet: Press, mosque: Mosque, town: Town, eye: Camera) {
+  order = outline.back_to_front(mosque.parts, eye)
+  behind_roof = order.count(index => outline.layer(mosque.parts[index], eye) <= 0)
+  for position, index in order {
+    if position == behind_roof { building.draw_roof(sheet, eye) }
+    building.draw_part(sheet, mosque.parts[index], town, eye)
+  }
+}
