@@ -1,5 +1,82 @@
 @import "stet/look";
 
-/* The build works out the page's colors from this one. `stet doc PAGE-PARTS.look` has the other settings, and the classes. */
-@palette { color: #2a5bd7 }
-canvas { width: 900px; display:inline-block } body {background:#f0e4c4}
+@palette { color: #a53822; gray: warm }
+
+:root {
+  --paper: #f0e4c4;
+  --ink: #33241a;
+  --faded-ink: #6b543c;
+  --rule: #33241a55;
+  --madder: #a53822;
+  --ochre: #dfb56f;
+  --indigo: #35507a;
+  --radius: 1px;
+  --font-size: 16px;
+  --font-sans: "Iowan Old Style", "Palatino Linotype", Palatino, Georgia, "Liberation Serif", serif;
+  --font-heading: var(--font-sans);
+}
+
+body {
+  min-height: 100vh;
+  color: var(--ink);
+  background: url(/grain.svg), radial-gradient(ellipse at 45% 40%, #f5ebd0 40%, #e9d8ae) var(--paper);
+  font-variant-numeric: oldstyle-nums;
+  line-height: 1.38;
+}
+
+.plate {
+  display: grid;
+  grid-template-columns: minmax(0, 1fr) 21.5rem;
+  gap: 0 1.5rem;
+  max-width: 86rem;
+  margin: 0 auto;
+  padding: 1rem 2rem 2rem;
+}
+
+.plate > header,
+.plate > footer {
+  display: flex;
+  flex-wrap: wrap;
+  grid-column: 1 / -1;
+  align-items: baseline;
+  justify-content: space-between;
+  gap: 0.2rem 2rem;
+}
+
+.plate > header {
+  margin-bottom: 0.75rem;
+  padding-bottom: 0.3rem;
+  border-bottom: 3px double var(--ink);
+}
+
+.plate > header p { font-style: italic }
+
+h1 {
+  font-size: clamp(1.35rem, 5.5vw, 1.9rem);
+  font-weight: 400;
+  letter-spacing: 0.12em;
+  text-transform: uppercase;
+  text-shadow: 1.5px 1px 0 #cf8f4566;
+}
+
+figure { margin: 0 }
+canvas { display: block; width: 100% }
+figcaption { color: var(--ink); font-size: 0.95rem }
+figcaption b { font-variant-caps: small-caps; letter-spacing: 0.04em }
+
+button {
+  padding-inline: 0.7rem;
+  border: 1px solid var(--ink);
+  background: none;
+  box-shadow: none;
+  color: var(--ink);
+  font-size: 0.95rem;
+  font-weight: 400;
+}
+
+button:hover:enabled { background-color: #dfb56f55 }
+button.primary { background: linear-gradient(var(--ochre), var(--ochre)) 2px 2px no-repeat }
+
+@media (max-width: 62rem) {
+  .plate { grid-template-columns: minmax(0, 1fr); padding: 0.75rem 0.9rem 1.5rem }
+}

@@ -1,10 +1,14 @@
-import test_tabs { css, open_tab }
+import test_tabs { css, wait }
+import ./helpers { open_plate }
 
 with test_tabs
 
-test "the mosque is printed in ochre, and the sky is bare paper" {
-  tab = open_tab("/")
-  wall = tab.color_at(css("canvas"), 545.0, 455.0)
-  expect wall.a == 255 and wall.r > wall.g > wall.b
-  expect tab.color_at(css("canvas"), 20.0, 20.0).a == 0
+test "ten years pass for each press, even if the first ten are still passing" {
+  tab = open_plate()
+  expect tab.texts(css("#year")) == ["Year 13"]
+  tab.click("Let ten years pass")
+  wait(1s)
+  tab.click("Let ten years pass")
+  wait(7s)
+  expect tab.texts(css("#year")) == ["Year 33"]
 }

@@ -8,16 +8,18 @@ import ./flat { Shape }
 import ./inks
 import ./outline { Outline }
 import ./press { Press }
+import ./wet
 
 const tone_count = 12
 const stippled_tones = 3
 const beam_length = 1.05
 const depth_that_hides_creases = 220.0
 
-pub fn draw_part(sheet: Press, part: Part, town: Town, eye: Camera) {
+pub fn draw_part(sheet: Press, part: Part, town: Town, eye: Camera, shows_wet: Bool = true) {
   seen = Outline(part, town.spots, eye)
   draw_beams(sheet, part.beams.filter(beam => not eye.faces(beam.outward)), town.spots, eye)
   draw_facets(sheet, part, seen, eye)
+  if shows_wet { wet.draw_coat(sheet, part, seen, town, eye) }
   draw_edges(sheet, part, seen, town.spots[part.first_spot].plaster.depth(), eye)
   if part.door is some(door) and eye.faces(door.outward) { draw_door(sheet, door, town.spots, eye) }
   draw_beams(sheet, part.beams.filter(beam => eye.faces(beam.outward)), town.spots, eye)

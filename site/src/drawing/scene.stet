@@ -6,11 +6,13 @@ import ./camera { Camera }
 import ./outline
 import ./press { Press }
 
-pub fn draw(sheet: Press, mosque: Mosque, town: Town, eye: Camera) {
+// While the years are hurried past, whatever comes and goes within one is left out, since it would
+// only flicker.
+pub fn draw(sheet: Press, mosque: Mosque, town: Town, eye: Camera, is_hurried: Bool) {
   order = outline.back_to_front(mosque.parts, eye)
   behind_roof = order.count(index => outline.layer(mosque.parts[index], eye) <= 0)
   for position, index in order {
     if position == behind_roof { building.draw_roof(sheet, eye) }
-    building.draw_part(sheet, mosque.parts[index], town, eye)
+    building.draw_part(sheet, mosque.parts[index], town, eye, shows_wet: not is_hurried)
   }
 }

@@ -1,0 +1,71 @@
+// The dark of a fresh coat, which pales in a few flat steps as it dries.
+import ../mosque/mosque { Part }
+import ../rules/season { Season }
+import ../rules/town { Spot, Town }
+import ./camera { Camera }
+import ./flat { Point, Shape }
+import ./inks
+import ./outline { Outline }
+import ./press { Press }
+
+const shade_count = 6
+const ticks_per_shade = 65.0
+const drying_time = ticks_per_shade * F64(shade_count)
+
+// Returns the ticks since this year's coat was spread here. Until then it's negative, and counts
+// the work that comes first, so the coat's edge can move smoothly from one spot to the next.
+fn coat_age(spot: Spot, now: Season) -> F64 {
+  if spot.plaster.years == now.year { return F64(now.tick - spot.coated_at) }
+  F64(now.work_done(spot.place.wall) - spot.place.turn)
+}
+
+pub fn draw_coat(sheet: Press, part: Part, seen: Outline, town: Town, eye: Camera) {
+  spots = town.spots[part.first_spot..part.first_spot + part.spot_count]
+  ages = spots.map(spot => coat_age(spot, town.season))
+  if ages.all(age => age < 0.0) or ages.all(age => age >= drying_time) { return }
+
+  var by_shade = List.filled_by(shade_count, _ => List<Shape>())
+  for index, facet in part.facets {
+    if not eye.faces(seen.normals[index]) { continue }
+    corners = facet.corners.map(corner => (seen.points[corner], ages[corner]))
+    for (shade, shape) in shades_of(corners) { by_shade[shade].push(shape) }
+  }
+
+  for shade, shapes in by_shade {
+    sheet.color(shapes, inks.wet_mud.thinned(0.78 * F64(shade_count - shade) / F64(shade_count)))
+  }
+}
+
+// Cuts a facet into its wet pieces, given the age at each corner.
+fn shades_of(corners: [(Point, F64)]) -> List<(Int, Shape)> {
+  ages = corners.map(corner => corner.1).filter(age => age >= 0.0)
+  freshest = shade_at(ages.min() else return [])
+  driest = min(shade_at(ages.max() else return []), shade_count - 1)
+
+  // Where work was broken off, the coat's edge is no wetter than the last spot that it reached.
+  var pieces = List<(Int, Shape)>()
+  for shade in freshest..=driest {
+    from = if shade == freshest { 0.0 } else { F64(shade) * ticks_per_shade }
+    piece = cut(cut(corners, from, 1.0), F64(shade + 1) * ticks_per_shade, -1.0)
+    pieces.push((shade, piece.map(corner => corner.0)))
+  }
+
+  pieces
+}
+
+fn shade_at(age: F64) -> Int { (age / ticks_per_shade).floor().to_int_clamped() }
+
+// Keeps what's older than `limit` if `sign` is 1, and what's younger if it's -1.
+fn cut(corners: [(Point, F64)], limit: F64, sign: F64) -> List<(Point, F64)> {
+  var kept = List<(Point, F64)>()
+  for index, (point, age) in corners {
+    (next_point, next_age) = corners[(index + 1) % corners.size]
+    is_kept = (age - limit) * sign >= 0.0
+    if is_kept { kept.push((point, age)) }
+    if is_kept != ((next_age - limit) * sign >= 0.0) {
+      kept.push((point.mix(next_point, (limit - age) / (next_age - age)), limit))
+    }
+  }
+
+  kept
+}

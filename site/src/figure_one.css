@@ -1,0 +1,1 @@
+canvas { aspect-ratio: 900 / 570 }

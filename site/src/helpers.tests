@@ -1,0 +1,25 @@
+import test_tabs { BrowserTab, TestColor, css, open_blank_tab, wait }
+import ./drawing/flat { Point }
+
+pub data Figure { selector: Text, width: F64 }
+
+pub const figure_one = Figure { selector: "#mosque", width: 900.0 }
+
+pub fn open_plate() -> BrowserTab {
+  tab = open_blank_tab()
+  tab.resize(1280, 900)
+  tab.set_frame_rate(4)
+  tab.visit("/?town=7")
+  wait(500ms)
+  tab
+}
+
+// Turns a point in a figure's own units into pixels of its canvas.
+pub fn Figure.pixel(self, tab: BrowserTab, point: Point) -> Point {
+  point * (tab.bounding_box(css(@selector)).width / @width)
+}
+
+pub fn Figure.color_at(self, tab: BrowserTab, point: Point) -> TestColor {
+  pixel = @pixel(tab, point)
+  tab.color_at(css(@selector), pixel.x, pixel.y)
+}

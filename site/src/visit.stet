@@ -1,0 +1,48 @@
+// The town that this visitor is watching, and the passing of its time.
+import router
+import ./mosque/mosque { Mosque }
+import ./rules/season { ticks_per_second, year_length }
+import ./rules/town { Town }
+
+// The plate opens with some history, so that there's something in the first slice.
+const years_before_arrival = 12
+const hurried_years_per_second = 3
+
+pub live building = Mosque()
+pub var town = town_on_arrival()
+pub var is_paused = false
+
+var hurrying_to_year: Int? = none
+pub live is_hurrying = @hurrying_to_year is not none
+
+// This is the part of a tick that has passed, and that the town hasn't been told of yet.
+var spare_time = 0.0
+
+// An address such as /?town=7 always gives the same people and the same weather.
+fn town_on_arrival() -> Town {
+  asked = router.query("town")?.to_int()
+  var arrived = Town((asked else Random.below(100_000)).floor_mod(100_000), @building.places)
+  arrived.advance(years_before_arrival * year_length)
+  arrived
+}
+
+pub fn toggle_pause() { @is_paused = not @is_paused }
+
+// Asking again before the years have passed adds to them.
+pub fn let_years_pass(years: Int) {
+  @hurrying_to_year = (@hurrying_to_year else @town.season.year) + years
+}
+
+pub fn pass_time(seconds: F64) {
+  if @hurrying_to_year is some(goal) {
+    remaining = (goal - @town.season.year) * year_length - @town.season.tick
+    @town.advance(
+      (seconds * F64(hurried_years_per_second * year_length)).to_int_clamped(0, remaining)
+    )
+    if @town.season.year == goal { @hurrying_to_year = none }
+  } else if not @is_paused {
+    ticks = @spare_time + seconds * F64(ticks_per_second)
+    @spare_time = ticks - ticks.floor()
+    if ticks >= 1.0 { @town.advance(ticks.floor().to_int_clamped()) }
+  }
+}
