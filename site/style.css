@@ -31,6 +31,8 @@ body {
   max-width: 86rem;
   margin: 0 auto;
   padding: 1rem 2rem 2rem;
+  background: none;
+  color: var(--ink);
 }
 
 .plate > header,
@@ -59,7 +61,7 @@ h1 {
   text-shadow: 1.5px 1px 0 #cf8f4566;
 }
 
-figure { margin: 0 }
+figure, h1, h2, h3, p { margin: 0 }
 canvas { display: block; width: 100% }
 figcaption { color: var(--ink); font-size: 0.95rem }
 figcaption b { font-variant-caps: small-caps; letter-spacing: 0.04em }

@@ -1,34 +1,138 @@
-// Figure 1: the mosque.
+// Figure 1: the mosque, which the visitor can turn and touch.
 import browser
+import icons { Icon }
+import vectors { vec2 }
+import extra/gestures
+import ./captions
 import ./drawing/camera { Camera }
+import ./drawing/outline
 import ./drawing/press
 import ./drawing/scene
+import ./rules/season { Wall }
+import ./turntable { Turntable }
 import ./visit
 
 // A hidden tab gets no frames, so a long gap counts as a short one.
 const longest_frame_ms = 250.0
+const radians_across_figure = 2.6
+const radians_per_nudge = 0.45
+
+var table = Turntable()
+var pointers = gestures.Pointers.new()
+var is_over_wall = false
 
 fn animate(canvas: HTMLCanvasElement) {
   var sheet = press.for_canvas(canvas) else return
   var last_frame = await Window.next_frame()
   loop {
     sheet.begin_sheet(camera.sheet)
-    scene.draw(sheet, visit.building, visit.town, Camera(1.05), visit.is_hurrying)
+    scene.draw(sheet, visit.building, visit.town, Camera(@table.bearing), visit.is_hurrying)
 
     now = await Window.next_frame()
-    visit.pass_time(min(now - last_frame, longest_frame_ms) / 1000.0)
+    pass_time(min(now - last_frame, longest_frame_ms) / 1000.0)
     last_frame = now
   }
 }
 
+fn pass_time(seconds: F64) {
+  visit.pass_time(seconds)
+  if @pointers.count() > 0 { @table.hold() }
+  keeps_still =
+    visit.is_paused or visit.is_hurrying or Window.matches_media("(prefers-reduced-motion: reduce)")
+  @table.pass_time(seconds, if keeps_still { none } else { visit.town.season.at })
+}
+
+fn spot_under(event: PointerEvent) -> Int? {
+  point = vec2(event.x, event.y) * (camera.sheet.x / event.width)
+  outline.spot_at(point, visit.building, visit.town.spots, Camera(@table.bearing))
+}
+
+fn move_pointer(event: PointerEvent) {
+  if @pointers.move(event) is some(motion) {
+    @table.drag(-motion.dx / event.width * radians_across_figure)
+    @is_over_wall = false
+  } else {
+    @is_over_wall = spot_under(event) is not none
+  }
+}
+
+fn lift_pointer(event: PointerEvent) {
+  if @pointers.lift(event) and spot_under(event) is some(spot) {
+    visit.touch(spot)
+    @table.hold()
+  }
+}
+
+// A held key repeats faster than the figure turns, so a repeat counts for less.
+fn turn_by_key(event: KeyEvent, direction: F64) {
+  @table.nudge(direction * radians_per_nudge * (if event.repeat { 0.08 } else { 1.0 }))
+}
+
+fn choose(wall: Wall) {
+  visit.touch(visit.building.middle_of(wall))
+  @table.show(wall)
+}
+
 pub view FigureOne() {
   <figure>
-    <canvas
-      id="mosque"
-      role="img"
-      aria-label="An earthen mosque with three towers"
-      on.mount={await animate(element)}
-    ></canvas>
+    <div class="stage">
+      <canvas
+        id="mosque"
+        class.over-wall={@is_over_wall}
+        role="img"
+        tabindex="0"
+        aria-label="An earthen mosque with three towers. The left and right arrow keys turn it."
+        on.mount={await animate(element)}
+        on.pointerdown={if event.button == 0 { @pointers.press(event) }}
+        on.pointermove={move_pointer(event)}
+        on.pointerup={lift_pointer(event)}
+        on.pointercancel={@pointers.cancel(event)}
+        on.keydown.left.prevent={turn_by_key(event, 1.0)}
+        on.keydown.right.prevent={turn_by_key(event, -1.0)}
+      ></canvas>
+      <p class="hint">"Drag to turn it. Touch a wall to call the town there."</p>
+      <button class="turn left" aria-label="Turn left" on.click={@table.nudge(radians_per_nudge)}>
+        <Icon name={icons.rotate_cw}/>
+      </button>
+      <button
+        class="turn right"
+        aria-label="Turn right"
+        on.click={@table.nudge(-radians_per_nudge)}
+      >
+        <Icon name={icons.rotate_ccw}/>
+      </button>
+    </div>
+    <Walls/>
+    <Happening/>
     <figcaption><b>"Fig. 1."</b>" The yearly plastering of an earthen mosque."</figcaption>
   </figure>
+}
+
+view Walls() {
+  <div class="walls" role="group" aria-label="Walls">
+    for wall in Wall.all {
+      <button
+        aria-current={if visit.busy_wall == wall { "true" } else { "false" }}
+        on.click={choose(wall)}
+      >
+        {wall.title}
+        <progress
+          aria-hidden="true"
+          max={season.work_per_wall}
+          value={if visit.is_hurrying { 0 } else { visit.town.season.work_done(wall) }}
+        ></progress>
+      </button>
+    }
+  </div>
+}
+
+view Happening() {
+  <p class="happening">
+    if visit.is_hurrying {
+      <span id="happening">"The years go by, each with its coat and its rains."</span>
+    } else {
+      <span id="happening">{captions.happening(visit.town.season, visit.town.seed)}</span>
+    }
+    <span id="promise" role="status">{captions.promise(visit.town.season) else ""}</span>
+  </p>
 }

@@ -1,11 +1,13 @@
 import test_tabs { css, wait }
 import vectors { vec2 }
-import ./helpers { figure_one, open_plate }
+import ./helpers { figure_one, open_plate, says }
 
 with test_tabs
 
 // These are points of the figure as it first stands.
 const south_tower_cone = vec2(384.0, 203.0)
+const north_tower_cone = vec2(670.0, 159.0)
+const north_tower_face = vec2(690.0, 380.0)
 
 test "a coat goes on dark, stays as it is during a pause, and dries pale" {
   tab = open_plate()
@@ -17,4 +19,52 @@ test "a coat goes on dark, stays as it is during a pause, and dries pale" {
   tab.click("Go on")
   wait(14s)
   expect figure_one.color_at(tab, south_tower_cone).r > 190
+}
+
+test "touching a wall sends the town to work there" {
+  tab = open_plate()
+  wait(3s)
+  figure_one.click(tab, north_tower_face)
+  expect says(tab, "#happening") == "The town takes its baskets to the north tower."
+  wait(4s)
+  expect says(tab, "#happening") == "The masons climb the north tower and spread the mud by hand."
+  wait(5s)
+  expect figure_one.color_at(tab, north_tower_cone).r < 130
+  expect figure_one.color_at(tab, south_tower_cone).r > 190
+}
+
+test "a drag turns the figure, and isn't a touch" {
+  tab = open_plate()
+  expect figure_one.color_at(tab, north_tower_cone).a == 255
+  figure_one.point_at(tab, north_tower_cone)
+  tab.pointer_down()
+  figure_one.point_at(tab, vec2(300.0, 400.0))
+  tab.pointer_up()
+  wait(500ms)
+  expect figure_one.color_at(tab, north_tower_cone).a == 0
+  expect says(tab, "[aria-current=true]") == "south tower"
+}
+
+test "a touch that the browser cancels does nothing, and the next one works" {
+  tab = open_plate()
+  finger = figure_one.pixel(tab, north_tower_cone)
+  tab.finger_down(css("#mosque"), finger.x, finger.y)
+  tab.cancel_touch()
+  expect says(tab, "[aria-current=true]") == "south tower"
+  tab.finger_down(css("#mosque"), finger.x, finger.y)
+  tab.finger_up()
+  expect says(tab, "[aria-current=true]") == "north tower"
+}
+
+test "a wall that's touched after its coat comes first next year" {
+  tab = open_plate()
+  tab.click("west wall")
+  wait(10s)
+  tab.click("west wall")
+  expect says(tab, "#promise")
+    == "The west wall is done for this year. Next year they will begin there."
+  tab.click("Next year")
+  wait(1s)
+  expect (says(tab, "#year"), says(tab, "[aria-current=true]")) == ("Year 14", "west wall")
+  expect says(tab, "#promise") == ""
 }

@@ -23,3 +23,16 @@ pub fn Figure.color_at(self, tab: BrowserTab, point: Point) -> TestColor {
   pixel = @pixel(tab, point)
   tab.color_at(css(@selector), pixel.x, pixel.y)
 }
+
+pub fn Figure.point_at(self, tab: BrowserTab, point: Point) {
+  pixel = @pixel(tab, point)
+  tab.point_at(css(@selector), pixel.x, pixel.y)
+}
+
+pub fn Figure.click(self, tab: BrowserTab, point: Point) {
+  @point_at(tab, point)
+  tab.pointer_down()
+  tab.pointer_up()
+}
+
+pub fn says(tab: BrowserTab, selector: Str) -> Text { tab.texts(css(selector)).join(" | ") }

@@ -1,7 +1,7 @@
 // The town that this visitor is watching, and the passing of its time.
 import router
 import ./mosque/mosque { Mosque }
-import ./rules/season { ticks_per_second, year_length }
+import ./rules/season { Wall, ticks_per_second, year_length }
 import ./rules/town { Town }
 
 // The plate opens with some history, so that there's something in the first slice.
@@ -10,10 +10,17 @@ const hurried_years_per_second = 3
 
 pub live building = Mosque()
 pub var town = town_on_arrival()
+pub var sliced_spot = @building.middle_of(:south_tower)
 pub var is_paused = false
 
 var hurrying_to_year: Int? = none
 pub live is_hurrying = @hurrying_to_year is not none
+
+pub live busy_wall: Wall? = if @is_hurrying or @town.season.is_finished(@town.season.at) {
+  none
+} else {
+  @town.season.at
+}
 
 // This is the part of a tick that has passed, and that the town hasn't been told of yet.
 var spare_time = 0.0
@@ -24,6 +31,11 @@ fn town_on_arrival() -> Town {
   var arrived = Town((asked else Random.below(100_000)).floor_mod(100_000), @building.places)
   arrived.advance(years_before_arrival * year_length)
   arrived
+}
+
+pub fn touch(spot: Int) {
+  @sliced_spot = spot
+  @town.call_to(@building.places[spot].wall)
 }
 
 pub fn toggle_pause() { @is_paused = not @is_paused }

@@ -8,7 +8,7 @@ pub const black = rgb(0x33241a)
 pub const sand = rgb(0xe8d3a0)
 pub const pale_ochre = rgb(0xf0ce8c)
 pub const deep_ochre = rgb(0xb67a3c)
-pub const wet_mud = rgb(0x553520)
+pub const wet_mud = rgb(0x552e14)
 pub const timber = rgb(0x4a2f1c)
 pub const indigo = rgb(0x35507a)
 pub const madder = rgb(0xb23f28)

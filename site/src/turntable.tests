@@ -1,0 +1,29 @@
+fn Turntable.follow_for(edit self, seconds: Int, wall: Wall?) {
+  for _ in 0..seconds * 10 { @pass_time(0.1, wall) }
+}
+
+test "the figure follows the town by the shorter way round" {
+  var table = Turntable()
+  table.follow_for(12, :south)
+  expect table.bearing.is_near(-0.52, 0.001)
+}
+
+test "after a drag, the figure stays put for a while before it follows again" {
+  var table = Turntable()
+  table.drag(-1.05)
+  table.follow_for(14, :north)
+  expect table.bearing == 0.0
+  table.follow_for(2, :north)
+  expect table.bearing > 0.1
+}
+
+test "quick nudges add up, and a drag cancels what's left of them" {
+  var table = Turntable()
+  for _ in 0..8 { table.nudge(0.5) }
+  table.follow_for(5, none)
+  expect table.bearing.is_near(5.05, 0.002)
+  table.nudge(0.5)
+  table.drag(-1.0)
+  table.follow_for(5, none)
+  expect table.bearing.is_near(4.05, 0.002)
+}
