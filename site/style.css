@@ -19,7 +19,7 @@
 body {
   min-height: 100vh;
   color: var(--ink);
-  background: url(/grain.svg), radial-gradient(ellipse at 45% 40%, #f5ebd0 40%, #e9d8ae) var(--paper);
+  background: url(/grain.png), radial-gradient(ellipse at 45% 40%, #f5ebd0 40%, #e9d8ae) var(--paper);
   font-variant-numeric: oldstyle-nums;
   line-height: 1.38;
 }
