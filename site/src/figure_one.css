@@ -38,7 +38,7 @@ canvas.over-wall { cursor: pointer }
 
 .walls button[aria-current="true"] { color: var(--madder) }
 
-progress { width: 100%; height: 7px; border: 1px solid; border-radius: 0; appearance: none; background: none }
+progress { width: 100%; height: 6px; border: 0; outline: 1px solid; border-radius: 0; appearance: none; background: none }
 progress::-webkit-progress-bar { background: none }
 progress::-webkit-progress-value { border-radius: 0; background: #8a5a33; transition: none }
 progress::-moz-progress-bar { border-radius: 0; background: #8a5a33 }

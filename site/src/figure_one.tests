@@ -68,3 +68,17 @@ test "a wall that's touched after its coat comes first next year" {
   expect (says(tab, "#year"), says(tab, "[aria-current=true]")) == ("Year 14", "west wall")
   expect says(tab, "#promise") == ""
 }
+
+test "for someone who only watches, every wall is done and then the rains come" {
+  set_time_limit(2m)
+  tab = open_plate()
+  cloud = vec2(760.0, 60.0)
+  wait(60s)
+  expect says(tab, "#happening")
+    == "Every wall has its new coat, and the town rests while it dries."
+  expect tab.count(css(`progress[value="180"]`)) == 7
+  expect figure_one.color_at(tab, cloud).a == 0
+  wait(10s)
+  expect says(tab, "#happening").starts_with("The rains")
+  expect figure_one.color_at(tab, cloud).a == 255
+}

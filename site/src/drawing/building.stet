@@ -19,7 +19,11 @@ pub fn draw_part(sheet: Press, part: Part, town: Town, eye: Camera, shows_wet: B
   seen = Outline(part, town.spots, eye)
   draw_beams(sheet, part.beams.filter(beam => not eye.faces(beam.outward)), town.spots, eye)
   draw_facets(sheet, part, seen, eye)
-  if shows_wet { wet.draw_coat(sheet, part, seen, town, eye) }
+  if shows_wet {
+    wet.draw_coat(sheet, part, seen, town, eye)
+    wet.draw_damp(sheet, part, seen, town.season, eye)
+  }
+
   draw_edges(sheet, part, seen, town.spots[part.first_spot].plaster.depth(), eye)
   if part.door is some(door) and eye.faces(door.outward) { draw_door(sheet, door, town.spots, eye) }
   draw_beams(sheet, part.beams.filter(beam => eye.faces(beam.outward)), town.spots, eye)

@@ -12,6 +12,32 @@ pub fn oval(center: Point, half_width: F64, half_height: F64, sides: Int = 14) -
   })
 }
 
+// Returns the direction that's `angle` radians clockwise from straight up.
+pub fn heading(angle: F64) -> Point { vec2(angle.sin(), -angle.cos()) }
+
+// Returns the smallest convex shape that holds the points.
+pub fn hull(points: [Point]) -> Shape {
+  left_to_right = points.sorted_by(point => (point.x, point.y))
+  half_hull(left_to_right) + half_hull(left_to_right.reversed())
+}
+
+fn half_hull(points: [Point]) -> Shape {
+  var chain = List<Point>()
+  for point in points {
+    while chain is [.., before, last] and (last - before).cross(point - last) <= 0.0 {
+      _ = chain.pop()
+    }
+
+    chain.push(point)
+  }
+
+  _ = chain.pop()
+  chain
+}
+
+expect hull([vec2(4.0, 0.0), vec2(1.0, 1.0), vec2(0.0, 4.0), vec2(0.0, 0.0)])
+  == [vec2(0.0, 0.0), vec2(4.0, 0.0), vec2(0.0, 4.0)]
+
 pub fn contains(shape: [Point], point: Point) -> Bool {
   var is_inside = false
   for index, from in shape {

@@ -1,12 +1,15 @@
-// The dark of a fresh coat, which pales in a few flat steps as it dries.
+// The dark of a fresh coat, which pales in a few flat steps as it dries, and the damp of the rains.
 import ../mosque/mosque { Part }
+import ../rules/chance
 import ../rules/season { Season }
 import ../rules/town { Spot, Town }
+import ../rules/weather
 import ./camera { Camera }
 import ./flat { Point, Shape }
 import ./inks
 import ./outline { Outline }
 import ./press { Press }
+import ./sky
 
 const shade_count = 6
 const ticks_per_shade = 65.0
@@ -34,6 +37,36 @@ pub fn draw_coat(sheet: Press, part: Part, seen: Outline, town: Town, eye: Camer
   for shade, shapes in by_shade {
     sheet.color(shapes, inks.wet_mud.thinned(0.78 * F64(shade_count - shade) / F64(shade_count)))
   }
+}
+
+// The rain darkens each facet by how squarely it meets the wind, and runs down the wettest ones.
+pub fn draw_damp(sheet: Press, part: Part, seen: Outline, now: Season, eye: Camera) {
+  wetness = sky.wetness(now)
+  if wetness == 0.0 { return }
+
+  var by_shade = List.filled_by(4, _ => List<Shape>()), runnels = List<Shape>()
+  for index, facet in part.facets {
+    if not eye.faces(seen.normals[index]) { continue }
+    exposed = weather.exposure(seen.normals[index])
+    shape = seen.shape_of(facet)
+    if shape.size == 4 and chance.roll(now.year, part.first_spot, index) * 250.0 < F64(exposed) {
+      runnels.push(runnel(shape, chance.roll(index, part.first_spot), now.tick))
+    }
+
+    by_shade[(exposed + 15) / 33].push(shape)
+  }
+
+  for shade in 1..4 {
+    sheet.color(by_shade[shade], inks.wet_mud.thinned(0.14 * F64(shade) * wetness))
+  }
+
+  sheet.lines(runnels, 1.1, ink: inks.wet_mud.thinned(0.6 * wetness))
+}
+
+fn runnel(facet: Shape, across: F64, tick: Int) -> Shape {
+  (top, bottom) = (facet[3].mix(facet[2], across), facet[0].mix(facet[1], across))
+  run = (F64(tick) / 40.0 + 9.0 * across).floor_mod(1.6)
+  [top.mix(bottom, max(run - 0.6, 0.0)), top.mix(bottom, min(run, 1.0))]
 }
 
 // Cuts a facet into its wet pieces, given the age at each corner.
