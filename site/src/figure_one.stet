@@ -26,7 +26,14 @@ fn animate(canvas: HTMLCanvasElement) {
   var last_frame = await Window.next_frame()
   loop {
     sheet.begin_sheet(camera.sheet)
-    scene.draw(sheet, visit.building, visit.town, Camera(@table.bearing), visit.is_hurrying)
+    scene.draw(
+      sheet,
+      visit.building,
+      visit.town,
+      visit.crowd,
+      Camera(@table.bearing),
+      visit.is_hurrying,
+    )
 
     now = await Window.next_frame()
     pass_time(min(now - last_frame, longest_frame_ms) / 1000.0)

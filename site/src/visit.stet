@@ -1,5 +1,6 @@
 // The town that this visitor is watching, and the passing of its time.
 import router
+import ./crowd { Crowd }
 import ./mosque/mosque { Mosque }
 import ./rules/season { Wall, ticks_per_second, year_length }
 import ./rules/town { Town }
@@ -10,6 +11,7 @@ const hurried_years_per_second = 3
 
 pub live building = Mosque()
 pub var town = town_on_arrival()
+pub var crowd = Crowd(@town.season)
 pub var sliced_spot = @building.middle_of(:south_tower)
 pub var is_paused = false
 
@@ -43,6 +45,7 @@ pub fn toggle_pause() { @is_paused = not @is_paused }
 // Asking again before the years have passed adds to them.
 pub fn let_years_pass(years: Int) {
   @hurrying_to_year = (@hurrying_to_year else @town.season.year) + years
+  @crowd = Crowd(season.Season())
 }
 
 pub fn pass_time(seconds: F64) {
@@ -51,10 +54,15 @@ pub fn pass_time(seconds: F64) {
     @town.advance(
       (seconds * F64(hurried_years_per_second * year_length)).to_int_clamped(0, remaining)
     )
-    if @town.season.year == goal { @hurrying_to_year = none }
+    if @town.season.year == goal {
+      @hurrying_to_year = none
+      @crowd = Crowd(@town.season)
+    }
   } else if not @is_paused {
     ticks = @spare_time + seconds * F64(ticks_per_second)
     @spare_time = ticks - ticks.floor()
-    if ticks >= 1.0 { @town.advance(ticks.floor().to_int_clamped()) }
+    if ticks < 1.0 { return }
+    @town.advance(ticks.floor().to_int_clamped())
+    @crowd.pass_time(ticks.floor() / F64(ticks_per_second), @town.season)
   }
 }

@@ -35,7 +35,7 @@ pub fn draw(sheet: Press, eye: Camera) {
     sheet.color([ring(eye, pit, yard.pit_radius + 0.3, 0.05)], inks.deep_ochre)
     sheet.color(
       [ring(eye, pit, yard.pit_radius - 0.1, 0.06)],
-      inks.wet_mud.mixed(inks.deep_ochre, 0.35),
+      inks.wet_mud.mixed(inks.deep_ochre, 0.62),
     )
     sheet.outline(ring(eye, pit, yard.pit_radius + 0.3, 0.05), 0.7)
   }

@@ -43,6 +43,12 @@ pub fn Press.begin_sheet(edit self, size: Point) {
   @pen.line_join = :round
 }
 
+pub fn Press.faded(self, opacity: F64, draw: fn()) {
+  @pen.global_alpha = opacity
+  draw()
+  @pen.global_alpha = 1
+}
+
 fn Press.trace(self, shapes: [Shape], shift: Point) {
   @pen.begin_path()
   for shape in shapes {

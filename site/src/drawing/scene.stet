@@ -1,30 +1,68 @@
 // Puts Figure 1 together, from the back to the front.
+import ../crowd { Crowd, Villager }
 import ../mosque/mosque { Mosque }
+import ../mosque/plan { Footing }
 import ../mosque/yard
+import ../rules/season { Season }
 import ../rules/town { Town }
 import ./building
 import ./camera { Camera }
+import ./folk
 import ./ground
 import ./outline
 import ./press { Press }
 import ./sky
 
+type Depth = behind | on_wall(Footing) | in_front
+
 // While the years are hurried past, whatever comes and goes within one is left out, since it would
 // only flicker.
-pub fn draw(sheet: Press, mosque: Mosque, town: Town, eye: Camera, is_hurried: Bool) {
-  if not is_hurried { sky.draw_clouds(sheet, town.season, eye) }
+pub fn draw(sheet: Press, mosque: Mosque, town: Town, crowd: Crowd, eye: Camera, is_hurried: Bool) {
+  now = if is_hurried { Season() } else { town.season }
+  people = crowd.villagers.sorted_by(villager => eye.nearness(villager.stance.position))
+  sky.draw_clouds(sheet, now, eye)
   ground.draw(sheet, eye)
-  if not yard.is_in_front(yard.palm, eye.toward) { ground.draw_palm(sheet, eye) }
-  draw_mosque(sheet, mosque, town, eye, is_hurried)
-  if yard.is_in_front(yard.palm, eye.toward) { ground.draw_palm(sheet, eye) }
-  if not is_hurried { sky.draw_rain(sheet, town.season, town.seed, eye) }
-}
+  draw_yard(sheet, :behind, people, now, eye)
 
-fn draw_mosque(sheet: Press, mosque: Mosque, town: Town, eye: Camera, is_hurried: Bool) {
   order = outline.back_to_front(mosque.parts, eye)
   behind_roof = order.count(index => outline.layer(mosque.parts[index], eye) <= 0)
   for position, index in order {
+    part = mosque.parts[index]
     if position == behind_roof { building.draw_roof(sheet, eye) }
-    building.draw_part(sheet, mosque.parts[index], town, eye, shows_wet: not is_hurried)
+    building.draw_part(sheet, part, town, eye, shows_wet: not is_hurried)
+    if order.get(position + 1).map(next => mosque.parts[next].footing) != part.footing {
+      draw_people(sheet, people.filter(it => depth_of(it, eye) == :on_wall(part.footing)), now, eye)
+    }
   }
+
+  draw_yard(sheet, :in_front, people, now, eye)
+  sky.draw_rain(sheet, now, town.seed, eye)
+}
+
+fn depth_of(villager: Villager, eye: Camera) -> Depth {
+  if villager.role is :mason(bay) {
+    footing = plan.climbs[bay].footing
+    return if eye.faces(footing.side.outward()) { :on_wall(footing) } else { :behind }
+  }
+
+  if yard.is_in_front(villager.stance.position, eye.toward) { :in_front } else { :behind }
+}
+
+fn draw_yard(sheet: Press, depth: Depth, everyone: [Villager], now: Season, eye: Camera) {
+  people = everyone.filter(villager => depth_of(villager, eye) == depth)
+  beyond_palm = people.count(it => eye.nearness(it.stance.position) < eye.nearness(yard.palm))
+  draw_people(sheet, people[..beyond_palm], now, eye)
+  if yard.is_in_front(yard.palm, eye.toward) == (depth == :in_front) {
+    ground.draw_palm(sheet, eye)
+  }
+
+  draw_people(sheet, people[beyond_palm..], now, eye)
+}
+
+// Everyone goes indoors for the rains.
+fn draw_people(sheet: Press, people: [Villager], now: Season, eye: Camera) {
+  if people.is_empty() or sky.wetness(now) == 1.0 { return }
+  sheet.faded(1.0 - sky.wetness(now), () => {
+    for villager in people { folk.draw(sheet, villager, now.tick, eye) }
+  })
 }

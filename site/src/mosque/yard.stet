@@ -6,7 +6,7 @@ pub const radius = 18.0
 pub const pit_radius = 2.2
 
 pub const pits: List<Vec3<F64>> = [
-  vec3(12.6, 0.0, 8.6), vec3(12.6, 0.0, -8.6), vec3(-13.0, 0.0, -7.6),
+  vec3(12.2, 0.0, 9.2), vec3(12.2, 0.0, -9.2), vec3(-12.2, 0.0, -9.2),
 ]
 
 pub const palm = vec3(-15.0, 0.0, 7.6)
