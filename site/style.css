@@ -61,6 +61,8 @@ h1 {
   text-shadow: 1.5px 1px 0 #cf8f4566;
 }
 
+.margin { padding-left: 1.5rem; border-left: 1px solid var(--rule) }
+
 figure, h1, h2, h3, p { margin: 0 }
 canvas { display: block; width: 100% }
 figcaption { color: var(--ink); font-size: 0.95rem }
@@ -81,4 +83,5 @@ button.primary { background: linear-gradient(var(--ochre), var(--ochre)) 2px 2px
 
 @media (max-width: 62rem) {
   .plate { grid-template-columns: minmax(0, 1fr); padding: 0.75rem 0.9rem 1.5rem }
+  .margin { margin-top: 1rem; padding: 0.5rem 0 0; border-top: 1px solid var(--rule); border-left: 0 }
 }

@@ -1,5 +1,6 @@
 import ./calendar { Calendar }
 import ./figure_one { FigureOne }
+import ./figure_two { FigureTwo }
 
 view Page() {
   <main class="plate light">
@@ -11,5 +12,6 @@ view Page() {
       <Calendar/>
       <FigureOne/>
     </div>
+    <aside class="margin"><FigureTwo/></aside>
   </main>
 }

@@ -1,4 +1,6 @@
-// The sentences under Figure 1.
+// The sentences under the two figures.
+import ./rules/place { Place }
+import ./rules/plaster { Plaster }
 import ./rules/season { Season }
 import ./rules/weather
 
@@ -18,4 +20,32 @@ pub fn promise(now: Season) -> Text? {
   now.promised.map(
     wall => "The {wall.title} is done for this year. Next year they will begin there."
   )
+}
+
+pub fn whereabouts(place: Place) -> Text {
+  height = if place.position.y == 0.0 {
+    "at its foot"
+  } else {
+    "{place.position.y.to_fixed(1)} m up"
+  }
+
+  "A slice at A, on the {place.wall.title}, {height} and facing {aspect(place)}."
+}
+
+fn aspect(place: Place) -> Str {
+  normal = place.normal
+  if normal.y > 0.8 { return "the sky" }
+  if normal.z > 0.7 { return "into the wind" }
+  if normal.z < -0.7 { return "away from the wind" }
+  if normal.x.abs() < normal.z.abs() {
+    return if normal.z > 0.0 { "south" } else { "north" }
+  }
+
+  if normal.x > 0.0 { "east" } else { "west" }
+}
+
+pub fn account(plaster: Plaster) -> Text {
+  if plaster.years == 0 { return "The brick is waiting for its first coat." }
+  "Of {plaster.total_spread} mm spread here, the rains have taken {plaster.total_washed}, "
+    + "leaving {plaster.depth()} in {plaster.coats.size.with_noun("coat", "coats")}."
 }

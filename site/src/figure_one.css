@@ -39,8 +39,8 @@ canvas.over-wall { cursor: pointer }
 .walls button[aria-current="true"] { color: var(--madder) }
 
 progress { display: block; flex: none; width: 100%; height: 6px; border: 0; box-shadow: 0 0 0 1px; border-radius: 0; appearance: none; background: none }
-progress::-webkit-progress-bar { padding: 0; border: 0; background: none }
-progress::-webkit-progress-value { border-radius: 0; background: #8a5a33; transition: none }
+progress::-webkit-progress-bar { height: 6px; background: none }
+progress::-webkit-progress-value { height: 6px; border-radius: 0; background: #8a5a33; transition: none }
 progress::-moz-progress-bar { border-radius: 0; background: #8a5a33 }
 
 .happening { min-height: 2.9em; margin: 0.3rem 0; font-size: 1.05rem; font-style: italic; text-align: center }

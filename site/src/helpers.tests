@@ -4,6 +4,7 @@ import ./drawing/flat { Point }
 pub data Figure { selector: Text, width: F64 }
 
 pub const figure_one = Figure { selector: "#mosque", width: 900.0 }
+pub const figure_two = Figure { selector: "#slice", width: 320.0 }
 
 pub fn open_plate() -> BrowserTab {
   tab = open_blank_tab()

@@ -22,6 +22,12 @@ fn coat_age(spot: Spot, now: Season) -> F64 {
   F64(now.work_done(spot.place.wall) - spot.place.turn)
 }
 
+// This falls from 1, when the spot gets its coat, to 0.
+pub fn wetness(spot: Spot, now: Season) -> F64 {
+  age = coat_age(spot, now)
+  if age < 0.0 { 0.0 } else { max(1.0 - age / drying_time, 0.0) }
+}
+
 pub fn draw_coat(sheet: Press, part: Part, seen: Outline, town: Town, eye: Camera) {
   spots = town.spots[part.first_spot..part.first_spot + part.spot_count]
   ages = spots.map(spot => coat_age(spot, town.season))

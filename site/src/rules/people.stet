@@ -52,11 +52,12 @@ pub fn Person.age_in(self, year: Int) -> Int {
   year - @first_year_as_mason() + 2 * term(@bay) + age_at_first_basket
 }
 
-pub fn Person.name(self, seed: Int) -> Text {
-  number = seed + @generation * bay_count + @bay
-  given = given_names[number.floor_mod(given_names.size)]
-  "{given} {family_names[number.floor_mod(family_names.size)]}"
+fn Person.pick(self, names: [Text], seed: Int) -> Text {
+  names[(seed + @generation * bay_count + @bay).floor_mod(names.size)]
 }
+
+pub fn Person.given_name(self, seed: Int) -> Text { @pick(given_names, seed) }
+pub fn Person.name(self, seed: Int) -> Text { "{@given_name(seed)} {@pick(family_names, seed)}" }
 
 pub fn Person.hand(self, seed: Int) -> Hand {
   Hand.all[

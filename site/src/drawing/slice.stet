@@ -1,0 +1,119 @@
+// Paints Figure 2, the slice through one spot.
+import vectors { vec2 }
+import ../rules/chance
+import ../rules/people { Bay }
+import ../rules/plaster { Coat }
+import ../rules/season { Season }
+import ../rules/town { Spot, Town }
+import ../rules/weather
+import ./flat { Shape }
+import ./inks { Ink }
+import ./press { Press }
+import ./rings { Wedge, half_angle }
+import ./sky
+import ./wet
+
+pub fn draw(sheet: Press, spot: Spot, town: Town, wedge: Wedge, is_hurried: Bool) {
+  coats = spot.plaster.coats
+  draw_brick(sheet, wedge)
+  for coat in coats {
+    is_new = coat.year == town.season.year and not is_hurried
+    wetness = if is_new { wet.wetness(spot, town.season) } else { 0.0 }
+    sheet.solid([band_of(coat, wedge)], dry_ink(coat.year, town.seed).mixed(inks.wet_mud, wetness))
+  }
+
+  draw_seams(sheet, coats, wedge)
+  if coats.last() is some(outer) and not is_hurried { draw_loss(sheet, outer, wedge) }
+  draw_masons(sheet, coats, spot.place.bay, town.seed, wedge)
+  draw_scale(sheet, wedge)
+  if not is_hurried { draw_rain(sheet, spot, town.season, wedge) }
+}
+
+fn band_of(coat: Coat, wedge: Wedge) -> Shape { wedge.band(F64(coat.base), F64(coat.top)) }
+
+// Each year's mud has its own shade, and every other year's is darker so that the rings stand out.
+fn dry_ink(year: Int, seed: Int) -> Ink {
+  depth = chance.between(0.0, 0.35, seed, -4, year) + (if year % 2 == 0 { 0.45 } else { 0.0 })
+  inks.pale_ochre.mixed(inks.deep_ochre, depth)
+}
+
+fn draw_brick(sheet: Press, wedge: Wedge) {
+  course = -14.0 / wedge.units_per_millimeter()
+  core = wedge.band(3.0 * course, 0.0)
+  sheet.color([core], inks.deep_ochre.mixed(inks.madder, 0.3))
+  sheet.stipple([core])
+  sheet.outline(core, 1.1)
+  joints = [(0.0, -0.13), (0.0, 0.13), (1.0, 0.0), (2.0, -0.17), (2.0, 0.17)].map(
+    ((row, angle)) => {
+      [row, row + 1.0].map(edge => wedge.point(edge * course, angle))
+    }
+  )
+  sheet.lines(joints + [wedge.arc(course), wedge.arc(2.0 * course)], 0.8)
+  sheet.write("brick", wedge.point(2.0 * course, half_angle) + vec2(12.0, 0.0), 13.0, align: :left)
+}
+
+// A blue seam marks where one or more whole coats were washed away.
+fn draw_seams(sheet: Press, coats: [Coat], wedge: Wedge) {
+  outer = coats.last() else return
+  weight = (wedge.units_per_millimeter() * 0.5).clamp(0.25, 0.7)
+  sheet.lines(coats.map(coat => wedge.arc(F64(coat.top))), weight)
+  for index, coat in coats {
+    year_beneath = if index == 0 { 0 } else { coats[index - 1].year }
+    if coat.year > year_beneath + 1 {
+      sheet.lines([wedge.arc(F64(coat.base))], 2.6 * weight, ink: inks.indigo)
+    }
+  }
+
+  sheet.outline(wedge.band(0.0, F64(outer.top)), 1.1)
+}
+
+// A dashed line shows how far out the outer coat reached when it was new.
+fn draw_loss(sheet: Press, outer: Coat, wedge: Wedge) {
+  if outer.washed() == 0 { return }
+  arc = wedge.arc(F64(outer.base + outer.spread))
+  dashes =
+    List.filled_by(arc.size - 1, at => [0.2, 0.7].map(share => arc[at].mix(arc[at + 1], share)))
+  sheet.lines(dashes, 0.9, ink: inks.indigo)
+}
+
+// Brackets the coats of each mason, and gives the name where there's room.
+fn draw_masons(sheet: Press, coats: [Coat], bay: Bay, seed: Int, wedge: Wedge) {
+  var from = 0, last_name_y = rings.sheet.y
+  for index, coat in coats {
+    mason = people.mason(bay, coat.year)
+    if coats.get(index + 1).map(next => people.mason(bay, next.year)) == mason { continue }
+
+    low = wedge.point(F64(from), half_angle) + vec2(4.0, 0.5)
+    high = wedge.point(F64(coat.top), half_angle) + vec2(3.5, 2.0)
+    tick = vec2(4.0, 1.5)
+    sheet.lines([[low, low + tick, high + tick, high]], 0.7)
+    at = low.mix(high, 0.5) + vec2(10.0, 3.0)
+    if last_name_y - at.y >= 13.0 {
+      sheet.write(mason.given_name(seed), at, 13.0, align: :left)
+      last_name_y = at.y
+    }
+
+    from = coat.top
+  }
+}
+
+fn draw_scale(sheet: Press, wedge: Wedge) {
+  centimeters = if wedge.span < 130.0 { 1 } else if wedge.span < 260.0 { 2 } else { 5 }
+  foot = vec2(16.0, 288.0)
+  top = foot - vec2(0.0, 10.0 * F64(centimeters) * wedge.units_per_millimeter())
+  serif = vec2(3.0, 0.0)
+  sheet.lines([[foot, top], [foot - serif, foot + serif], [top - serif, top + serif]], 0.9)
+  sheet.write("{centimeters} cm", foot.mix(top, 0.5) + vec2(8.0, 0.0), 13.0, align: :left)
+}
+
+fn draw_rain(sheet: Press, spot: Spot, now: Season, wedge: Wedge) {
+  count = sky.wetness(now) * (10.0 + 0.3 * F64(weather.exposure(spot.place.normal)))
+  streaks = List.filled_by(count.to_int_clamped(), index => {
+    landing =
+      wedge.point(F64(spot.plaster.depth()), chance.between(-half_angle, half_angle, 7, index))
+    height = 50.0 * (chance.roll(8, index) - F64(now.tick) / 12.0).floor_mod(1.0)
+    [0.0, 9.0].map(length => landing - vec2(0.3, 1.0) * (height + length))
+  })
+
+  sheet.lines(streaks, 0.9, ink: inks.indigo.thinned(0.7))
+}

@@ -1,0 +1,50 @@
+import test_tabs { wait }
+import vectors { vec2 }
+import ./drawing/flat { Point }
+import ./helpers { figure_two, open_plate, says }
+
+with test_tabs
+
+// The numbers here were worked out apart from the page, from town 7's mud and rains. These are the
+// coats at the spot that it opens on, in millimeters:
+//
+//     year      1   2   3   4   5   6   7   8   9  10  11  12  13
+//     spread   17  19  13  15  15  18  11  18  12  16  17  13  15
+//     washed    8   5   4   5   4   2   3   5   2  10   3   3   4
+
+fn at_depth(millimeters: F64, span: F64 = 140.0) -> Point {
+  vec2(134.0, 293.0 - 280.0 * millimeters / span)
+}
+
+test "the slice gains a dark coat as it's spread, and loses what the rains take" {
+  tab = open_plate()
+  expect says(tab, "#whereabouts") == "A slice at A, on the south tower, 3.9 m up and facing east."
+  expect says(tab, "#account")
+    == "Of 184 mm spread here, the rains have taken 54, leaving 130 in 12 coats."
+  expect figure_two.color_at(tab, at_depth(128.0)).a == 255
+  expect figure_two.color_at(tab, at_depth(136.0)).a == 0
+
+  wait(6s)
+  expect says(tab, "#account")
+    == "Of 199 mm spread here, the rains have taken 54, leaving 145 in 13 coats."
+  expect 80 < figure_two.color_at(tab, at_depth(143.0, span: 160.0)).r < 130
+
+  tab.click("Next year")
+  wait(1s)
+  expect says(tab, "#account")
+    == "Of 199 mm spread here, the rains have taken 58, leaving 141 in 13 coats."
+  expect figure_two.color_at(tab, at_depth(143.0, span: 160.0)).a == 0
+  expect figure_two.color_at(tab, at_depth(138.0, span: 160.0)).r > 190
+}
+
+test "the slice moves to the wall that's chosen" {
+  tab = open_plate()
+  tab.click("south wall")
+  expect says(tab, "#whereabouts")
+    == "A slice at A, on the south wall, 3.7 m up and facing into the wind."
+  tab.click("north wall")
+  expect says(tab, "#whereabouts")
+    == "A slice at A, on the north wall, 3.7 m up and facing away from the wind."
+  tab.click("west wall")
+  expect says(tab, "#whereabouts") == "A slice at A, on the west wall, 3.7 m up and facing west."
+}
