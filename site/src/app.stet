@@ -1,4 +1,5 @@
 import ./calendar { Calendar }
+import ./coat_card { CoatCard }
 import ./figure_one { FigureOne }
 import ./figure_two { FigureTwo }
 
@@ -12,6 +13,9 @@ view Page() {
       <Calendar/>
       <FigureOne/>
     </div>
-    <aside class="margin"><FigureTwo/></aside>
+    <aside class="margin">
+      <FigureTwo/>
+      <CoatCard/>
+    </aside>
   </main>
 }

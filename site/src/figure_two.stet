@@ -1,20 +1,24 @@
 // Figure 2: the slice through the spot that was last touched.
 import browser
+import vectors { vec2 }
 import ./captions
 import ./drawing/press
 import ./drawing/rings { Wedge }
 import ./drawing/slice
+import ./reading
 import ./visit
 
-live spot = visit.town.spots[visit.sliced_spot]
-var wedge = Wedge.fitting(@spot.plaster)
+var wedge = Wedge.fitting(reading.spot.plaster)
 
 fn animate(canvas: HTMLCanvasElement) {
   var sheet = press.for_canvas(canvas) else return
   var last_frame = await Window.next_frame()
   loop {
     sheet.begin_sheet(rings.sheet)
-    slice.draw(sheet, @spot, visit.town, @wedge, visit.is_hurrying)
+    slice.draw(sheet, reading.spot, visit.town, @wedge, visit.is_hurrying)
+    if reading.told is some(told) {
+      slice.mark_coat(sheet, reading.spot, told.year, visit.town.seed, @wedge)
+    }
 
     now = await Window.next_frame()
     ease_scale((now - last_frame) / 1000.0)
@@ -23,24 +27,39 @@ fn animate(canvas: HTMLCanvasElement) {
 }
 
 fn ease_scale(seconds: F64) {
-  goal = Wedge.fitting(@spot.plaster).span
+  goal = Wedge.fitting(reading.spot.plaster).span
   eased = @wedge.span + (goal - @wedge.span) * min(8.0 * seconds, 1.0)
   @wedge = Wedge { span: if eased.is_near(goal, 0.1) { goal } else { eased } }
 }
 
+fn year_under(event: PointerEvent) -> Int? {
+  @wedge.coat_at(vec2(event.x, event.y) * (rings.sheet.x / event.width), reading.spot.plaster)?.year
+}
+
 pub view FigureTwo() {
   <figure>
+    <p class="hint">"Point at a layer to learn who spread it. Click to keep it."</p>
     <canvas
       id="slice"
-      role="img"
-      aria-label="A slice through the wall, in which the coats lie like tree rings"
+      role="slider"
+      aria-label="The year of a coat in the slice"
+      aria-orientation="vertical"
+      aria-valuemin="0"
+      aria-valuemax={reading.spot.plaster.years}
+      aria-valuenow={reading.told?.year else 0}
+      tabindex="0"
       on.mount={await animate(element)}
+      on.pointermove={reading.hover(year_under(event))}
+      on.pointerleave={reading.hover(none)}
+      on.click={reading.keep(year_under(event))}
+      on.keydown.up.prevent={reading.keep(reading.newer)}
+      on.keydown.down.prevent={reading.keep(reading.older)}
     ></canvas>
     <figcaption>
       <b>"Fig. 2. "</b>
-      <span id="whereabouts">{captions.whereabouts(@spot.place)}</span>
+      <span id="whereabouts">{captions.whereabouts(reading.spot.place)}</span>
       " "
-      <span id="account">{captions.account(@spot.plaster)}</span>
+      <span id="account">{captions.account(reading.spot.plaster)}</span>
       " Blue seams mark lost years."
     </figcaption>
   </figure>

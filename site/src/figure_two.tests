@@ -1,4 +1,4 @@
-import test_tabs { wait }
+import test_tabs { css, wait }
 import vectors { vec2 }
 import ./drawing/flat { Point }
 import ./helpers { figure_two, open_plate, says }
@@ -47,4 +47,58 @@ test "the slice moves to the wall that's chosen" {
     == "A slice at A, on the north wall, 3.7 m up and facing away from the wind."
   tab.click("west wall")
   expect says(tab, "#whereabouts") == "A slice at A, on the west wall, 3.7 m up and facing west."
+}
+
+test "pointing at each layer tells its year and what's left of it" {
+  tab = open_plate()
+  tab.click("Pause")
+  var base = 0
+  for index, left in [9, 14, 9, 10, 11, 16, 8, 13, 10, 6, 14, 10] {
+    figure_two.point_at(tab, at_depth(F64(base) + F64(left) / 2.0))
+    expect says(tab, "#coat") == "The coat of year {index + 1}"
+    expect says(tab, "#measure").ends_with("and the rains left {left}.")
+    base += left
+  }
+
+  expect says(tab, "#mason")
+    == "Bintou Fofana, aged 25, spread it, building up the foot of the wall."
+}
+
+test "the child who carried baskets for an early coat is the mason of a later one" {
+  tab = open_plate()
+  expect says(tab, "#child")
+    == "Amadou Karabenta, aged 6, carried the baskets. "
+      + "Amadou is 18 now, and takes over as mason here in year 17."
+  tab.click("Let ten years pass")
+  wait(4s)
+  tab.click("the coat of year 17.")
+  expect says(tab, "#mason")
+    == "Amadou Karabenta, aged 22, spread it, working thin and even. "
+      + "As a child, Amadou carried baskets for the coat of year 1."
+}
+
+test "a clicked coat is inked red and comes back when the pointer leaves, until the slice moves" {
+  tab = open_plate()
+  figure_two.click(tab, at_depth(60.0))
+  figure_two.point_at(tab, at_depth(15.0))
+  expect says(tab, "#coat") == "The coat of year 2"
+  tab.hover("Pause")
+  wait(500ms)
+  expect says(tab, "#coat") == "The coat of year 6"
+  expect figure_two.color_at(tab, at_depth(60.0)).g < 110
+  expect figure_two.color_at(tab, at_depth(15.0)).g > 130
+  tab.click("east wall")
+  expect says(tab, "#coat") == "The coat of year 1"
+}
+
+test "the arrows step through the coats, and stop at the ends" {
+  tab = open_plate()
+  expect tab.is_disabled("Older coat")
+  tab.click("Newer coat")
+  expect says(tab, "#coat") == "The coat of year 2"
+  for _ in 0..12 { tab.press_in(css("#slice"), "up") }
+  expect says(tab, "#coat") == "The coat of year 12" and tab.is_disabled("Newer coat")
+  tab.press_in(css("#slice"), "down")
+  tab.click("Older coat")
+  expect says(tab, "#coat") == "The coat of year 10"
 }

@@ -15,6 +15,12 @@ pub fn oval(center: Point, half_width: F64, half_height: F64, sides: Int = 14) -
 // Returns the direction that's `angle` radians clockwise from straight up.
 pub fn heading(angle: F64) -> Point { vec2(angle.sin(), -angle.cos()) }
 
+pub fn arrowhead(from: Point, tip: Point) -> Shape {
+  back = (from - tip).normalize_or_zero() * 7.0
+  aside = vec2(-back.y, back.x) * 0.45
+  [tip + back + aside, tip, tip + back - aside]
+}
+
 // Returns the smallest convex shape that holds the points.
 pub fn hull(points: [Point]) -> Shape {
   left_to_right = points.sorted_by(point => (point.x, point.y))

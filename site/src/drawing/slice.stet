@@ -1,12 +1,13 @@
 // Paints Figure 2, the slice through one spot.
 import vectors { vec2 }
 import ../rules/chance
+import ../rules/lineage
 import ../rules/people { Bay }
 import ../rules/plaster { Coat }
 import ../rules/season { Season }
 import ../rules/town { Spot, Town }
 import ../rules/weather
-import ./flat { Shape }
+import ./flat { Point, Shape }
 import ./inks { Ink }
 import ./press { Press }
 import ./rings { Wedge, half_angle }
@@ -99,7 +100,7 @@ fn draw_masons(sheet: Press, coats: [Coat], bay: Bay, seed: Int, wedge: Wedge) {
 
 fn draw_scale(sheet: Press, wedge: Wedge) {
   centimeters = if wedge.span < 130.0 { 1 } else if wedge.span < 260.0 { 2 } else { 5 }
-  foot = vec2(16.0, 288.0)
+  foot = vec2(8.0, 334.0)
   top = foot - vec2(0.0, 10.0 * F64(centimeters) * wedge.units_per_millimeter())
   serif = vec2(3.0, 0.0)
   sheet.lines([[foot, top], [foot - serif, foot + serif], [top - serif, top + serif]], 0.9)
@@ -116,4 +117,39 @@ fn draw_rain(sheet: Press, spot: Spot, now: Season, wedge: Wedge) {
   })
 
   sheet.lines(streaks, 0.9, ink: inks.indigo.thinned(0.7))
+}
+
+// Inks a coat red, and leads an arrow from it to the coat that its basket carrier grew up to
+// spread.
+pub fn mark_coat(sheet: Press, spot: Spot, year: Int, seed: Int, wedge: Wedge) {
+  coat = spot.plaster.coat_of(year) else return
+  sheet.solid([band_of(coat, wedge)], inks.madder.thinned(0.8))
+  sheet.outline(band_of(coat, wedge), 1.0, ink: inks.madder)
+
+  child = people.carrier(spot.place.bay, year)
+  later = lineage.first_spread_by(child, spot.plaster.coats) else return
+  (from, to) = (beside(coat, wedge), beside(later, wedge))
+  bow = from.mix(to, 0.5) + vec2(-26.0, 9.0)
+  curve = List.filled_by(13, step => {
+    share = F64(step) / 12.0
+    from.mix(bow, share).mix(bow.mix(to, share), share)
+  })
+
+  sheet.lines([curve, flat.arrowhead(bow, to)], 1.0, ink: inks.madder)
+
+  // Near the top of the wedge, there's no room for words.
+  if curve[3].x < 62.0 { return }
+  for line, words in [child.given_name(seed), "grows up"] {
+    sheet.write(
+      words,
+      curve[3] + vec2(-8.0, 13.0 * F64(line)),
+      12.0,
+      align: :right,
+      ink: inks.madder,
+    )
+  }
+}
+
+fn beside(coat: Coat, wedge: Wedge) -> Point {
+  wedge.point(F64(coat.base + coat.top) / 2.0, -half_angle) - vec2(3.0, 0.0)
 }

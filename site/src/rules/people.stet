@@ -10,12 +10,12 @@ pub data Person { bay: Bay, generation: Int }
 
 // A mason's way of working, which leaves its mark on the building's shape.
 pub table Hand | habit: Str {
-  generous     | "lays the mud on thick"
-  sparing      | "works thin and even"
-  rounding     | "rubs every corner round"
-  sweeping     | "works in long, swelling sweeps"
-  grounded     | "builds up the foot of the wall"
-  reaching     | "saves the best mud for the top"
+  generous     | "laying it on thick"
+  sparing      | "working thin and even"
+  rounding     | "rubbing every corner round"
+  sweeping     | "working in long, swelling sweeps"
+  grounded     | "building up the foot of the wall"
+  reaching     | "saving the most mud for the top"
 }
 
 // The two lists have prime lengths, so a whole name comes round again only after some 500 years.

@@ -1,0 +1,45 @@
+// The note under Figure 2, about the coat that's pointed at.
+import icons { Icon }
+import ./reading
+import ./story { Credit }
+
+pub view CoatCard() {
+  told = reading.told else return
+
+  <section aria-label="About the coat" tabindex="-1">
+    <header>
+      <h2 id="coat">"The coat of year {told.year}"</h2>
+      <button
+        aria-label="Older coat"
+        disabled={reading.older is none}
+        on.click={reading.keep(reading.older)}
+      >
+        <Icon name={icons.arrow_down}/>
+      </button>
+      <button
+        aria-label="Newer coat"
+        disabled={reading.newer is none}
+        on.click={reading.keep(reading.newer)}
+      >
+        <Icon name={icons.arrow_up}/>
+      </button>
+    </header>
+    <div aria-live="polite">
+      <p id="measure">{told.measure}</p>
+      <p id="mason"><CreditLine credit={told.mason}/></p>
+      <p id="child"><CreditLine credit={told.child}/></p>
+    </div>
+  </section>
+}
+
+view CreditLine(credit: Credit) {
+  <b>{credit.name}</b>
+  {credit.deed}
+  if credit.thread is some(thread) {
+    " {thread.words}"
+    if thread.year is some(year) {
+      " "
+      <button class="link" on.click={reading.keep(year)}>"the coat of year {year}."</button>
+    }
+  }
+}

@@ -1,0 +1,34 @@
+// Which coat of the slice the visitor is reading about.
+import ./story { Story }
+import ./visit
+
+// A choice holds only for the spot where it was made.
+data Choice { spot: Int, year: Int }
+
+var kept: Choice? = none
+var hovered: Choice? = none
+
+pub live spot = visit.town.spots[visit.sliced_spot]
+
+// The pointer has to cross other coats to reach the text, so a coat that's been clicked comes back
+// when it leaves.
+live year: Int? = [@hovered, @kept]
+    .filter_map(choice => choice)
+    .first_where(choice => choice.spot == visit.sliced_spot)?.year
+  else @spot.plaster.coats.first()?.year
+
+pub live told: Story? = @year.map(
+  it => story.tell(it, @spot.plaster, @spot.place.bay, visit.town.seed, visit.town.season.year)
+)
+
+pub live older: Int? = @spot.plaster.coats.last_where(coat => coat.year < (@year else 0))?.year
+pub live newer: Int? = @spot.plaster.coats.first_where(coat => coat.year > (@year else 0))?.year
+
+pub fn hover(chosen: Int?) {
+  @hovered = chosen.map(it => Choice { spot: visit.sliced_spot, year: it })
+}
+
+pub fn keep(chosen: Int?) {
+  @kept = Choice { spot: visit.sliced_spot, year: chosen else return }
+  @hovered = none
+}
