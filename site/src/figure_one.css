@@ -2,7 +2,7 @@
 
 /* The figure shrinks in a short window, so that its captions stay in sight. */
 canvas {
-  max-width: max(40rem, (100vh - 14.5rem) * 900 / 570);
+  max-width: max(40rem, (100vh - 16rem) * 900 / 570);
   aspect-ratio: 900 / 570;
   margin: 0 auto;
   cursor: grab;
@@ -44,6 +44,8 @@ progress::-webkit-progress-value { height: 6px; border-radius: 0; background: #8
 progress::-moz-progress-bar { border-radius: 0; background: #8a5a33 }
 
 .happening { min-height: 2.9em; margin: 0.3rem 0; font-size: 1.05rem; font-style: italic; text-align: center }
+.slice-mark { color: var(--madder) }
+figcaption i { font-weight: 700 }
 #promise { display: block; color: var(--madder) }
 
 @media (max-width: 40rem) {

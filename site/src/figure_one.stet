@@ -5,6 +5,7 @@ import vectors { vec2 }
 import extra/gestures
 import ./captions
 import ./drawing/camera { Camera }
+import ./drawing/labels { Label }
 import ./drawing/outline
 import ./drawing/press
 import ./drawing/scene
@@ -21,19 +22,18 @@ var table = Turntable()
 var pointers = gestures.Pointers.new()
 var is_over_wall = false
 
+live framing = scene.Framing {
+  bearing: @table.bearing,
+  sliced_spot: visit.sliced_spot,
+  is_hurried: visit.is_hurrying,
+}
+
 fn animate(canvas: HTMLCanvasElement) {
   var sheet = press.for_canvas(canvas) else return
   var last_frame = await Window.next_frame()
   loop {
     sheet.begin_sheet(camera.sheet)
-    scene.draw(
-      sheet,
-      visit.building,
-      visit.town,
-      visit.crowd,
-      Camera(@table.bearing),
-      visit.is_hurrying,
-    )
+    scene.draw(sheet, visit.building, visit.town, visit.crowd, @framing)
 
     now = await Window.next_frame()
     pass_time(min(now - last_frame, longest_frame_ms) / 1000.0)
@@ -111,7 +111,16 @@ pub view FigureOne() {
     </div>
     <Walls/>
     <Happening/>
-    <figcaption><b>"Fig. 1."</b>" The yearly plastering of an earthen mosque."</figcaption>
+    <figcaption>
+      <b>"Fig. 1. "</b>
+      "The yearly plastering of an earthen mosque: "
+      for label in Label.all {
+        <i>{label.letter}</i>
+        ",\u{a0}{label.meaning}; "
+      }
+      <i class="slice-mark">"A"</i>
+      ",\u{a0}the spot sliced in Fig.\u{a0}2."
+    </figcaption>
   </figure>
 }
 

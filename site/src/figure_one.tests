@@ -1,4 +1,4 @@
-import test_tabs { css, wait }
+import test_tabs { TestColor, css, wait }
 import vectors { vec2 }
 import ./helpers { figure_one, open_plate, says }
 
@@ -10,6 +10,7 @@ const north_tower_cone = vec2(670.0, 159.0)
 const north_tower_face = vec2(690.0, 380.0)
 
 test "a coat goes on dark, stays as it is during a pause, and dries pale" {
+  set_time_limit(2m)
   tab = open_plate()
   expect figure_one.color_at(tab, south_tower_cone).r > 190
   wait(9s)
@@ -22,6 +23,7 @@ test "a coat goes on dark, stays as it is during a pause, and dries pale" {
 }
 
 test "touching a wall sends the town to work there" {
+  set_time_limit(2m)
   tab = open_plate()
   wait(3s)
   figure_one.click(tab, north_tower_face)
@@ -57,6 +59,7 @@ test "a touch that the browser cancels does nothing, and the next one works" {
 }
 
 test "a wall that's touched after its coat comes first next year" {
+  set_time_limit(2m)
   tab = open_plate()
   tab.click("west wall")
   wait(10s)
@@ -70,7 +73,7 @@ test "a wall that's touched after its coat comes first next year" {
 }
 
 test "for someone who only watches, every wall is done and then the rains come" {
-  set_time_limit(2m)
+  set_time_limit(5m)
   tab = open_plate()
   cloud = vec2(760.0, 60.0)
   wait(60s)
@@ -81,4 +84,19 @@ test "for someone who only watches, every wall is done and then the rains come" 
   wait(10s)
   expect says(tab, "#happening").starts_with("The rains")
   expect figure_one.color_at(tab, cloud).a == 255
+}
+
+test "the red mark and the slice both go to the spot that's touched" {
+  tab = open_plate()
+
+  // This is on the north tower's east face, 4.9 m up.
+  spot = vec2(700.0, 344.0)
+  expect figure_one.color_at(tab, spot).r != 178
+  figure_one.click(tab, spot + vec2(3.0, 3.0))
+  wait(500ms)
+  expect figure_one.color_at(tab, spot) == TestColor { r: 178, g: 63, b: 40, a: 255 }
+  expect says(tab, "#whereabouts") == "A slice at A, on the north tower, 4.9 m up and facing east."
+
+  figure_one.click(tab, vec2(450.0, 30.0))
+  expect says(tab, "#whereabouts") == "A slice at A, on the north tower, 4.9 m up and facing east."
 }

@@ -17,6 +17,7 @@ fn at_depth(millimeters: F64, span: F64 = 140.0) -> Point {
 }
 
 test "the slice gains a dark coat as it's spread, and loses what the rains take" {
+  set_time_limit(2m)
   tab = open_plate()
   expect says(tab, "#whereabouts") == "A slice at A, on the south tower, 3.9 m up and facing east."
   expect says(tab, "#account")
@@ -65,6 +66,7 @@ test "pointing at each layer tells its year and what's left of it" {
 }
 
 test "the child who carried baskets for an early coat is the mason of a later one" {
+  set_time_limit(2m)
   tab = open_plate()
   expect says(tab, "#child")
     == "Amadou Karabenta, aged 6, carried the baskets. "

@@ -76,11 +76,13 @@ fn emerges_at(fixture: Fixture, spots: [Spot]) -> Vec3<F64> {
   fixture.root + fixture.outward * mosque.thickness(spots[fixture.spot])
 }
 
+pub fn tip_of(beam: Fixture) -> Vec3<F64> { beam.root + beam.outward * beam_length }
+
 fn draw_beams(sheet: Press, beams: [Fixture], spots: [Spot], eye: Camera) {
   sun = eye.toward_sun()
   var timbers = List<Shape>(), shadows = List<Shape>()
   for beam in beams {
-    (root, tip) = (emerges_at(beam, spots), beam.root + beam.outward * beam_length)
+    (root, tip) = (emerges_at(beam, spots), tip_of(beam))
     timbers.push([eye.project(root), eye.project(tip)])
     if eye.faces(beam.outward) and beam.outward.dot(sun) > 0.1 {
       down_the_wall = beam.outward * beam.outward.dot(sun) - sun

@@ -27,6 +27,7 @@ pub fn draw(sheet: Press, eye: Camera) {
 
   draw_compass(sheet, eye)
   draw_grit(sheet, eye)
+  draw_wind_arrow(sheet, eye)
   sheet.color(
     shadow_casters.map(block => shadow_of(block, eye)),
     inks.sand.mixed(inks.timber, 0.22),
@@ -59,6 +60,13 @@ fn draw_compass(sheet: Press, eye: Camera) {
   for index, letter in ["S", "E", "N", "W"] {
     sheet.write(letter, eye.project(on_ground(tau * F64(index) / 4.0, 16.2)), 15.0)
   }
+}
+
+fn draw_wind_arrow(sheet: Press, eye: Camera) {
+  corners = [(0.0, -1.7), (1.0, -0.4), (0.35, -0.4), (0.35, 1.4), (-0.35, 1.4), (-0.35, -0.4), (-1.0, -0.4)]
+  arrow = corners.map(((east, south)) => eye.project(yard.wind_arrow + vec3(east, 0.0, south)))
+  sheet.color([arrow], inks.indigo.thinned(0.6))
+  sheet.outline(arrow, 0.7)
 }
 
 fn draw_grit(sheet: Press, eye: Camera) {

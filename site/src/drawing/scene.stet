@@ -9,16 +9,20 @@ import ./building
 import ./camera { Camera }
 import ./folk
 import ./ground
+import ./labels
 import ./outline
 import ./press { Press }
 import ./sky
 
 type Depth = behind | on_wall(Footing) | in_front
 
-// While the years are hurried past, whatever comes and goes within one is left out, since it would
-// only flicker.
-pub fn draw(sheet: Press, mosque: Mosque, town: Town, crowd: Crowd, eye: Camera, is_hurried: Bool) {
-  now = if is_hurried { Season() } else { town.season }
+pub data Framing { bearing: F64, sliced_spot: Int, is_hurried: Bool }
+
+pub fn draw(sheet: Press, mosque: Mosque, town: Town, crowd: Crowd, framing: Framing) {
+  // While the years are hurried past, whatever comes and goes within one is left out, since it
+  // would only flicker.
+  now = if framing.is_hurried { Season() } else { town.season }
+  eye = Camera(framing.bearing)
   people = crowd.villagers.sorted_by(villager => eye.nearness(villager.stance.position))
   sky.draw_clouds(sheet, now, eye)
   ground.draw(sheet, eye)
@@ -29,7 +33,7 @@ pub fn draw(sheet: Press, mosque: Mosque, town: Town, crowd: Crowd, eye: Camera,
   for position, index in order {
     part = mosque.parts[index]
     if position == behind_roof { building.draw_roof(sheet, eye) }
-    building.draw_part(sheet, part, town, eye, shows_wet: not is_hurried)
+    building.draw_part(sheet, part, town, eye, shows_wet: not framing.is_hurried)
     if order.get(position + 1).map(next => mosque.parts[next].footing) != part.footing {
       draw_people(sheet, people.filter(it => depth_of(it, eye) == :on_wall(part.footing)), now, eye)
     }
@@ -37,6 +41,9 @@ pub fn draw(sheet: Press, mosque: Mosque, town: Town, crowd: Crowd, eye: Camera,
 
   draw_yard(sheet, :in_front, people, now, eye)
   sky.draw_rain(sheet, now, town.seed, eye)
+  labels.draw_fixed(sheet, mosque.parts, eye)
+  sheet.faded(1.0 - sky.wetness(now), () => labels.draw_on_people(sheet, crowd, eye))
+  labels.draw_slice_mark(sheet, town.spots[framing.sliced_spot], eye)
 }
 
 fn depth_of(villager: Villager, eye: Camera) -> Depth {

@@ -9,6 +9,7 @@ pub const pits: List<Vec3<F64>> = [
   vec3(12.2, 0.0, 9.2), vec3(12.2, 0.0, -9.2), vec3(-12.2, 0.0, -9.2),
 ]
 
+pub const wind_arrow = vec3(3.6, 0.0, 15.2)
 pub const palm = vec3(-15.0, 0.0, 7.6)
 
 // Whoever is on the ground keeps this far from the center, clear of the towers and the porches.
