@@ -20,6 +20,8 @@ fn animate(canvas: HTMLCanvasElement) {
       slice.mark_coat(sheet, reading.spot, told.year, visit.town.seed, @wedge)
     }
 
+    for coat in reading.helped_coats { slice.draw_handprint(sheet, coat, @wedge) }
+
     now = await Window.next_frame()
     ease_scale((now - last_frame) / 1000.0)
     last_frame = now

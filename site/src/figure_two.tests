@@ -104,3 +104,16 @@ test "the arrows step through the coats, and stop at the ends" {
   tab.click("Older coat")
   expect says(tab, "#coat") == "The coat of year 10"
 }
+
+test "a visitor is remembered only in the coat that they called the town for" {
+  set_time_limit(2m)
+  tab = open_plate()
+  tab.click("south tower")
+  tab.click("Next year")
+  wait(1s)
+  figure_two.point_at(tab, at_depth(135.0, span: 160.0))
+  expect says(tab, "#visitor") == "You called the town to this wall, and lent a hand."
+  expect figure_two.color_at(tab, vec2(76.0, 67.0)).b > 200
+  figure_two.point_at(tab, at_depth(125.0, span: 160.0))
+  expect says(tab, "#visitor") == ""
+}

@@ -15,6 +15,9 @@ pub var crowd = Crowd(@town.season)
 pub var sliced_spot = @building.middle_of(:south_tower)
 pub var is_paused = false
 
+// The visitor called the town to these walls in these years, in time for the coat.
+pub var helped = Set<(Wall, Int)>()
+
 var hurrying_to_year: Int? = none
 pub live is_hurrying = @hurrying_to_year is not none
 
@@ -37,7 +40,9 @@ fn town_on_arrival() -> Town {
 
 pub fn touch(spot: Int) {
   @sliced_spot = spot
-  @town.call_to(@building.places[spot].wall)
+  wall = @building.places[spot].wall
+  @town.call_to(wall)
+  if not @town.season.is_finished(wall) { @helped.add((wall, @town.season.year)) }
 }
 
 pub fn toggle_pause() { @is_paused = not @is_paused }
