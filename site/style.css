@@ -51,6 +51,13 @@ body {
   border-bottom: 3px double var(--ink);
 }
 
+.plate > footer {
+  margin-top: 1rem;
+  padding-top: 0.7rem;
+  border-top: 1px solid var(--ink);
+}
+
+.plate > footer > p { flex: 1 1 20rem; color: var(--faded-ink); font-size: 0.9rem }
 .plate > header p { font-style: italic }
 
 h1 {
@@ -67,6 +74,8 @@ figure, h1, h2, h3, p { margin: 0 }
 canvas { display: block; width: 100% }
 figcaption { color: var(--ink); font-size: 0.95rem }
 figcaption b { font-variant-caps: small-caps; letter-spacing: 0.04em }
+
+dialog { border: 1px solid var(--ink); background: url(/grain.png) var(--paper); color: var(--ink) }
 
 button {
   padding-inline: 0.7rem;

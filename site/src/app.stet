@@ -1,5 +1,6 @@
 import ./calendar { Calendar }
 import ./coat_card { CoatCard }
+import ./colophon { Colophon }
 import ./figure_one { FigureOne }
 import ./figure_two { FigureTwo }
 
@@ -17,5 +18,6 @@ view Page() {
       <FigureTwo/>
       <CoatCard/>
     </aside>
+    <Colophon/>
   </main>
 }

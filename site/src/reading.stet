@@ -12,10 +12,9 @@ pub live spot = visit.town.spots[visit.sliced_spot]
 
 // The pointer has to cross other coats to reach the text, so a coat that's been clicked comes back
 // when it leaves.
-live year: Int? = [@hovered, @kept]
-    .filter_map(choice => choice)
-    .first_where(choice => choice.spot == visit.sliced_spot)?.year
-  else @spot.plaster.coats.first()?.year
+live year: Int? = year_of(@hovered) else year_of(@kept) else @spot.plaster.coats.first()?.year
+
+fn year_of(choice: Choice?) -> Int? { if choice?.spot == visit.sliced_spot { choice?.year } else { none } }
 
 pub live told: Story? = @year.map(
   it => story.tell(it, @spot.plaster, @spot.place.bay, visit.town.seed, visit.town.season.year)
@@ -27,6 +26,11 @@ pub live newer: Int? = @spot.plaster.coats.first_where(coat => coat.year > (@yea
 
 pub fn hover(chosen: Int?) {
   @hovered = chosen.map(it => Choice { spot: visit.sliced_spot, year: it })
+}
+
+pub fn forget() {
+  @kept = none
+  @hovered = none
 }
 
 pub fn keep(chosen: Int?) {

@@ -8,6 +8,7 @@ import ./rules/town { Town }
 // The plate opens with some history, so that there's something in the first slice.
 const years_before_arrival = 12
 const hurried_years_per_second = 3
+const town_count = 100_000
 
 pub live building = Mosque()
 pub var town = town_on_arrival()
@@ -33,9 +34,22 @@ var spare_time = 0.0
 // An address such as /?town=7 always gives the same people and the same weather.
 fn town_on_arrival() -> Town {
   asked = router.query("town")?.to_int()
-  var arrived = Town((asked else Random.below(100_000)).floor_mod(100_000), @building.places)
+  var arrived = Town((asked else Random.below(town_count)).floor_mod(town_count), @building.places)
   arrived.advance(years_before_arrival * year_length)
   arrived
+}
+
+pub fn begin_another_town() {
+  @town = Town(Random.below(town_count), @building.places)
+  @sliced_spot = @building.middle_of(:south_tower)
+  @helped = Set()
+  @is_paused = false
+  stop_hurrying()
+}
+
+fn stop_hurrying() {
+  @hurrying_to_year = none
+  @crowd = Crowd(@town.season)
 }
 
 pub fn touch(spot: Int) {
@@ -59,10 +73,7 @@ pub fn pass_time(seconds: F64) {
     @town.advance(
       (seconds * F64(hurried_years_per_second * year_length)).to_int_clamped(0, remaining)
     )
-    if @town.season.year == goal {
-      @hurrying_to_year = none
-      @crowd = Crowd(@town.season)
-    }
+    if @town.season.year == goal { stop_hurrying() }
   } else if not @is_paused {
     ticks = @spare_time + seconds * F64(ticks_per_second)
     @spare_time = ticks - ticks.floor()

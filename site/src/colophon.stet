@@ -1,0 +1,26 @@
+// The note at the foot of the page, and the way to start another town.
+import widgets/dialog
+import ./reading
+import ./visit
+
+action begin_again() {
+  skip if running
+
+  detail = "This town’s coats and people will be left behind."
+  if await dialog.confirm("Begin with another town?", detail: detail, accept: "Begin") {
+    reading.forget()
+    visit.begin_another_town()
+    Window.scroll_into_view("year")
+  }
+}
+
+pub view Colophon() {
+  <footer>
+    <p>
+      "The town and its people are imagined. The custom is real: each year the people of Djenné, "
+      "in Mali, replaster their Great Mosque together before the rains."
+    </p>
+    <button on.click={begin_again()}>"Begin again from bare brick"</button>
+    <dialog.ConfirmDialog/>
+  </footer>
+}
