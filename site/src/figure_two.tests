@@ -9,7 +9,7 @@ with test_tabs
 // coats at the spot that it opens on, in millimeters:
 //
 //     year      1   2   3   4   5   6   7   8   9  10  11  12  13
-//     spread   17  19  13  15  15  18  11  18  12  16  17  13  15
+//     spread   17  19  13  15  15  18  11  18  12  16  17  12  15
 //     washed    8   5   4   5   4   2   3   5   2  10   3   3   4
 
 fn at_depth(millimeters: F64, span: F64 = 140.0) -> Point {
@@ -21,20 +21,20 @@ test "the slice gains a dark coat as it's spread, and loses what the rains take"
   tab = open_plate()
   expect says(tab, "#whereabouts") == "A slice at A, on the south tower, 3.9 m up and facing east."
   expect says(tab, "#account")
-    == "Of 184 mm spread here, the rains have taken 54, leaving 130 in 12 coats."
-  expect figure_two.color_at(tab, at_depth(128.0)).a == 255
+    == "Of 183 mm spread here, the rains have taken 54, leaving 129 in 12 coats."
+  expect figure_two.color_at(tab, at_depth(127.0)).a == 255
   expect figure_two.color_at(tab, at_depth(136.0)).a == 0
 
   wait(6s)
   expect says(tab, "#account")
-    == "Of 199 mm spread here, the rains have taken 54, leaving 145 in 13 coats."
-  expect 80 < figure_two.color_at(tab, at_depth(143.0, span: 160.0)).r < 130
+    == "Of 198 mm spread here, the rains have taken 54, leaving 144 in 13 coats."
+  expect 80 < figure_two.color_at(tab, at_depth(142.0, span: 160.0)).r < 130
 
   tab.click("Next year")
   wait(1s)
   expect says(tab, "#account")
-    == "Of 199 mm spread here, the rains have taken 58, leaving 141 in 13 coats."
-  expect figure_two.color_at(tab, at_depth(143.0, span: 160.0)).a == 0
+    == "Of 198 mm spread here, the rains have taken 58, leaving 140 in 13 coats."
+  expect figure_two.color_at(tab, at_depth(142.0, span: 160.0)).a == 0
   expect figure_two.color_at(tab, at_depth(138.0, span: 160.0)).r > 190
 }
 
@@ -54,7 +54,7 @@ test "pointing at each layer tells its year and what's left of it" {
   tab = open_plate()
   tab.click("Pause")
   var base = 0
-  for index, left in [9, 14, 9, 10, 11, 16, 8, 13, 10, 6, 14, 10] {
+  for index, left in [9, 14, 9, 10, 11, 16, 8, 13, 10, 6, 14, 9] {
     figure_two.point_at(tab, at_depth(F64(base) + F64(left) / 2.0))
     expect says(tab, "#coat") == "The coat of year {index + 1}"
     expect says(tab, "#measure").ends_with("and the rains left {left}.")
@@ -113,7 +113,7 @@ test "a visitor is remembered only in the coat that they called the town for" {
   wait(1s)
   figure_two.point_at(tab, at_depth(135.0, span: 160.0))
   expect says(tab, "#visitor") == "You called the town to this wall, and lent a hand."
-  expect figure_two.color_at(tab, vec2(76.0, 67.0)).b > 200
+  expect figure_two.color_at(tab, vec2(76.0, 69.0)).b > 200
   figure_two.point_at(tab, at_depth(125.0, span: 160.0))
   expect says(tab, "#visitor") == ""
 }

@@ -14,13 +14,17 @@ pub live spot = visit.town.spots[visit.sliced_spot]
 // when it leaves.
 live year: Int? = year_of(@hovered) else year_of(@kept) else @spot.plaster.coats.first()?.year
 
-fn year_of(choice: Choice?) -> Int? { if choice?.spot == visit.sliced_spot { choice?.year } else { none } }
+fn year_of(choice: Choice?) -> Int? {
+  if choice?.spot == visit.sliced_spot { choice?.year } else { none }
+}
 
 pub live told: Story? = @year.map(
   it => story.tell(it, @spot.plaster, @spot.place.bay, visit.town.seed, visit.town.season.year)
 )
 
-pub live helped_coats = @spot.plaster.coats.filter(coat => visit.helped.has((@spot.place.wall, coat.year)))
+pub live helped_coats =
+  @spot.plaster.coats.filter(coat => visit.helped.has((@spot.place.wall, coat.year)))
+
 pub live older: Int? = @spot.plaster.coats.last_where(coat => coat.year < (@year else 0))?.year
 pub live newer: Int? = @spot.plaster.coats.first_where(coat => coat.year > (@year else 0))?.year
 

@@ -11,7 +11,6 @@ import ./press { Press }
 import ./wet
 
 const tone_count = 12
-const stippled_tones = 3
 const beam_length = 1.05
 const depth_that_hides_creases = 220.0
 
@@ -19,6 +18,7 @@ pub fn draw_part(sheet: Press, part: Part, town: Town, eye: Camera, shows_wet: B
   seen = Outline(part, town.spots, eye)
   draw_beams(sheet, part.beams.filter(beam => not eye.faces(beam.outward)), town.spots, eye)
   draw_facets(sheet, part, seen, eye)
+  draw_shade(sheet, part, seen, town.spots, eye)
   if shows_wet {
     wet.draw_coat(sheet, part, seen, town, eye)
     wet.draw_damp(sheet, part, seen, town.season, eye)
@@ -38,13 +38,37 @@ fn draw_facets(sheet: Press, part: Part, seen: Outline, eye: Camera) {
   var by_tone = List.filled_by(tone_count, _ => List<Shape>())
   for index, facet in part.facets {
     normal = seen.normals[index]
-    if eye.faces(normal) { by_tone[tone_of(normal, sun)].push(seen.shape_of(facet)) }
+    if eye.faces(normal) {
+      by_tone[tone_of(normal, sun)].push(trapped(seen.shape_of(facet)))
+    }
   }
 
   for tone, shapes in by_tone {
     sheet.color(shapes, inks.deep_ochre.mixed(inks.pale_ochre, F64(tone) / F64(tone_count - 1)))
-    if tone < stippled_tones { sheet.stipple(shapes) }
   }
+}
+
+// Printers overlap neighboring colors a little, or else a hairline of paper shows between them.
+fn trapped(facet: Shape) -> Shape {
+  center = facet[0].mix(facet[facet.size / 2], 0.5)
+  facet.map(corner => corner + (corner - center).map(offset => 0.5 * offset.sign()))
+}
+
+// The stipple goes by how the brick beneath faces, so that a lumpy wall doesn't break into
+// blotches.
+fn draw_shade(sheet: Press, part: Part, seen: Outline, spots: [Spot], eye: Camera) {
+  sun = eye.toward_sun().xz()
+  var shaded = List<Shape>()
+  for index, facet in part.facets {
+    if not eye.faces(seen.normals[index]) { continue }
+    if facet.corners.all(
+      corner => spots[part.first_spot + corner].place.normal.xz().dot(sun) < -0.1
+    ) {
+      shaded.push(seen.shape_of(facet))
+    }
+  }
+
+  sheet.stipple(shaded)
 }
 
 // A corner is inked for as long as it's sharp, and its line fades as the mud rounds it.

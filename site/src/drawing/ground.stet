@@ -63,7 +63,9 @@ fn draw_compass(sheet: Press, eye: Camera) {
 }
 
 fn draw_wind_arrow(sheet: Press, eye: Camera) {
-  corners = [(0.0, -1.7), (1.0, -0.4), (0.35, -0.4), (0.35, 1.4), (-0.35, 1.4), (-0.35, -0.4), (-1.0, -0.4)]
+  corners = [
+    (0.0, -1.7), (1.0, -0.4), (0.35, -0.4), (0.35, 1.4), (-0.35, 1.4), (-0.35, -0.4), (-1.0, -0.4),
+  ]
   arrow = corners.map(((east, south)) => eye.project(yard.wind_arrow + vec3(east, 0.0, south)))
   sheet.color([arrow], inks.indigo.thinned(0.6))
   sheet.outline(arrow, 0.7)

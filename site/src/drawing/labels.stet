@@ -11,23 +11,24 @@ import ./flat { Point }
 import ./inks { Ink }
 import ./press { Press }
 
-// Both the figure and its key are made from this. A letter stands `right` and `up` from its subject.
+// Both the figure and its key are made from this. A letter stands `right` and `up` from its
+// subject.
 pub table Label | letter: Str | right: F64 | up: F64 | meaning: Str {
-  towers | "a" | -44.0 | 12.0 | "one of the three towers"
-  beams | "b" | 40.0 | 26.0 | "palm beams, or toron, the masons’ scaffold"
-  pit | "c" | 34.0 | -22.0 | "children treading the mud"
-  line | "d" | 14.0 | -26.0 | "neighbors passing baskets"
-  mason | "e" | -46.0 | 30.0 | "a mason"
-  elders | "f" | -26.0 | 34.0 | "elders, once masons themselves"
-  wind | "g" | -26.0 | -14.0 | "the wind that brings the rain"
+  towers        | "a"         | -44.0      | 12.0    | "one of the three towers"
+  beams         | "b"         | -32.0      | 52.0    | "palm beams, or toron, the masons’ scaffold"
+  pit           | "c"         | 34.0       | -22.0   | "children treading the mud"
+  line          | "d"         | 14.0       | -26.0   | "neighbors passing baskets"
+  mason         | "e"         | -46.0      | 30.0    | "a mason"
+  elders        | "f"         | -26.0      | 34.0    | "elders, once masons themselves"
+  wind          | "g"         | -26.0      | -14.0   | "the wind that brings the rain"
 }
 
 pub fn draw_fixed(sheet: Press, parts: [Part], eye: Camera) {
   draw(sheet, :towers, Side.east.point(0.0, 1.2, 14.7) - eye.right * 0.3, eye)
 
-  // Of the highest beams, the one farthest to the right always shows against the sky.
-  tips = parts.flat_map(part => part.beams.map(building.tip_of))
-  if tips.max_by(tip => (tip.y.round(), tip.dot(eye.right))) is some(tip) { draw(sheet, :beams, tip, eye) }
+  // In the row of beams that just clears the hall, the one farthest to the left always shows.
+  tips = parts.flat_map(part => part.beams.map(building.tip_of)).filter(tip => 7.5 < tip.y < 8.5)
+  if tips.min_by(tip => tip.dot(eye.right)) is some(tip) { draw(sheet, :beams, tip, eye) }
   if is_in_sight(yard.wind_arrow, eye) { draw(sheet, :wind, yard.wind_arrow, eye) }
 }
 

@@ -156,10 +156,11 @@ fn beside(coat: Coat, wedge: Wedge) -> Point {
 
 // The prints of neighboring years are staggered, so that they don't cover each other.
 pub fn draw_handprint(sheet: Press, coat: Coat, wedge: Wedge) {
-  palm = wedge.point(F64(coat.base + coat.top) / 2.0, -0.26 + 0.07 * F64(coat.year % 3)) + vec2(0.0, 3.0)
-  fingers = [(-1.3, 6.5), (-0.42, 8.5), (-0.03, 9.3), (0.36, 8.7), (0.8, 7.2)].map(((angle, length)) => {
-    [palm, palm + flat.heading(angle) * length].list()
-  })
+  palm =
+    wedge.point(F64(coat.base + coat.top) / 2.0, -0.26 + 0.07 * F64(coat.year % 3)) + vec2(0.0, 3.0)
+  fingers = [(-1.3, 6.5), (-0.42, 8.5), (-0.03, 9.3), (0.36, 8.7), (0.8, 7.2)].map(
+    ((angle, length)) => { [palm, palm + flat.heading(angle) * length].list() }
+  )
   for (ink, rim) in [(inks.black, 0.6), (inks.cotton, 0.0)] {
     sheet.lines(fingers, 1.7 + 2.0 * rim, ink: ink)
     sheet.solid([flat.oval(palm, 3.3 + rim, 3.7 + rim)], ink)

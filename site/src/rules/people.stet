@@ -10,7 +10,7 @@ pub data Person { bay: Bay, generation: Int }
 
 // A mason's way of working, which leaves its mark on the building's shape.
 pub table Hand | habit: Str {
-  generous     | "laying it on thick"
+  generous     | "with a generous hand"
   sparing      | "working thin and even"
   rounding     | "rubbing every corner round"
   sweeping     | "working in long, swelling sweeps"

@@ -13,3 +13,9 @@ test "each hand does what its caption says" {
   expect weight(:grounded, at(0.0)) > weight(:grounded, at(6.0))
   expect weight(:reaching, at(0.0)) < weight(:reaching, at(6.0))
 }
+
+test "a wall swells in some places more than in others, and differently in another town" {
+  swells = [1, 2].map(seed => List.filled_by(9, height => inherited_swell(seed, at(F64(height)))))
+  expect swells[0].any(swell => swell > 1.1) and swells[0].any(swell => swell < 0.9)
+  expect swells[0] != swells[1]
+}
