@@ -31,3 +31,30 @@ test "beginning again asks first, and then leaves nothing of the old town" {
   wait(5s)
   expect says(tab, "#coat") == "The coat of year 1"
 }
+
+test "Pause stops the years as they hurry by" {
+  tab = open_plate()
+  tab.click("Let ten years pass")
+  wait(1s)
+  tab.click("Pause")
+  wait(3s)
+  expect (says(tab, "#year"), says(tab, "#paused")) == ("Year 16", "(Paused.)")
+}
+
+test "a paused page can be stepped a year at a time" {
+  tab = open_plate()
+  tab.click("Pause")
+  tab.click("Next year")
+  wait(1s)
+  expect says(tab, "#year") == "Year 14" and tab.is_visible("Go on")
+}
+
+test "a wall that's touched while the years hurry by is where the town is found afterward" {
+  set_time_limit(2m)
+  tab = open_plate()
+  tab.click("Let ten years pass")
+  tab.click("north wall")
+  wait(4s)
+  expect says(tab, "#happening")
+    == "The children tread the mud until it is ready for the north wall."
+}

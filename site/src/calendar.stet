@@ -14,7 +14,7 @@ pub view Calendar() {
     </div>
     <div class="controls">
       <button class="pause" on.click={visit.toggle_pause()}>
-        if visit.is_paused { "Go on" } else { "Pause" }
+        if visit.is_still { "Go on" } else { "Pause" }
       </button>
       <button on.click={visit.let_years_pass(1)}>"Next year"</button>
       <button class="primary" on.click={visit.let_years_pass(10)}>"Let ten years pass"</button>

@@ -149,6 +149,7 @@ view Happening() {
     } else {
       <span id="happening">{captions.happening(visit.town.season, visit.town.seed)}</span>
     }
+    if visit.is_still { <span id="paused">" (Paused.)"</span> }
     <span id="promise" role="status">{captions.promise(visit.town.season) else ""}</span>
   </p>
 }

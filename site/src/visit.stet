@@ -21,6 +21,10 @@ pub var helped = Set<(Wall, Int)>()
 
 var hurrying_to_year: Int? = none
 pub live is_hurrying = @hurrying_to_year is not none
+pub live is_still = @is_paused and not @is_hurrying
+
+// A call in a hurried year would be over before it was seen, so it waits for the hurry to end.
+var waiting_call: Wall? = none
 
 pub live busy_wall: Wall? = if @is_hurrying or @town.season.is_finished(@town.season.at) {
   none
@@ -44,22 +48,31 @@ pub fn begin_another_town() {
   @sliced_spot = @building.middle_of(:south_tower)
   @helped = Set()
   @is_paused = false
+  @waiting_call = none
   stop_hurrying()
 }
 
 fn stop_hurrying() {
   @hurrying_to_year = none
+  if @waiting_call.take() is some(wall) { call_town(wall) }
   @crowd = Crowd(@town.season)
 }
 
 pub fn touch(spot: Int) {
   @sliced_spot = spot
   wall = @building.places[spot].wall
+  if @is_hurrying { @waiting_call = wall } else { call_town(wall) }
+}
+
+fn call_town(wall: Wall) {
   @town.call_to(wall)
   if not @town.season.is_finished(wall) { @helped.add((wall, @town.season.year)) }
 }
 
-pub fn toggle_pause() { @is_paused = not @is_paused }
+pub fn toggle_pause() {
+  @is_paused = not @is_still
+  if @is_hurrying { stop_hurrying() }
+}
 
 // Asking again before the years have passed adds to them.
 pub fn let_years_pass(years: Int) {
