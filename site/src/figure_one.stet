@@ -11,7 +11,7 @@ import ./drawing/press
 import ./drawing/scene
 import ./rules/season { Wall }
 import ./turntable { Turntable }
-import ./visit
+import ./visit { Edition }
 
 // A hidden tab gets no frames, so a long gap counts as a short one.
 const longest_frame_ms = 250.0
@@ -31,9 +31,14 @@ live framing = scene.Framing {
 fn animate(canvas: HTMLCanvasElement) {
   var sheet = press.for_canvas(canvas) else return
   var last_frame = await Window.next_frame()
+  var printed: (Edition, scene.Framing)? = none
   loop {
-    sheet.begin_sheet(camera.sheet)
-    scene.draw(sheet, visit.building, visit.town, visit.crowd, @framing)
+    wanted = (visit.edition(last_frame), @framing)
+    if printed != wanted {
+      sheet.begin_sheet(camera.sheet)
+      scene.draw(sheet, visit.building, visit.town, visit.crowd, @framing)
+      printed = wanted
+    }
 
     now = await Window.next_frame()
     pass_time(min(now - last_frame, longest_frame_ms) / 1000.0)

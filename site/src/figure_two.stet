@@ -2,30 +2,39 @@
 import browser
 import vectors { vec2 }
 import ./captions
-import ./drawing/press
+import ./drawing/press { Press }
 import ./drawing/rings { Wedge }
 import ./drawing/slice
 import ./reading
-import ./visit
+import ./visit { Edition }
 
 var wedge = Wedge.fitting(reading.spot.plaster)
 
 fn animate(canvas: HTMLCanvasElement) {
   var sheet = press.for_canvas(canvas) else return
   var last_frame = await Window.next_frame()
+  var printed: (Edition, Wedge, Int?)? = none
   loop {
-    sheet.begin_sheet(rings.sheet)
-    slice.draw(sheet, reading.spot, visit.town, @wedge, visit.is_hurrying)
-    if reading.told is some(told) {
-      slice.mark_coat(sheet, reading.spot, told.year, visit.town.seed, @wedge)
+    wanted = (visit.edition(last_frame), @wedge, reading.told?.year)
+    if printed != wanted {
+      sheet.begin_sheet(rings.sheet)
+      draw(sheet)
+      printed = wanted
     }
-
-    for coat in reading.helped_coats { slice.draw_handprint(sheet, coat, @wedge) }
 
     now = await Window.next_frame()
     ease_scale((now - last_frame) / 1000.0)
     last_frame = now
   }
+}
+
+fn draw(sheet: Press) {
+  slice.draw(sheet, reading.spot, visit.town, @wedge, visit.is_hurrying)
+  if reading.told is some(told) {
+    slice.mark_coat(sheet, reading.spot, told.year, visit.town.seed, @wedge)
+  }
+
+  for coat in reading.helped_coats { slice.draw_handprint(sheet, coat, @wedge) }
 }
 
 fn ease_scale(seconds: F64) {

@@ -43,6 +43,20 @@ fn town_on_arrival() -> Town {
   arrived
 }
 
+// A figure needn't be drawn again until this changes. It includes the clock's `second`, so that a
+// canvas that's resized or wiped during a pause is soon mended.
+pub data Edition { year: Int, tick: Int, sliced_spot: Int, second: F64 }
+
+pub fn edition(frame_ms: F64) -> Edition {
+  now = @town.season
+  Edition {
+    year: now.year,
+    tick: now.tick,
+    sliced_spot: @sliced_spot,
+    second: (frame_ms / 1000.0).floor(),
+  }
+}
+
 pub fn begin_another_town() {
   @town = Town(Random.below(town_count), @building.places)
   @sliced_spot = @building.middle_of(:south_tower)
