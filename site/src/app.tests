@@ -58,3 +58,17 @@ test "a wall that's touched while the years hurry by is where the town is found 
   expect says(tab, "#happening")
     == "The children tread the mud until it is ready for the north wall."
 }
+
+test "the page fits a phone" {
+  tab = open_plate()
+  tab.resize(340, 700)
+  expect not tab.overflows_horizontally(css("html"))
+}
+
+test "nothing breaks when things are pressed at random" {
+  set_time_limit(5m)
+  tab = open_plate()
+  tab.set_frame_rate(1)
+  tab.run_random_steps(30)
+  expect tab.is_visible("Let ten years pass")
+}

@@ -100,3 +100,16 @@ test "the red mark and the slice both go to the spot that's touched" {
   figure_one.click(tab, vec2(450.0, 30.0))
   expect says(tab, "#whereabouts") == "A slice at A, on the north tower, 4.9 m up and facing east."
 }
+
+test "the buttons and the arrow keys turn the figure, even during a pause" {
+  set_time_limit(2m)
+  tab = open_plate()
+  tab.click("Pause")
+  tab.click("Turn left")
+  wait(2s)
+  expect figure_one.color_at(tab, south_tower_cone).a == 0
+  expect figure_one.color_at(tab, vec2(296.0, 189.0)).a == 255
+  tab.press_in(css("#mosque"), "right")
+  wait(2s)
+  expect figure_one.color_at(tab, south_tower_cone).a == 255
+}

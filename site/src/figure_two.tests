@@ -117,3 +117,15 @@ test "a visitor is remembered only in the coat that they called the town for" {
   figure_two.point_at(tab, at_depth(125.0, span: 160.0))
   expect says(tab, "#visitor") == ""
 }
+
+// Amadou's thin coat of year 19 met rains that took 11 mm.
+test "a coat that the rains took whole is missing from the slice" {
+  set_time_limit(2m)
+  tab = open_plate()
+  tab.click("Let ten years pass")
+  wait(4s)
+  tab.click("the coat of year 17.")
+  tab.click("Newer coat")
+  tab.click("Newer coat")
+  expect says(tab, "#coat") == "The coat of year 20"
+}

@@ -4,7 +4,7 @@ import ../mosque/mosque { Fixture, Part }
 import ../mosque/plan
 import ../rules/town { Spot, Town }
 import ./camera { Camera }
-import ./flat { Shape }
+import ./flat { Point, Shape }
 import ./inks
 import ./outline { Outline }
 import ./press { Press }
@@ -34,24 +34,31 @@ fn tone_of(normal: Vec3<F64>, sun: Vec3<F64>) -> Int {
 }
 
 fn draw_facets(sheet: Press, part: Part, seen: Outline, eye: Camera) {
+  if part.facets.is_empty() { return }
+
   sun = eye.toward_sun()
   var by_tone = List.filled_by(tone_count, _ => List<Shape>())
   for index, facet in part.facets {
     normal = seen.normals[index]
-    if eye.faces(normal) {
-      by_tone[tone_of(normal, sun)].push(trapped(seen.shape_of(facet)))
-    }
+    if eye.faces(normal) { by_tone[tone_of(normal, sun)].push(seen.shape_of(facet)) }
   }
 
+  sheet.color([undercoat(part, seen)], inks.deep_ochre.mixed(inks.pale_ochre, 0.5))
   for tone, shapes in by_tone {
     sheet.color(shapes, inks.deep_ochre.mixed(inks.pale_ochre, F64(tone) / F64(tone_count - 1)))
   }
 }
 
-// Printers overlap neighboring colors a little, or else a hairline of paper shows between them.
-fn trapped(facet: Shape) -> Shape {
-  center = facet[0].mix(facet[facet.size / 2], 0.5)
-  facet.map(corner => corner + (corner - center).map(offset => 0.5 * offset.sign()))
+// This runs up one side of a part and down the other. It's filled first, or else whatever is behind
+// would show through the hairlines between the tones.
+fn undercoat(part: Part, seen: Outline) -> Shape {
+  var left = List<Point>(), right = List<Point>()
+  for ring in seen.points.chunks(part.ring_size) {
+    left.push(ring.min_by(point => point.x) else continue)
+    right.push(ring.max_by(point => point.x) else continue)
+  }
+
+  left + right.reversed()
 }
 
 // The stipple goes by how the brick beneath faces, so that a lumpy wall doesn't break into

@@ -80,6 +80,9 @@ pub fn Season.call_to(edit self, wall: Wall) {
 }
 
 pub fn Season.step(edit self) {
+  // The date moves on whatever the state of the work, so the rains are never held back for it.
+  claim @year * year_length + @tick == old @year * year_length + old @tick + 1
+
   if @tick + 1 == year_length {
     self = Season { year: @year + 1, at: @promised else :south_tower }
     return
