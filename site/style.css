@@ -68,7 +68,7 @@ h1 {
   text-shadow: 1.5px 1px 0 #cf8f4566;
 }
 
-.margin { padding-left: 1.5rem; border-left: 1px solid var(--rule) }
+.margin { display: flex; flex-direction: column; padding-left: 1.5rem; border-left: 1px solid var(--rule) }
 
 figure, h1, h2, h3, p { margin: 0 }
 canvas { display: block; width: 100% }

@@ -10,7 +10,14 @@ import ./rules/season { Season, Wall }
 const neighbor_count = 7
 const elder_count = 3
 
-pub type Role = mason(bay: Int) | child(bay: Int) | neighbor(rank: Int) | elder(rank: Int)
+// A treader is a child who is still too small for baskets, and never leaves the pit.
+pub type Role =
+  | mason(bay: Int)
+  | child(bay: Int)
+  | treader(pit: Int)
+  | neighbor(rank: Int)
+  | elder(rank: Int)
+
 pub type Pose = standing | sitting | walking | treading | carrying | passing | plastering
 
 pub data Stance { position: Vec3<F64>, looks_at: Vec3<F64>, pose: Pose }
@@ -20,6 +27,7 @@ pub data Crowd { villagers: List<Villager> }
 pub fn Crowd.new(now: Season) -> Crowd {
   roles = List.filled_by(bay_count, bay => Role.mason(bay))
     + List.filled_by(bay_count, bay => Role.child(bay))
+    + List.filled_by(yard.pits.size, pit => Role.treader(pit))
     + List.filled_by(neighbor_count, rank => Role.neighbor(rank))
     + List.filled_by(elder_count, rank => Role.elder(rank))
   Crowd { villagers: roles.map(role => Villager { role, stance: errand(role, now) }) }
@@ -56,6 +64,7 @@ fn errand(role: Role, now: Season) -> Stance {
     :mason(bay) => masons_errand(plan.climbs[bay], now)
     :child(bay) if is_busy(plan.climbs[bay].wall, now) => carrying_to(bay, now)
     :child(bay) => treading(bay, now)
+    :treader(pit) => Stance { position: yard.pits[pit], looks_at: Vec3.zero(), pose: :treading }
     :neighbor(rank) => in_basket_line(rank, now)
     :elder(rank) => {
       position = yard.palm + on_ground(0.5 + 1.1 * F64(rank), 1.5)

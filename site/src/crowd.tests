@@ -20,3 +20,13 @@ test "only the masons of the wall that's being plastered are up on the beams" {
   aloft = Crowd(now).villagers.filter(villager => villager.stance.position.y > 1.0)
   expect aloft.map(villager => villager.role) == [:mason(10), :mason(11), :mason(12)]
 }
+
+test "no pit is left untrodden while its children carry baskets" {
+  var now = Season()
+  now.call_to(each(Wall.west, Wall.east))
+  for _ in 0..200 { now.step() }
+  treaders = Crowd(now).villagers.filter(villager => villager.stance.pose == :treading)
+  for pit in yard.pits {
+    expect treaders.any(child => (child.stance.position - pit).length() < yard.pit_radius)
+  }
+}

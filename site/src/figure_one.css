@@ -27,9 +27,10 @@ canvas.over-wall { cursor: pointer }
 .walls { display: flex; flex-wrap: wrap; justify-content: center; gap: 0 0.3rem }
 
 .walls button {
-  flex: 0 1 6.8rem;
+  flex: 1 1 5.2rem;
   flex-direction: column;
   gap: 0.15rem;
+  max-width: 6.8rem;
   height: auto;
   padding: 0.25rem 0.3rem 0.4rem;
   border: 0;
@@ -52,6 +53,6 @@ figcaption i { font-weight: 700 }
   .stage { display: flex; flex-direction: column-reverse }
   .hint { position: static; max-width: none; margin: 0.3rem 0; text-align: center }
   .turn { top: 2.5rem; bottom: auto }
-  .walls button { flex-basis: 5.2rem; font-size: 0.85rem }
+  .walls button { flex-grow: 0; font-size: 0.85rem }
   .happening { min-height: 5.6em; font-size: 1rem }
 }

@@ -1,2 +1,8 @@
 canvas { max-width: 24rem; aspect-ratio: 320 / 340; margin: 0 auto 0.4rem; cursor: crosshair }
 .hint { color: var(--faded-ink); font-size: 0.85rem; font-style: italic; text-align: center }
+
+/* In a short window, the note on the coat comes before the caption, so that it stays in sight. */
+@media (max-height: 48rem) {
+  figure { display: contents }
+  figcaption { order: 1; margin-top: 0.5rem }
+}

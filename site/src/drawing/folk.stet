@@ -27,6 +27,7 @@ fn dress(role: Role) -> Dress {
   match role {
     :mason(number) => Dress { number, size: 1.0, tunic: inks.cotton, cap: cloth[number % 2] }
     :child(number) => Dress { number, size: 0.7, tunic: cloth[number % 5], cap: none }
+    :treader(number) => Dress { number, size: 0.58, tunic: inks.cotton, cap: none }
     :neighbor(number) => Dress {
       number,
       size: 1.0,

@@ -15,7 +15,7 @@ pub table Hand | habit: Str {
   rounding     | "rubbing every corner round"
   sweeping     | "working in long, swelling sweeps"
   grounded     | "building up the foot of the wall"
-  reaching     | "saving the most mud for the top"
+  reaching     | "building up the top of the wall"
 }
 
 // The two lists have prime lengths, so a whole name comes round again only after some 500 years.
