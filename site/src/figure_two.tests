@@ -129,3 +129,16 @@ test "a coat that the rains took whole is missing from the slice" {
   tab.click("Newer coat")
   expect says(tab, "#coat") == "The coat of year 20"
 }
+
+test "another wall has its own masons" {
+  tab = open_plate()
+  expect says(tab, "#mason").starts_with("Fanta Sanogo, aged 22,")
+  tab.click("west wall")
+  expect says(tab, "#mason").starts_with("Mamadou Samaké, aged 26,")
+}
+
+test "the scale bar is as long as two centimeters of plaster" {
+  tab = open_plate()
+  expect figure_two.color_at(tab, vec2(8.0, 334.0 - 38.0)).a > 0
+  expect figure_two.color_at(tab, vec2(8.0, 334.0 - 43.0)).a == 0
+}

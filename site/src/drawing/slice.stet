@@ -2,7 +2,7 @@
 import vectors { vec2 }
 import ../rules/chance
 import ../rules/lineage
-import ../rules/people { Bay }
+import ../rules/people { Bay, Person }
 import ../rules/plaster { Coat }
 import ../rules/season { Season }
 import ../rules/town { Spot, Town }
@@ -58,14 +58,19 @@ fn draw_seams(sheet: Press, coats: [Coat], wedge: Wedge) {
   outer = coats.last() else return
   weight = (wedge.units_per_millimeter() * 0.5).clamp(0.25, 0.7)
   sheet.lines(coats.map(coat => wedge.arc(F64(coat.top))), weight)
-  for index, coat in coats {
-    year_beneath = if index == 0 { 0 } else { coats[index - 1].year }
-    if coat.year > year_beneath + 1 {
-      sheet.lines([wedge.arc(F64(coat.base))], 2.6 * weight, ink: inks.indigo)
-    }
+  sheet.lines(gaps_in(coats).map(depth => wedge.arc(F64(depth))), 2.6 * weight, ink: inks.indigo)
+  sheet.outline(wedge.band(0.0, F64(outer.top)), 1.1)
+}
+
+// Returns the depths at which a year is missing.
+fn gaps_in(coats: [Coat]) -> List<Int> {
+  var depths = List<Int>(), year_beneath = 0
+  for coat in coats {
+    if coat.year > year_beneath + 1 { depths.push(coat.base) }
+    year_beneath = coat.year
   }
 
-  sheet.outline(wedge.band(0.0, F64(outer.top)), 1.1)
+  depths
 }
 
 // A dashed line shows how far out the outer coat reached when it was new.
@@ -79,13 +84,10 @@ fn draw_loss(sheet: Press, outer: Coat, wedge: Wedge) {
 
 // Brackets the coats of each mason, and gives the name where there's room.
 fn draw_masons(sheet: Press, coats: [Coat], bay: Bay, seed: Int, wedge: Wedge) {
-  var from = 0, last_name_y = rings.sheet.y
-  for index, coat in coats {
-    mason = people.mason(bay, coat.year)
-    if coats.get(index + 1).map(next => people.mason(bay, next.year)) == mason { continue }
-
+  var last_name_y = rings.sheet.y
+  for mason, (from, to) in depths_by_mason(coats, bay) {
     low = wedge.point(F64(from), half_angle) + vec2(4.0, 0.5)
-    high = wedge.point(F64(coat.top), half_angle) + vec2(3.5, 2.0)
+    high = wedge.point(F64(to), half_angle) + vec2(3.5, 2.0)
     tick = vec2(4.0, 1.5)
     sheet.lines([[low, low + tick, high + tick, high]], 0.7)
     at = low.mix(high, 0.5) + vec2(10.0, 3.0)
@@ -93,9 +95,16 @@ fn draw_masons(sheet: Press, coats: [Coat], bay: Bay, seed: Int, wedge: Wedge) {
       sheet.write(mason.given_name(seed), at, 13.0, align: :left)
       last_name_y = at.y
     }
-
-    from = coat.top
   }
+}
+
+fn depths_by_mason(coats: [Coat], bay: Bay) -> Map<Person, (Int, Int)> {
+  var depths = Map<Person, (Int, Int)>()
+  for coat in coats {
+    depths.get_or_insert(people.mason(bay, coat.year), (coat.base, 0)).1 = coat.top
+  }
+
+  depths
 }
 
 fn draw_scale(sheet: Press, wedge: Wedge) {
