@@ -58,7 +58,9 @@ pub fn Plaster.wash(edit self, amount: Int) {
 
   // Whatever lies under the new surface is just as it was.
   claim @coats.size <= old @coats.size
-  claim every i in 0..@coats.size { @coats[i] == Coat { ..(old @coats)[i], top: @coats[i].top } }
+  claim every i in 0..@coats.size {
+    @coats[i] == Coat { ..(old @coats)[i], top: min((old @coats)[i].top, @depth()) }
+  }
 
   depth = @depth()
   level = max(depth - amount, 0)
