@@ -34,7 +34,7 @@ pub type Season {
   pub readonly work_left: [Work; wall_count] = [work_per_wall; wall_count],
   walk_left: Int = 0,
 }
-  claim @year >= 1 and 0 <= @tick < year_length
+  claim @year >= 1 and 0 <= @tick < year_length and 0 <= @walk_left <= walk_length
   // The work that's left always fits in the time that's left.
   claim @work_left.sum() <= working_time_after(@tick)
   // The town doesn't stand at a finished wall while another one waits.
@@ -46,8 +46,15 @@ fn working_time_after(tick: Int) -> Int {
 
 pub fn Season.new() -> Season { Season {} }
 
+pub spec fn Season.date(self) -> Int { @year * year_length + @tick }
+
 pub fn Season.work_done(self, wall: Wall) -> Int { work_per_wall - @work_left[Int(wall)] }
-pub fn Season.is_finished(self, wall: Wall) -> Bool { @work_left[Int(wall)] == 0 }
+
+pub fn Season.is_finished(self, wall: Wall) -> Bool {
+  claim result == (@work_done(wall) == work_per_wall)
+
+  @work_left[Int(wall)] == 0
+}
 
 pub fn Season.phase(self) -> Phase {
   if @tick < plastering_starts { return :treading }
@@ -69,6 +76,7 @@ pub fn Season.working_on(self) -> Wall? {
 // Sends the town to a wall. If that has had its coat, they promise to begin there next year.
 pub fn Season.call_to(edit self, wall: Wall) {
   claim if @is_finished(wall) { @promised == wall } else { @at == wall }
+  claim if @is_finished(wall) { @at == old @at } else { @promised == old @promised }
   claim @year == old @year and @tick == old @tick and @work_left == old @work_left
 
   if @is_finished(wall) {
@@ -81,7 +89,7 @@ pub fn Season.call_to(edit self, wall: Wall) {
 
 pub fn Season.step(edit self) {
   // The date moves on whatever the state of the work, so the rains are never held back for it.
-  claim @year * year_length + @tick == old @year * year_length + old @tick + 1
+  claim @date() == old @date() + 1
 
   if @tick + 1 == year_length {
     self = Season { year: @year + 1, at: @promised else :south_tower }
@@ -103,6 +111,27 @@ pub fn Season.step(edit self) {
 fn next_unfinished(work_left: [Work; wall_count], from: Wall) -> Wall? {
   ahead = Wall.all.first_where(wall => Int(wall) > Int(from) and work_left[Int(wall)] > 0)
   if ahead is none { Wall.all.first_where(wall => work_left[Int(wall)] > 0) } else { ahead }
+}
+
+// Between calls, the town stays at a wall until it's finished, and touches no other. Once the mud
+// is ready, every tick goes to that wall, apart from one walk to get there.
+pub spec fn sees_the_wall_through(was: Season, now: Season) -> Bool {
+  if now.year != was.year or now.is_finished(was.at) { return true }
+
+  time = max(now.tick, plastering_starts) - max(was.tick, plastering_starts)
+  work = now.work_done(was.at) - was.work_done(was.at)
+  now.at == was.at
+    and work >= time - (walk_length - now.walk_left)
+    and every wall: Wall { wall == was.at or now.work_done(wall) == was.work_done(wall) }
+}
+
+// A promise stands for the rest of its year. In the next, no wall is begun until that one is done.
+pub spec fn keeps_its_promise(was: Season, now: Season) -> Bool {
+  if now.year == was.year { return now.promised == was.promised }
+  first = was.promised else return true
+  if now.year != was.year + 1 or now.is_finished(first) { return true }
+
+  now.at == first and every wall: Wall { wall == first or now.work_done(wall) == 0 }
 }
 
 pub proof fn every_wall_is_finished_before_the_rains(season: Season, wall: Wall) {

@@ -29,7 +29,15 @@ pub fn Town.new(seed: Int, places: [Place]) -> Town {
 }
 
 pub fn Town.call_to(edit self, wall: Wall) {
-  claim identical(@spots, old @spots)
+  // No call is dropped: the town goes to the wall now, or promises to begin there next year.
+  claim if old @season.is_finished(wall) {
+    @season.promised == wall and @season.at == old @season.at
+  } else {
+    @season.at == wall and @season.promised == old @season.promised
+  }
+
+  claim @season.date() == old @season.date() and @season.work_left == old @season.work_left
+  claim identical(@spots, old @spots) and @seed == old @seed
 
   @season.call_to(wall)
 }
@@ -37,7 +45,15 @@ pub fn Town.call_to(edit self, wall: Wall) {
 // The spots are brought up to date only when the weather or the caller needs them to be, so that
 // decades can pass quickly.
 pub fn Town.advance(edit self, ticks: Int) {
-  for _ in 0..ticks {
+  // The calendar never waits, whatever the state of the work.
+  claim @season.date() == old @season.date() + max(ticks, 0)
+  claim season.sees_the_wall_through(old @season, @season)
+  claim season.keeps_its_promise(old @season, @season)
+
+  for passed in 0..ticks {
+    invariant @season.date() == old @season.date() + passed
+    invariant season.keeps_its_promise(old @season, @season)
+    invariant season.sees_the_wall_through(old @season, @season)
     invariant every spot in @spots {
       @season.year - 1 <= spot.plaster.years <= coats_due(@season, spot.place)
         and (@season.tick < season.plastering_deadline or spot.plaster.years == @season.year)
