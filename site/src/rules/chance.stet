@@ -2,6 +2,8 @@
 // generator's, the answers don't depend on the order of the questions, so a town's history is the
 // same whichever wall it does first.
 pub fn roll(seed: Int, first: Int, second: Int = 0) -> F64 {
+  claim 0.0 <= result <= 0.9999999999
+
   F64(stir(stir(stir(0x9e3779b9, seed), first), second)) / 4294967296.0
 }
 

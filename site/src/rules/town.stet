@@ -1,4 +1,5 @@
 // The whole history: the calendar, and the plaster on every spot of the mosque.
+import ./history
 import ./place { Place }
 import ./plaster { Plaster }
 import ./season { Season, Wall }
@@ -19,12 +20,28 @@ pub type Town {
   // Every spot has had one coat in each past year, and has this year's just if a mason has got
   // to it.
   claim every spot in @spots { spot.plaster.years == coats_due(@season, spot.place) }
+  // Every spot holds just what its masons have spread, less what the storms so far have taken.
+  claim every spot in @spots { is_true_to_history(spot, @season, @seed) }
+
+spec fn is_true_to_history(spot: Spot, now: Season, seed: Int) -> Bool {
+  is_coated = spot.plaster.years == now.year
+  storms = if is_coated { weather.storms_by(now.tick) } else { weather.storms_per_year }
+  history.agrees(spot.plaster, seed, spot.place, storms)
+}
+
+spec fn have_same_places(spots: [Spot], others: [Spot]) -> Bool {
+  spots.size == others.size
+    and every i in 0..spots.size { identical(spots[i].place, others[i].place) }
+}
 
 fn coats_due(now: Season, place: Place) -> Int {
   if now.work_done(place.wall) >= place.turn { now.year } else { now.year - 1 }
 }
 
 pub fn Town.new(seed: Int, places: [Place]) -> Town {
+  claim result.seed == seed and result.season == Season() and result.spots.size == places.size
+  claim every i in 0..places.size { identical(result.spots[i].place, places[i]) }
+
   Town { seed, season: Season(), spots: places.map(place => Spot { place }) }
 }
 
@@ -49,25 +66,55 @@ pub fn Town.advance(edit self, ticks: Int) {
   claim @season.date() == old @season.date() + max(ticks, 0)
   claim season.sees_the_wall_through(old @season, @season)
   claim season.keeps_its_promise(old @season, @season)
+  claim have_same_places(@spots, old @spots) and @seed == old @seed
 
   for passed in 0..ticks {
     invariant @season.date() == old @season.date() + passed
     invariant season.keeps_its_promise(old @season, @season)
     invariant season.sees_the_wall_through(old @season, @season)
-    invariant every spot in @spots {
-      @season.year - 1 <= spot.plaster.years <= coats_due(@season, spot.place)
-        and (@season.tick < season.plastering_deadline or spot.plaster.years == @season.year)
-    }
+    invariant have_same_places(@spots, old @spots)
+    invariant every spot in @spots { can_catch_up(spot, @season, @seed) }
 
+    spec was = @season
     @season.step()
-    if @season.tick == season.plastering_deadline { spread_due_coats(edit @spots, @season, @seed) }
-    if weather.storm_at(@season.tick) is some(storm) { rain(edit @spots, storm, @season, @seed) }
+    meet_the_weather(edit @spots, proof_only(was), @season, @seed)
   }
 
   spread_due_coats(edit @spots, @season, @seed)
 }
 
+// The spot is up to date, except that until the deadline it may be owed this year's coat.
+spec fn can_catch_up(spot: Spot, now: Season, seed: Int) -> Bool {
+  is_true_to_history(spot, now, seed)
+    and now.year - 1 <= spot.plaster.years <= coats_due(now, spot.place)
+    and (now.tick < season.plastering_deadline or spot.plaster.years == now.year)
+}
+
+// Does what can't be put off, now that the calendar has moved on by a tick.
+fn meet_the_weather(edit spots: [Spot], was: ProofOnly<Season>, now: Season, seed: Int) {
+  proved require now.date() == was.date() + 1
+  proved require every wall: Wall {
+    now.year > was.year or now.work_done(wall) >= was.work_done(wall)
+  }
+
+  proved require every spot in spots { can_catch_up(spot, was, seed) }
+  claim every spot in spots { can_catch_up(spot, now, seed) }
+  claim have_same_places(spots, old spots)
+
+  if now.tick == season.plastering_deadline {
+    spread_due_coats(edit spots, now, seed)
+  } else if weather.storm_at(now.tick) is some(storm) {
+    rain(edit spots, storm, now, seed)
+  }
+}
+
 fn spread_due_coats(edit spots: [Spot], now: Season, seed: Int) {
+  proved require every spot in spots {
+    is_true_to_history(spot, now, seed)
+      and spot.plaster.years >= now.year - (if now.tick < season.rains_start { 1 } else { 0 })
+  }
+
+  claim every spot in spots { is_true_to_history(spot, now, seed) }
   claim every i in 0..spots.size {
     before = (old spots)[i]
     spots[i].plaster.years
@@ -78,17 +125,35 @@ fn spread_due_coats(edit spots: [Spot], now: Season, seed: Int) {
   claim every i in 0..spots.size { identical(spots[i].place, (old spots)[i].place) }
 
   for index in 0..spots.size {
+    invariant every i in index..spots.size { identical(spots[i], (old spots)[i]) }
+    invariant every spot in spots { is_true_to_history(spot, now, seed) }
+
     if spots[index].plaster.years >= coats_due(now, spots[index].place) { continue }
-    edit spot = spots[index]
-    spot.plaster.spread(spreading.coat_thickness(seed, now.year, spot.place, spot.plaster.depth()))
-    spot.coated_at = now.tick
+    spots[index].coat(now, seed)
   }
+}
+
+fn Spot.coat(edit self, now: Season, seed: Int) {
+  proved require @plaster.years == now.year - 1
+  proved require history.agrees(@plaster, seed, @place, weather.storms_per_year)
+  claim @plaster.years == now.year and identical(@place, old @place)
+  claim history.agrees(@plaster, seed, @place, 0)
+
+  proof history.a_year_begins_where_the_last_ended(seed, @place, now.year)
+  prove @plaster.depth() == history.depth_before(seed, @place, now.year)
+  amount = spreading.coat_thickness(seed, now.year, @place, @plaster.depth())
+  @plaster.spread(amount)
+  prove amount == history.coat_in(seed, @place, now.year)
+  @coated_at = now.tick
 }
 
 fn rain(edit spots: [Spot], storm: Storm, now: Season, seed: Int) {
   // No storm ever finds a spot without this year's coat.
   proved require every spot in spots { spot.plaster.years == now.year }
+  proved require every spot in spots { history.agrees(spot.plaster, seed, spot.place, storm - 1) }
   claim every spot in spots { spot.plaster.years == now.year }
+  claim every spot in spots { history.agrees(spot.plaster, seed, spot.place, storm) }
+  claim have_same_places(spots, old spots)
 
   rains = weather.strength(seed, now.year)
   for edit spot in spots {

@@ -10,7 +10,14 @@ pub type Percent = Int where 0 <= it <= 100
 pub type Strength = Int where 50 <= it <= 300  // An ordinary year's rains have a strength of 100.
 pub type Storm = Int where 1 <= it <= storms_per_year
 
+pub spec fn storms_by(tick: Int) -> Int {
+  ((tick - rains_start) / ticks_between_storms).clamp(0, storms_per_year)
+}
+
 pub fn storm_at(tick: Int) -> Storm? {
+  claim storms_by(tick) == storms_by(tick - 1) + (if result is none { 0 } else { 1 })
+  claim if result is some(storm) { storm == storms_by(tick) and tick > rains_start }
+
   if tick <= rains_start or (tick - rains_start) % ticks_between_storms != 0 { return none }
   Storm.of((tick - rains_start) / ticks_between_storms)
 }

@@ -1,0 +1,61 @@
+// What should be on a spot, worked out year by year from the masons and the weather alone. It knows
+// nothing of ticks, calls or Plaster's methods, and only the claims use it.
+import ./place { Place }
+import ./plaster { Plaster }
+import ./spreading
+import ./weather
+
+// The record is right for a spot that has had `years` coats, and `storms` storms since the last.
+pub spec fn agrees(plaster: Plaster, seed: Int, place: Place, storms: Int) -> Bool {
+  opaque
+
+  year = plaster.years
+  plaster.depth() == depth_during(seed, place, year, storms)
+    and plaster.total_spread == spread_up_to(seed, place, year)
+    and every coat in plaster.coats {
+      coat.spread == coat_in(seed, place, coat.year)
+        and coat.base == depth_before(seed, place, coat.year)
+    }
+}
+
+pub spec fn depth_during(seed: Int, place: Place, year: Int, storms: Int) -> Int {
+  if year < 1 { return 0 }
+  coated = depth_before(seed, place, year) + coat_in(seed, place, year)
+  max(coated - loss_in(seed, place, year) * storms / weather.storms_per_year, 0)
+}
+
+pub spec fn depth_before(seed: Int, place: Place, year: Int) -> Int {
+  if year <= 1 { return 0 }
+  depth = depth_before(seed, place, year - 1)
+  max(depth + coat_over(seed, place, year - 1, depth) - loss_in(seed, place, year - 1), 0)
+}
+
+pub spec fn spread_up_to(seed: Int, place: Place, year: Int) -> Int {
+  if year < 1 { 0 } else { spread_up_to(seed, place, year - 1) + coat_in(seed, place, year) }
+}
+
+pub spec fn coat_in(seed: Int, place: Place, year: Int) -> Int {
+  coat_over(seed, place, year, depth_before(seed, place, year))
+}
+
+// A proof's numbers have no limit, so these two leave out those that no town could hold.
+spec fn coat_over(seed: Int, place: Place, year: Int, depth: Int) -> Int {
+  opaque
+
+  if not (fits(seed) and 1 <= year <= 1 << 56 and fits(depth)) { return 0 }
+  spreading.coat_thickness(seed, year, place, depth)
+}
+
+pub spec fn loss_in(seed: Int, place: Place, year: Int) -> Int {
+  opaque
+
+  if not (fits(seed) and fits(year)) { return 0 }
+  weather.yearly_loss(weather.strength(seed, year), weather.exposure(place.normal))
+}
+
+spec fn fits(number: Int) -> Bool { Int.min_value() <= number <= Int.max_value() }
+
+pub proof fn a_year_begins_where_the_last_ended(seed: Int, place: Place, year: Int) {
+  claim depth_before(seed, place, year)
+    == depth_during(seed, place, year - 1, weather.storms_per_year)
+}
