@@ -160,3 +160,34 @@ fn rain(edit spots: [Spot], storm: Storm, now: Season, seed: Int) {
     spot.plaster.wash(weather.storm_loss(rains, weather.exposure(spot.place.normal), storm))
   }
 }
+
+// These may be one town at two times, or the same town for two visitors.
+spec fn are_one_town(one: Town, other: Town) -> Bool {
+  one.seed == other.seed and have_same_places(one.spots, other.spots)
+}
+
+pub proof fn helping_never_changes_the_amount_of_mud(helped: Town, watched: Town, spot: Int) {
+  require are_one_town(helped, watched) and 0 <= spot < helped.spots.size
+  require helped.season.date() == watched.season.date() and helped.season.phase() == :rains
+
+  spec one = helped.spots[spot].plaster
+  spec other = watched.spots[spot].plaster
+  claim one.total_spread == other.total_spread and one.total_washed == other.total_washed
+}
+
+// Compares what two spots' records really lose, from the eve of the rains to any time during them.
+pub proof fn the_windward_side_loses_most(dry: Town, wet: Town, lee: Int, windward: Int) {
+  require are_one_town(dry, wet) and dry.season.year == wet.season.year
+  require dry.season.tick == season.rains_start <= wet.season.tick
+  require 0 <= lee < dry.spots.size and 0 <= windward < dry.spots.size
+
+  spec less = weather.exposure(dry.spots[lee].place.normal)
+  spec more = weather.exposure(dry.spots[windward].place.normal)
+  spec lee_loss = dry.spots[lee].plaster.depth() - wet.spots[lee].plaster.depth()
+  spec windward_loss = dry.spots[windward].plaster.depth() - wet.spots[windward].plaster.depth()
+  spec is_bare = wet.spots[windward].plaster.depth() == 0
+  spec are_over = wet.season.tick == season.year_length - 1
+  claim if less <= more { lee_loss <= windward_loss or is_bare }
+  claim if are_over and less == 0 and more == 100 { 2 * lee_loss <= windward_loss or is_bare }
+  claim if are_over { lee_loss >= 1 }
+}
