@@ -1,7 +1,7 @@
-import test_tabs { css, wait }
+import test_tabs { BrowserTab, css, wait }
 import vectors { vec2 }
 import ./drawing/flat { Point }
-import ./helpers { figure_two, open_plate, says }
+import ./helpers { figure_two, open_plate, pass_decades, says }
 
 with test_tabs
 
@@ -116,6 +116,73 @@ test "a visitor is remembered only in the coat that they called the town for" {
   expect figure_two.color_at(tab, vec2(76.0, 69.0)).b > 200
   figure_two.point_at(tab, at_depth(125.0, span: 160.0))
   expect says(tab, "#visitor") == ""
+}
+
+// Steps through the slice from its oldest coat, and returns the years whose note names the visitor.
+fn years_credited(tab: BrowserTab) -> List<Text> {
+  var years = List<Text>()
+  while not tab.is_disabled("Older coat") { tab.press_in(css("#slice"), "down") }
+  loop {
+    if says(tab, "#visitor") != "" { years.push(says(tab, "#coat")) }
+    if tab.is_disabled("Newer coat") { return years }
+    tab.press_in(css("#slice"), "up")
+  }
+}
+
+test "touching a finished wall earns no handprint, in its coat or in the one that's promised" {
+  set_time_limit(2m)
+  tab = open_plate()
+  wait(9s)
+  tab.click("south tower")
+  expect says(tab, "#promise").starts_with("The south tower is done for this year.")
+  tab.click("Next year")
+  wait(1s)
+
+  // This is where the test above finds the white of a handprint.
+  expect 60 < figure_two.color_at(tab, vec2(76.0, 69.0)).b < 150
+  tab.click("Next year")
+  wait(1s)
+  expect years_credited(tab).is_empty()
+  expect says(tab, "#coat") == "The coat of year 14"
+}
+
+test "a visitor is remembered only on the wall that they called the town to, and only in that town" {
+  set_time_limit(2m)
+  tab = open_plate()
+  tab.click("Pause")
+  tab.click("north wall")
+  tab.click("Next year")
+  wait(1s)
+  tab.click("south tower")
+  tab.click("Next year")
+  wait(1s)
+  expect years_credited(tab) == ["The coat of year 14"]
+  tab.click("north wall")
+  expect years_credited(tab) == ["The coat of year 13"]
+
+  // This call is still waiting when the town is left behind.
+  tab.click("Let ten years pass")
+  tab.click("south tower")
+  tab.click("Begin again from bare brick")
+  tab.click("Begin")
+  tab.click("Pause")
+  pass_decades(tab, 2)
+  expect years_credited(tab).is_empty()
+  expect says(tab, "#coat") == "The coat of year 20"
+}
+
+test "a touch while the years hurry by counts for the year in which they stop, and no other" {
+  set_time_limit(2m)
+  tab = open_plate()
+  tab.click("Pause")
+  tab.click("Let ten years pass")
+  tab.click("north wall")
+  wait(4s)
+  tab.click("Next year")
+  wait(1s)
+  tab.click("Next year")
+  wait(1s)
+  expect years_credited(tab) == ["The coat of year 23"]
 }
 
 // Amadou's thin coat of year 19 met rains that took 11 mm.

@@ -15,6 +15,11 @@ pub fn open_plate() -> BrowserTab {
   tab
 }
 
+pub fn pass_decades(tab: BrowserTab, count: Int) {
+  for _ in 0..count { tab.click("Let ten years pass") }
+  wait(3500ms * count + 500ms)
+}
+
 // Turns a point in a figure's own units into pixels of its canvas.
 pub fn Figure.pixel(self, tab: BrowserTab, point: Point) -> Point {
   point * (tab.bounding_box(css(@selector)).width / @width)

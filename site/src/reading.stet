@@ -22,8 +22,7 @@ pub live told: Story? = @year.map(
   it => story.tell(it, @spot.plaster, @spot.place.bay, visit.town.seed, visit.town.season.year)
 )
 
-pub live helped_coats =
-  @spot.plaster.coats.filter(coat => visit.helped.has((@spot.place.wall, coat.year)))
+pub live helped_coats = visit.town.helped_coats(@spot)
 
 pub live older: Int? = @spot.plaster.coats.last_where(coat => coat.year < (@year else 0))?.year
 pub live newer: Int? = @spot.plaster.coats.first_where(coat => coat.year > (@year else 0))?.year

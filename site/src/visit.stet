@@ -16,9 +16,6 @@ pub var crowd = Crowd(@town.season)
 pub var sliced_spot = @building.middle_of(:south_tower)
 pub var is_paused = false
 
-// The visitor called the town to these walls in these years, in time for the coat.
-pub var helped = Set<(Wall, Int)>()
-
 var hurrying_to_year: Int? = none
 pub live is_hurrying = @hurrying_to_year is not none
 pub live is_still = @is_paused and not @is_hurrying
@@ -60,7 +57,6 @@ pub fn edition(frame_ms: F64) -> Edition {
 pub fn begin_another_town() {
   @town = Town(Random.below(town_count), @building.places)
   @sliced_spot = @building.middle_of(:south_tower)
-  @helped = Set()
   @is_paused = false
   @waiting_call = none
   stop_hurrying()
@@ -68,19 +64,14 @@ pub fn begin_another_town() {
 
 fn stop_hurrying() {
   @hurrying_to_year = none
-  if @waiting_call.take() is some(wall) { call_town(wall) }
+  if @waiting_call.take() is some(wall) { @town.call_to(wall) }
   @crowd = Crowd(@town.season)
 }
 
 pub fn touch(spot: Int) {
   @sliced_spot = spot
   wall = @building.places[spot].wall
-  if @is_hurrying { @waiting_call = wall } else { call_town(wall) }
-}
-
-fn call_town(wall: Wall) {
-  @town.call_to(wall)
-  if not @town.season.is_finished(wall) { @helped.add((wall, @town.season.year)) }
+  if @is_hurrying { @waiting_call = wall } else { @town.call_to(wall) }
 }
 
 pub fn toggle_pause() {

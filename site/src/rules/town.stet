@@ -1,7 +1,7 @@
 // The whole history: the calendar, and the plaster on every spot of the mosque.
 import ./history
 import ./place { Place }
-import ./plaster { Plaster }
+import ./plaster { Coat, Plaster }
 import ./season { Season, Wall }
 import ./spreading
 import ./weather { Storm }
@@ -16,6 +16,7 @@ pub type Town {
   pub readonly seed: Int,
   pub readonly season: Season,
   pub readonly spots: List<Spot>,
+  helped: Set<(Wall, Int)> = Set(),  // The visitor had a hand in these walls, in these years.
 }
   // Every spot has had one coat in each past year, and has this year's just if a mason has got
   // to it.
@@ -39,6 +40,7 @@ fn coats_due(now: Season, place: Place) -> Int {
 }
 
 pub fn Town.new(seed: Int, places: [Place]) -> Town {
+  claim result.helped.is_empty()
   claim result.seed == seed and result.season == Season() and result.spots.size == places.size
   claim every i in 0..places.size { identical(result.spots[i].place, places[i]) }
 
@@ -53,10 +55,25 @@ pub fn Town.call_to(edit self, wall: Wall) {
     @season.at == wall and @season.promised == old @season.promised
   }
 
+  // The visitor is credited with this wall's coat if there's work left on it, and with no other.
+  claim every credit: (Wall, Int) {
+    is_earned = credit == (wall, @season.year) and not old @season.is_finished(wall)
+    @helped.has(credit) == ((old @helped).has(credit) or is_earned)
+  }
+
   claim @season.date() == old @season.date() and @season.work_left == old @season.work_left
   claim identical(@spots, old @spots) and @seed == old @seed
 
   @season.call_to(wall)
+  if not @season.is_finished(wall) { @helped.add((wall, @season.year)) }
+}
+
+pub fn Town.helped_coats(self, spot: Spot) -> List<Coat> {
+  claim every coat: Coat {
+    result.has(coat) == (spot.plaster.coats.has(coat) and @helped.has((spot.place.wall, coat.year)))
+  }
+
+  spot.plaster.coats.filter(coat => @helped.has((spot.place.wall, coat.year)))
 }
 
 // The spots are brought up to date only when the weather or the caller needs them to be, so that
@@ -67,6 +84,8 @@ pub fn Town.advance(edit self, ticks: Int) {
   claim season.sees_the_wall_through(old @season, @season)
   claim season.keeps_its_promise(old @season, @season)
   claim have_same_places(@spots, old @spots) and @seed == old @seed
+  // Nobody is credited for watching.
+  claim identical(@helped, old @helped)
 
   for passed in 0..ticks {
     invariant @season.date() == old @season.date() + passed
