@@ -1,6 +1,7 @@
-import test_tabs { TestColor, css, wait }
+import test_tabs { BrowserTab, TestColor, css, wait }
 import vectors { vec2 }
-import ./helpers { figure_one, open_plate, says }
+import ./drawing/flat { Point }
+import ./helpers { figure_one, open_plate, pass_decades, says }
 
 with test_tabs
 
@@ -112,4 +113,36 @@ test "the buttons and the arrow keys turn the figure, even during a pause" {
   tab.press_in(css("#mosque"), "right")
   wait(2s)
   expect figure_one.color_at(tab, south_tower_cone).a == 255
+}
+
+// Seen from the east, the tip of the middle tower stands against the sky. By the plan and the
+// camera, it would be here under this much plaster.
+fn tip_under(millimeters: F64) -> Point { vec2(452.0, 116.5 - 0.02325 * millimeters) }
+
+fn turn_to_the_east(tab: BrowserTab) {
+  figure_one.point_at(tab, vec2(480.0, 30.0))
+  tab.pointer_down()
+  figure_one.point_at(tab, vec2(300.0, 30.0))
+  tab.pointer_up()
+  wait(500ms)
+}
+
+test "after fifty years, the wall is drawn as thick as its slice says" {
+  set_time_limit(3m)
+  tab = open_plate()
+  tab.click("Pause")
+  pass_decades(tab, 5)
+  turn_to_the_east(tab)
+  expect figure_one.color_at(tab, tip_under(369.0 - 200.0)).a == 255
+  expect figure_one.color_at(tab, tip_under(369.0)).a > 0
+  expect figure_one.color_at(tab, tip_under(369.0 + 60.0)).a == 0
+
+  figure_one.click(tab, tip_under(369.0 - 20.0))
+  expect says(tab, "#account")
+    == "Of 585 mm spread here, the rains have taken 216, leaving 369 in 60 coats."
+
+  // The red mark is on that surface too. Its radius is as long as 260 mm.
+  wait(500ms)
+  expect figure_one.color_at(tab, tip_under(369.0 + 200.0)).a > 0
+  expect figure_one.color_at(tab, tip_under(369.0 + 320.0)).a == 0
 }

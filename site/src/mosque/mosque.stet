@@ -38,7 +38,12 @@ pub fn surface(spot: Spot) -> Vec3<F64> {
   spot.place.position + spot.place.normal * thickness(spot)
 }
 
-pub fn thickness(spot: Spot) -> F64 { brick_skin + F64(spot.plaster.depth()) / 1000.0 }
+pub fn thickness(spot: Spot) -> F64 {
+  // The building keeps only what the rains have left.
+  claim result == brick_skin + F64(spot.plaster.total_spread - spot.plaster.total_washed) / 1000.0
+
+  brick_skin + F64(spot.plaster.depth()) / 1000.0
+}
 
 pub fn Mosque.new() -> Mosque {
   var mosque = Mosque {}

@@ -1,0 +1,17 @@
+import ../mosque/mosque { Mosque }
+
+test "beams and doors come out at the surface that the rains have left" {
+  whole = Mosque()
+  var spots = Town(1, whole.places).spots.list()
+  for edit spot in spots {
+    spot.plaster.spread(600)
+    spot.plaster.wash(230)
+  }
+
+  for part in whole.parts {
+    for fixture in part.beams + [part.door].filter_map(door => door) {
+      expect (emerges_at(fixture, spots) - fixture.root).dot(fixture.outward).is_near(0.4, 1e-9)
+      expect (spots[fixture.spot].place.position - fixture.root).length() < 1.0
+    }
+  }
+}
