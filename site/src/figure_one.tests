@@ -146,3 +146,21 @@ test "after fifty years, the wall is drawn as thick as its slice says" {
   expect figure_one.color_at(tab, tip_under(369.0 + 200.0)).a > 0
   expect figure_one.color_at(tab, tip_under(369.0 + 320.0)).a == 0
 }
+
+test "a touch finds an old wall out to its last coat and no farther, in a window of any width" {
+  set_time_limit(3m)
+  tab = open_plate()
+  tab.resize(each(1280, 390), 900)
+  tab.click("Pause")
+  pass_decades(tab, 5)
+  turn_to_the_east(tab)
+  figure_one.click(tab, tip_under(369.0 + 60.0))
+  expect tab.count(css(".over-wall")) == 0
+  expect says(tab, "[aria-current=true]") == "south tower"
+
+  figure_one.click(tab, tip_under(369.0 - 20.0))
+  expect tab.count(css(".over-wall")) == 1
+  expect says(tab, "[aria-current=true]") == "middle tower"
+  expect says(tab, "#whereabouts")
+    == "A slice at A, on the middle tower, 15.6 m up and facing the sky."
+}

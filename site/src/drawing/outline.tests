@@ -3,14 +3,60 @@ import vectors { vec2, vec3 }
 import ../rules/season { Wall }
 import ../rules/town { Town }
 
-test "a touch finds the spot that's drawn there, from any side that shows it" {
+fn spots_after(years: Int, building: Mosque) -> List<Spot> {
+  var town = Town(1, building.places)
+  town.advance(years * season.year_length)
+  town.spots
+}
+
+test "a touch finds the spot that's drawn there, from any side that shows it and at any age" {
+  set_time_limit(2m)
   building = Mosque()
-  spots = Town(1, building.places).spots
+  years = each(0, 12, 60)
+  spots = spots_after(years, building)
   for wall in Wall.all {
     middle = building.middle_of(wall)
     for slant in [-0.3, 0.0, 0.3] {
       eye = Camera(camera.bearing_of(plan.side_of(wall).outward()) + slant)
-      expect spot_at(eye.project(mosque.surface(spots[middle])), building, spots, eye) == middle
+      touched = spot_at(eye.project(mosque.surface(spots[middle])), building, spots, eye)
+      if years == 60 and wall == :east {
+        // By now a buttress has grown over that spot, so its corner is what's drawn there.
+        corner = touched.map(spot => building.places[spot].position.xz())
+        expect corner.map(at => (at.x.round_to(1), at.y.round_to(1))) == some((5.9, 4.3))
+      } else {
+        expect touched == middle
+      }
+    }
+  }
+}
+
+// This goes by each facet's distance from the viewer, and knows nothing of the order of painting.
+fn nearest_wall_at(point: Point, building: Mosque, spots: [Spot], eye: Camera) -> Wall? {
+  var found = List<(F64, Wall)>()
+  for part in building.parts {
+    for facet in part.facets {
+      corners = facet.corners.map(corner => mosque.surface(spots[part.first_spot + corner]))
+      if not flat.contains(corners.map(corner => eye.project(corner)), point) { continue }
+      nearness = corners.sum(corner => eye.nearness(corner)) / F64(corners.size)
+      found.push((nearness, spots[part.first_spot].place.wall))
+    }
+  }
+
+  found.max_by(hit => hit.0).map(hit => hit.1)
+}
+
+// In later decades the parts grow into each other, and along such a seam the one that's painted
+// last is what shows, even where it isn't the nearest.
+test "a touch never goes through one wall to another behind it" {
+  set_time_limit(2m)
+  building = Mosque()
+  spots = spots_after(12, building)
+  for step in 0..8 {
+    eye = Camera(0.2 + F64(step) * pi / 4.0)
+    for x in 150..=750 by 25 {
+      point = vec2(F64(x), 400.0)
+      touched = spot_at(point, building, spots, eye).map(spot => building.places[spot].wall)
+      expect touched == nearest_wall_at(point, building, spots, eye)
     }
   }
 }
