@@ -10,6 +10,10 @@ import ./visit { Edition }
 
 var wedge = Wedge.fitting(reading.spot.plaster)
 
+// The browser cuts a click's position to whole pixels, which can move it to the next ring. So a
+// click keeps the coat that the pointer was lifted from.
+var year_lifted_from: Int? = none
+
 fn animate(canvas: HTMLCanvasElement) {
   var sheet = press.for_canvas(canvas) else return
   var last_frame = await Window.next_frame()
@@ -62,7 +66,8 @@ pub view FigureTwo() {
       on.mount={await animate(element)}
       on.pointermove={reading.hover(year_under(event))}
       on.pointerleave={reading.hover(none)}
-      on.click={reading.keep(year_under(event))}
+      on.pointerup={@year_lifted_from = year_under(event)}
+      on.click={reading.keep(@year_lifted_from.take())}
       on.keydown.up.prevent={reading.keep(reading.newer)}
       on.keydown.down.prevent={reading.keep(reading.older)}
     ></canvas>

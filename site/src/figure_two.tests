@@ -209,3 +209,46 @@ test "the scale bar is as long as two centimeters of plaster" {
   expect figure_two.color_at(tab, vec2(8.0, 334.0 - 38.0)).a > 0
   expect figure_two.color_at(tab, vec2(8.0, 334.0 - 43.0)).a == 0
 }
+
+test "a click keeps the very coat that's pointed at, even when the rings are thin" {
+  set_time_limit(3m)
+  tab = open_plate()
+  tab.click("Pause")
+  pass_decades(tab, 3)
+  var pointed_at = Set<Text>()
+  for step in 0..40 {
+    figure_two.point_at(tab, vec2(134.0, 60.0 + 0.45 * F64(step)))
+    coat = says(tab, "#coat")
+    pointed_at.add(coat)
+    tab.pointer_down()
+    tab.pointer_up()
+    expect says(tab, "#coat") == coat
+  }
+
+  expect pointed_at.size >= 3
+}
+
+test "a tap keeps a coat, and a touch that the browser cancels doesn't" {
+  tab = open_plate()
+  finger = figure_two.pixel(tab, at_depth(60.0))
+  tab.finger_down(css("#slice"), finger.x, finger.y)
+  tab.cancel_touch()
+  expect says(tab, "#coat") == "The coat of year 1"
+  tab.finger_down(css("#slice"), finger.x, finger.y)
+  tab.finger_up()
+  wait(500ms)
+  expect says(tab, "#coat") == "The coat of year 6"
+}
+
+test "pointing follows the slice's scale as the wall thickens, in a window of any width" {
+  set_time_limit(2m)
+  tab = open_plate()
+  tab.resize(each(1280, 600), 1600)
+  tab.click("Pause")
+  tab.click("Next year")
+  wait(1s)
+  for (depth, year) in [(4.0, 1), (127.0, 12), (131.0, 13), (138.0, 13)] {
+    figure_two.point_at(tab, at_depth(depth, span: 160.0))
+    expect says(tab, "#coat") == "The coat of year {year}"
+  }
+}
