@@ -29,3 +29,25 @@ test "a coat is measured as it is now" {
 test "the first masons were children before there was a wall to carry for" {
   expect tell(1, plaster_of(20), 0, 0, 20).mason.thread is none
 }
+
+type Amount = Int where 1 <= it <= 30
+
+test "a link always leads to a surviving coat that names the same person" (
+  bay: Bay,
+  seed: u16,
+  rains: [Amount; 40],
+) {
+  var plaster = Plaster()
+  for washed in rains {
+    plaster.spread(20)
+    plaster.wash(washed)
+  }
+
+  stories = plaster.coats.map(coat => tell(coat.year, plaster, bay, seed, 40))
+  for told in stories {
+    expect told.child.thread?.year
+      == stories.first_where(later => later.mason.name == told.child.name)?.year
+    expect told.mason.thread?.year
+      == stories.first_where(earlier => earlier.child.name == told.mason.name)?.year
+  }
+}

@@ -34,7 +34,12 @@ pub fn Plaster.new() -> Plaster { Plaster {} }
 
 pub fn Plaster.depth(self) -> Int { surface_of(@coats) }
 
-pub fn Plaster.coat_of(self, year: Int) -> Coat? { @coats.first_where(coat => coat.year == year) }
+pub fn Plaster.coat_of(self, year: Int) -> Coat? {
+  claim if result is some(found) { @coats.has(found) and found.year == year }
+  claim if result is none { every coat in @coats { coat.year != year } }
+
+  @coats.first_where(coat => coat.year == year)
+}
 
 // Lays the next year's coat over the others.
 pub fn Plaster.spread(edit self, amount: Int) {
@@ -67,4 +72,12 @@ pub fn Plaster.wash(edit self, amount: Int) {
   while @coats.last() is some(outer) and outer.base >= level { _ = @coats.pop() }
   if not @coats.is_empty() { @coats[@coats.size - 1].top = level }
   @total_washed += depth - level
+}
+
+pub proof fn the_coats_add_up_to_the_depth(plaster: Plaster) {
+  claim plaster.depth() == plaster.coats.sum(coat => coat.top - coat.base)
+
+  prove every n in 0..=plaster.coats.size {
+    surface_of(plaster.coats[..n]) == plaster.coats[..n].sum(coat => coat.top - coat.base)
+  }
 }
