@@ -47,3 +47,32 @@ test "a coat moves the surface out by its thickness, and rain moves it back as f
 test "a millimeter of plaster is a millimeter at every spot" {
   expect Mosque().places.all(place => place.normal.length().is_near(1.0, 1e-9))
 }
+
+test "every part that faces the wind loses more on its south half than on its north half" {
+  mosque = Mosque()
+  var town = Town(each(1, 7), mosque.places)
+  town.advance(12 * season.year_length)
+  for part in mosque.parts {
+    spots = town.spots[part.first_spot..part.first_spot + part.spot_count]
+    if spots.is_empty() { continue }
+
+    // The north porch and buttresses have their backs to the hall, so they have no south face.
+    if part.footing.side == :north and part.footing.row == :before_wall { continue }
+    middle = spots.sum(spot => spot.place.position.z) / F64(spots.size)
+    losses = [1.0, -1.0].map(southward => {
+      half = spots.filter(spot => (spot.place.position.z - middle) * southward > 0.001)
+      F64(half.sum(spot => spot.plaster.total_washed)) / F64(half.size)
+    })
+
+    expect losses[0] > losses[1]
+  }
+}
+
+test "a spot's coats are credited to the mason who climbs nearest to it" {
+  for place in Mosque().places {
+    distances = plan.climbs.map(climb => (climb.top - place.position).xz().length())
+    for bay, climb in plan.climbs {
+      expect climb.wall != place.wall or distances[place.bay] <= distances[bay]
+    }
+  }
+}
