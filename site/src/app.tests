@@ -59,6 +59,26 @@ test "a wall that's touched while the years hurry by is where the town is found 
     == "The children tread the mud until it is ready for the north wall."
 }
 
+test "time keeps its pace when frames come faster than ticks" {
+  set_time_limit(2m)
+  tab = open_plate()
+  tab.set_frame_rate(50)
+
+  // The mud is ready three seconds into the year, and half a second has gone already.
+  wait(2200ms)
+  expect says(tab, "#happening").starts_with("The children tread")
+  wait(800ms)
+  expect says(tab, "#happening").starts_with("The masons climb")
+}
+
+test "a touch while the years hurry by isn't lost if Pause stops them" {
+  tab = open_plate()
+  tab.click("Let ten years pass")
+  tab.click("west wall")
+  tab.click("Pause")
+  expect says(tab, "[aria-current=true]") == "west wall"
+}
+
 test "the page fits a phone" {
   tab = open_plate()
   tab.resize(340, 700)

@@ -30,3 +30,34 @@ test "no pit is left untrodden while its children carry baskets" {
     expect treaders.any(child => (child.stance.position - pit).length() < yard.pit_radius)
   }
 }
+
+test "the masons, the children and the line of baskets all follow a call to any wall" {
+  wall = Wall.all[each(0..season.wall_count)]
+  var now = Season(), crowd = Crowd(Season())
+  now.call_to(wall)
+  for _ in 0..250 {
+    now.step()
+    crowd.pass_time(1.0 / 30.0, now)
+  }
+
+  for villager in crowd.villagers {
+    (at, pose) = (villager.stance.position, villager.stance.pose)
+    match villager.role {
+      :mason(bay) => {
+        expect (pose == :plastering) == (plan.climbs[bay].wall == wall)
+        expect (at - plan.climbs[bay].top).xz().length() < 1.0
+      }
+      :child(bay) => {
+        expect (pose is :carrying | :walking) == (plan.climbs[bay].wall == wall)
+        expect pose == :treading or (at - plan.climbs[bay].foot).length() < 12.0
+      }
+      :neighbor(_) => { expect pose == :passing }
+      else => {}
+    }
+  }
+
+  line = crowd.villagers.filter(it => it.role is :neighbor(_)).map(it => it.stance.position)
+  expect yard.pits.any(pit => (line[0] - pit).length() < 2.0 * yard.pit_radius)
+  end = line[line.size - 1]
+  expect plan.climbs.any(climb => climb.wall == wall and (end - climb.foot).length() < 5.0)
+}
