@@ -33,6 +33,7 @@ test "beginning again asks first, and then leaves nothing of the old town" {
 }
 
 test "Pause stops the years as they hurry by" {
+  set_time_limit(2m)
   tab = open_plate()
   tab.click("Let ten years pass")
   wait(1s)
@@ -42,6 +43,7 @@ test "Pause stops the years as they hurry by" {
 }
 
 test "a paused page can be stepped a year at a time" {
+  set_time_limit(2m)
   tab = open_plate()
   tab.click("Pause")
   tab.click("Next year")
@@ -72,6 +74,7 @@ test "time keeps its pace when frames come faster than ticks" {
 }
 
 test "a touch while the years hurry by isn't lost if Pause stops them" {
+  set_time_limit(2m)
   tab = open_plate()
   tab.click("Let ten years pass")
   tab.click("west wall")

@@ -80,6 +80,7 @@ test "the child who carried baskets for an early coat is the mason of a later on
 }
 
 test "a clicked coat is inked red and comes back when the pointer leaves, until the slice moves" {
+  set_time_limit(2m)
   tab = open_plate()
   figure_two.click(tab, at_depth(60.0))
   figure_two.point_at(tab, at_depth(15.0))
@@ -251,4 +252,37 @@ test "pointing follows the slice's scale as the wall thickens, in a window of an
     figure_two.point_at(tab, at_depth(depth, span: 160.0))
     expect says(tab, "#coat") == "The coat of year {year}"
   }
+}
+
+// A hairline may fall on either side of a pixel's edge.
+fn has_ink_near(tab: BrowserTab, point: Point) -> Bool {
+  [-1.0, 0.0, 1.0].any(down => figure_two.color_at(tab, point + vec2(0.0, down)).a > 0)
+}
+
+test "the dashes show where the outer coat reached, and a bracket ends with its mason's last coat" {
+  set_time_limit(2m)
+  tab = open_plate()
+  drawn = Wedge { span: 140.0 }
+
+  // The coat of year 12 went on 12 mm thick, over 120.
+  expect has_ink_near(tab, drawn.point(132.0, 0.01))
+
+  // Fanta's last coat, of year 8, ends at 90 mm, and those beside it at 77 and 100.
+  ticks = [77.0, 90.0, 100.0].map(depth => drawn.point(depth, rings.half_angle) + vec2(4.5, 1.5))
+  expect ticks.map(tick => has_ink_near(tab, tick)) == [false, true, false]
+}
+
+// By year 23, the coat of year 17 lies from 163 to 168 mm, and that of year 20 begins at 171.
+test "a blue seam is drawn where a year was lost, and the arrow lands on the child's first coat" {
+  set_time_limit(2m)
+  tab = open_plate()
+  tab.click("Pause")
+  pass_decades(tab, 1)
+  seams = List.filled_by(20, step => 161 + step).filter(depth => {
+    color = figure_two.color_at(tab, at_depth(F64(depth), span: 200.0))
+    color.b > color.r
+  })
+
+  expect seams == [171]
+  expect has_ink_near(tab, Wedge { span: 200.0 }.point(165.5, -rings.half_angle) - vec2(3.0, 0.0))
 }
