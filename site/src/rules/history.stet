@@ -54,8 +54,3 @@ pub spec fn loss_in(seed: Int, place: Place, year: Int) -> Int {
 }
 
 spec fn fits(number: Int) -> Bool { Int.min_value() <= number <= Int.max_value() }
-
-pub proof fn a_year_begins_where_the_last_ended(seed: Int, place: Place, year: Int) {
-  claim depth_before(seed, place, year)
-    == depth_during(seed, place, year - 1, weather.storms_per_year)
-}

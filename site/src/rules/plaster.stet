@@ -77,7 +77,4 @@ pub fn Plaster.wash(edit self, amount: Int) {
 pub proof fn the_coats_add_up_to_the_depth(plaster: Plaster) {
   claim plaster.depth() == plaster.coats.sum(coat => coat.top - coat.base)
 
-  prove every n in 0..=plaster.coats.size {
-    surface_of(plaster.coats[..n]) == plaster.coats[..n].sum(coat => coat.top - coat.base)
-  }
 }

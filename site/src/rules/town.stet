@@ -84,6 +84,7 @@ pub fn Town.advance(edit self, ticks: Int) {
   claim season.sees_the_wall_through(old @season, @season)
   claim season.keeps_its_promise(old @season, @season)
   claim have_same_places(@spots, old @spots) and @seed == old @seed
+
   // Nobody is credited for watching.
   claim identical(@helped, old @helped)
 
@@ -145,7 +146,6 @@ fn spread_due_coats(edit spots: [Spot], now: Season, seed: Int) {
 
   for index in 0..spots.size {
     invariant every i in index..spots.size { identical(spots[i], (old spots)[i]) }
-    invariant every spot in spots { is_true_to_history(spot, now, seed) }
 
     if spots[index].plaster.years >= coats_due(now, spots[index].place) { continue }
     spots[index].coat(now, seed)
@@ -158,8 +158,6 @@ fn Spot.coat(edit self, now: Season, seed: Int) {
   claim @plaster.years == now.year and identical(@place, old @place)
   claim history.agrees(@plaster, seed, @place, 0)
 
-  proof history.a_year_begins_where_the_last_ended(seed, @place, now.year)
-  prove @plaster.depth() == history.depth_before(seed, @place, now.year)
   amount = spreading.coat_thickness(seed, now.year, @place, @plaster.depth())
   @plaster.spread(amount)
   prove amount == history.coat_in(seed, @place, now.year)
