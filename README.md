@@ -22,46 +22,74 @@ It's written in Stet, whose pages are experimental, and it has been tried only i
 
 ## The rules that it keeps
 
+The proofs reach as far as `Town.call_to` and `Town.advance`, which are the only ways in which the page
+can change a town. That the page calls them with the right wall and the right time, and all that it
+draws, is only tested. The proofs are about calls that return: an overflow or a bad index that isn't
+ruled out is checked at run time, and so the proof of a spot's history assumes that `coat_thickness`
+returns.
+
 **The slice agrees with what was spread and washed away.** Each of the mosque's 5,600 or so spots has
 one record of its coats, and both figures are drawn from it, to scale. The waver in the rings is
 decoration, and is zero down the wedge's middle.
 
-- Proved: a spot's depth is all that was spread less all that was washed away. Its coats lie in the
-  order of their years with no gaps, and none is thicker than it went on. Spreading adds one coat and
-  changes no other. Washing takes just its amount from the outside, stops at the brick, and leaves
-  what's beneath as it was. Calling the town changes no plaster.
-- Only tested: that each year spreads and washes the right amounts wherever the town is called, against
-  a plain model, and that the rings, the pointing and the captions show the record.
+- Proved: a spot's depth is the sum of its coats, and is all that was spread less all that was washed
+  away. Its coats lie in the order of their years with no gaps, and none is thicker than it went on.
+  Spreading adds one coat and changes no other. Washing takes just its amount from the outside, stops
+  at the brick, and leaves what's beneath as it was. Calling the town changes no plaster.
+- Proved: at every moment, however the town was called and time was hurried, a spot's depth, its total
+  and where each surviving coat began and how thick it went on are what a plain year-by-year account
+  gives. The thickness that Figure 1 is built from is what was spread less what was washed away, over
+  a fixed 3 cm.
+- Only tested: the formulas for a mason's coat and for the strength of a year's rains, which that
+  account shares with the code. Also that Figure 1's walls, beams and red mark are drawn at that
+  thickness, and that the rings, seams, brackets, pointing and captions show the record.
 
 **The town finishes every wall before the rains, whether you help or only watch.** Walking between
 walls stops the work only while there's time to spare.
 
-- Proved: wherever and however often the town is called, every wall is finished before the rains, and
-  the calendar never waits for it. No storm finds a spot without that year's coat, and no spot gets two
-  in a year. A call sends the town to a wall that's unfinished.
-- Only tested: that a touch finds the spot that's drawn under it, that a promise to begin somewhere
-  next year is kept, and that the people are where the work is.
+- Proved: wherever and however often the town is called, every wall is finished before the rains. The
+  calendar moves by just the time that it's given, and a call doesn't move it. No storm finds a spot
+  without that year's coat, and no spot gets two in a year. Helping never changes the amount of mud.
+- Proved: every call to an unfinished wall sends the town there. Until the next call it works on that
+  wall alone, losing no more time than one walk. A call to a finished wall is a promise, which replaces
+  any earlier one, and unless the town is called away it finishes that wall first in the next year.
+- Only tested: that a touch finds the spot that's drawn under it, on bare brick and after decades, and
+  that a touch while the years hurry by is answered when they stop. Also the pace of the clock, and
+  that the people are where the work is.
+
+**Your handprint is only in the coats that you called the town for.** A coat here is a whole wall's for
+one year, so a call to a half-done wall counts for all of that wall. A promise earns no handprint.
+
+- Proved: a call to an unfinished wall credits you with that wall's coat of that year, and nothing else
+  credits you: not a call to a finished wall, nor watching. A new town starts with no credits. The
+  coats that are listed as yours at a spot are just its surviving ones that you were credited with.
+- Only tested: that the handprints and the note show that list.
 
 **The rains take most from the windward side,** which is the south.
 
-- Proved: a year's rains are set to take no less from a more exposed spot, and at least twice as much
-  from a fully exposed one as from a sheltered one. They take less where they reach the brick.
-- Only tested: how exposed each direction is, and that the windward side ends up thinner.
+- Proved, of the town's own records: from the start of a year's rains to any moment in them, a more
+  exposed spot loses no less than a more sheltered one. By their end every spot has lost something, and
+  a fully exposed one at least twice as much as a fully sheltered one. A spot that's washed down to the
+  brick may lose less.
+- Only tested: how exposed each direction is, which way the mosque's spots face, and that the windward
+  side ends up thinner.
 
 **The child who carried baskets becomes the mason.**
 
 - Proved: each child becomes the mason of the same stretch of wall within twenty years. Children are 6
   to 15, and masons 22 to 35. A search of a spot's coats for someone's work finds one of theirs if any
   survives, and never someone else's.
-- Only tested: that the page asks about the right people, and its names and sentences.
+- Only tested: that the page asks about the right people, that its links and its arrow lead to that
+  person's earliest surviving coat, and its names and sentences.
 
 That the corners round with the decades is only tested, too. How the plate looks was checked by eye.
 
 ## Where things are
 
-In site/src, rules/ has the plaster, the calendar, the weather and the people, with all of the claims.
-mosque/ has the building's plan and mesh, and drawing/ paints both figures. visit.stet and
-reading.stet hold the state, and app.stet puts the views together.
+In site/src, rules/ has the plaster, the calendar, the weather and the people, with nearly all of the
+claims. Its history.stet is the year-by-year account, which only the proofs use. mosque/ has the
+building's plan and mesh, and drawing/ paints both figures. visit.stet and reading.stet hold the state,
+and app.stet puts the views together.
 
 The page uses Stet's look, icons, dialog and extra/gestures. It leaves out extra/zoomable, since a drag
 has to turn the mosque and not pan it; tooltips, since a layer is no element, and its note has links
