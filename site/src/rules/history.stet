@@ -31,7 +31,11 @@ pub spec fn depth_before(seed: Int, place: Place, year: Int) -> Int {
 }
 
 pub spec fn spread_up_to(seed: Int, place: Place, year: Int) -> Int {
-  if year < 1 { 0 } else { spread_up_to(seed, place, year - 1) + coat_in(seed, place, year) }
+  if year < 1 {
+    0
+  } else {
+    spread_up_to(seed, place, year - 1) + coat_in(seed, place, year)
+  }
 }
 
 pub spec fn coat_in(seed: Int, place: Place, year: Int) -> Int {

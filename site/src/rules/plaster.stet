@@ -36,7 +36,9 @@ pub fn Plaster.depth(self) -> Int { surface_of(@coats) }
 
 pub fn Plaster.coat_of(self, year: Int) -> Coat? {
   claim if result is some(found) { @coats.has(found) and found.year == year }
-  claim if result is none { every coat in @coats { coat.year != year } }
+  claim if result is none {
+    every coat in @coats { coat.year != year }
+  }
 
   @coats.first_where(coat => coat.year == year)
 }
@@ -76,5 +78,4 @@ pub fn Plaster.wash(edit self, amount: Int) {
 
 pub proof fn the_coats_add_up_to_the_depth(plaster: Plaster) {
   claim plaster.depth() == plaster.coats.sum(coat => coat.top - coat.base)
-
 }
