@@ -64,3 +64,17 @@ test "wherever the town is called, each year leaves its coat less its rain" (
       == modeled_pile(seed, spot.place, town.season.year - 1)
   }
 }
+
+test "a town is the same in every way, whether its time passes in leaps or tick by tick" (
+  seed: u16,
+  calls: Calls,
+) {
+  var hurried = small_town(seed), watched = small_town(seed)
+  for (wall, pause) in calls {
+    hurried.call_to(wall)
+    hurried.advance(pause)
+    watched.call_to(wall)
+    for _ in 0..pause { watched.advance(1) }
+    expect hurried == watched
+  }
+}
