@@ -18,8 +18,8 @@ const drying_time = ticks_per_shade * F64(shade_count)
 // Returns the ticks since this year's coat was spread here. Until then it's negative, and counts
 // the work that comes first, so the coat's edge can move smoothly from one spot to the next.
 fn coat_age(spot: Spot, now: Season) -> F64 {
-  if spot.plaster.years == now.year { return F64(now.tick - spot.coated_at) }
-  F64(now.work_done(spot.place.wall) - spot.place.turn)
+  (wall, turn) = (spot.place.wall, spot.place.turn)
+  F64(now.time_since(wall, turn) else (now.work_done(wall) - turn))
 }
 
 // This falls from 1, when the spot gets its coat, to 0.

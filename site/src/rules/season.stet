@@ -33,6 +33,7 @@ pub type Season {
   pub readonly promised: Wall? = none,   // The town will begin here next year.
   pub readonly work_left: [Work; wall_count] = [work_per_wall; wall_count],
   walk_left: Int = 0,
+  worked_at: [[Int; work_per_wall]; wall_count] = [[0; work_per_wall]; wall_count],
 }
   claim @year >= 1 and 0 <= @tick < year_length and 0 <= @walk_left <= walk_length
   // The work that's left always fits in the time that's left.
@@ -49,6 +50,11 @@ pub fn Season.new() -> Season { Season {} }
 pub spec fn Season.date(self) -> Int { @year * year_length + @tick }
 
 pub fn Season.work_done(self, wall: Wall) -> Int { work_per_wall - @work_left[Int(wall)] }
+
+// Returns how many ticks ago this much work had been done on a wall, or none if it hasn't yet.
+pub fn Season.time_since(self, wall: Wall, work: Int) -> Int? {
+  if @work_done(wall) < work { none } else { @tick - @worked_at[Int(wall)][work - 1] }
+}
 
 pub fn Season.is_finished(self, wall: Wall) -> Bool {
   claim result == (@work_done(wall) == work_per_wall)
@@ -101,6 +107,7 @@ pub fn Season.step(edit self) {
   @tick += 1
   if not is_working { return }
 
+  @worked_at[Int(@at)][work_per_wall - @work_left[Int(@at)]] = @tick
   @work_left[Int(@at)] -= 1
   if @work_left[Int(@at)] == 0 and next_unfinished(@work_left, @at) is some(next) {
     @at = next

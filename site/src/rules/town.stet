@@ -6,11 +6,7 @@ import ./season { Season, Wall }
 import ./spreading
 import ./weather { Storm }
 
-pub data Spot {
-  place: Place,
-  plaster: Plaster = Plaster(),
-  coated_at: Int = 0,  // This is the tick at which the latest coat was spread.
-}
+pub data Spot { place: Place, plaster: Plaster = Plaster() }
 
 pub type Town {
   pub readonly seed: Int,
@@ -161,7 +157,6 @@ fn Spot.coat(edit self, now: Season, seed: Int) {
   amount = spreading.coat_thickness(seed, now.year, @place, @plaster.depth())
   @plaster.spread(amount)
   prove amount == history.coat_in(seed, @place, now.year)
-  @coated_at = now.tick
 }
 
 fn rain(edit spots: [Spot], storm: Storm, now: Season, seed: Int) {

@@ -19,8 +19,10 @@ test "a spot is coated on the very tick that its mason gets to it" {
   var town = small_town(1)
   town.advance(90 + 39)
   expect town.spots[2].plaster.coats.is_empty()
+  expect town.season.time_since(:south_tower, 40) is none
   town.advance(1)
-  expect town.spots[2].plaster.coats.size == 1 and town.spots[2].coated_at == 130
+  expect town.spots[2].plaster.coats.size == 1
+  expect town.season.time_since(:south_tower, 40) == 0
 }
 
 test "the windward side loses more, and ends up thinner" (seed: u16) {
