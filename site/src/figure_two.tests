@@ -272,17 +272,28 @@ test "the dashes show where the outer coat reached, and a bracket ends with its 
   expect ticks.map(tick => has_ink_near(tab, tick)) == [false, true, false]
 }
 
+fn is_blue_at(tab: BrowserTab, depth: Int, span: F64) -> Bool {
+  color = figure_two.color_at(tab, at_depth(F64(depth), span: span))
+  color.b > color.r
+}
+
 // By year 23, the coat of year 17 lies from 163 to 168 mm, and that of year 20 begins at 171.
 test "a blue seam is drawn where a year was lost, and the arrow lands on the child's first coat" {
   set_time_limit(2m)
   tab = open_plate()
   tab.click("Pause")
   pass_decades(tab, 1)
-  seams = List.filled_by(20, step => 161 + step).filter(depth => {
-    color = figure_two.color_at(tab, at_depth(F64(depth), span: 200.0))
-    color.b > color.r
-  })
-
+  seams = List.filled_by(20, step => 161 + step).filter(depth => is_blue_at(tab, depth, 200.0))
   expect seams == [171]
   expect has_ink_near(tab, Wedge { span: 200.0 }.point(165.5, -rings.half_angle) - vec2(3.0, 0.0))
+}
+
+test "a lost year has its blue seam at once, before another coat is spread over it" {
+  set_time_limit(2m)
+  tab = open_plate()
+  tab.click("Pause")
+  for _ in 0..7 { tab.click("Next year") }
+  wait(3s)
+  expect says(tab, "#year") == "Year 20" and says(tab, "#account").ends_with("171 in 18 coats.")
+  expect is_blue_at(tab, 171, 180.0)
 }
