@@ -3,7 +3,7 @@ import vectors { vec2 }
 import ../rules/chance
 import ../rules/lineage
 import ../rules/people { Bay, Person }
-import ../rules/plaster { Coat }
+import ../rules/plaster { Coat, Plaster }
 import ../rules/season { Season }
 import ../rules/town { Spot, Town }
 import ../rules/weather
@@ -23,7 +23,7 @@ pub fn draw(sheet: Press, spot: Spot, town: Town, wedge: Wedge, is_hurried: Bool
     sheet.solid([band_of(coat, wedge)], dry_ink(coat.year, town.seed).mixed(inks.wet_mud, wetness))
   }
 
-  draw_seams(sheet, coats, wedge)
+  draw_seams(sheet, spot.plaster, wedge)
   if coats.last() is some(outer) and not is_hurried { draw_loss(sheet, outer, wedge) }
   draw_masons(sheet, coats, spot.place.bay, town.seed, wedge)
   draw_scale(sheet, wedge)
@@ -54,18 +54,19 @@ fn draw_brick(sheet: Press, wedge: Wedge) {
 }
 
 // A blue seam marks where one or more whole coats were washed away.
-fn draw_seams(sheet: Press, coats: [Coat], wedge: Wedge) {
+fn draw_seams(sheet: Press, plaster: Plaster, wedge: Wedge) {
+  coats = plaster.coats
   outer = coats.last() else return
   weight = (wedge.units_per_millimeter() * 0.5).clamp(0.25, 0.7)
   sheet.lines(coats.map(coat => wedge.arc(F64(coat.top))), weight)
-  sheet.lines(gaps_in(coats).map(depth => wedge.arc(F64(depth))), 2.6 * weight, ink: inks.indigo)
+  sheet.lines(gaps_in(plaster).map(depth => wedge.arc(F64(depth))), 2.6 * weight, ink: inks.indigo)
   sheet.outline(wedge.band(0.0, F64(outer.top)), 1.1)
 }
 
 // Returns the depths at which a year is missing.
-fn gaps_in(coats: [Coat]) -> List<Int> {
+fn gaps_in(plaster: Plaster) -> List<Int> {
   var depths = List<Int>(), year_beneath = 0
-  for coat in coats {
+  for coat in plaster.coats {
     if coat.year > year_beneath + 1 { depths.push(coat.base) }
     year_beneath = coat.year
   }
