@@ -55,12 +55,10 @@ fn draw_brick(sheet: Press, wedge: Wedge) {
 
 // A blue seam marks where one or more whole coats were washed away.
 fn draw_seams(sheet: Press, plaster: Plaster, wedge: Wedge) {
-  coats = plaster.coats
-  outer = coats.last() else return
   weight = (wedge.units_per_millimeter() * 0.5).clamp(0.25, 0.7)
-  sheet.lines(coats.map(coat => wedge.arc(F64(coat.top))), weight)
+  sheet.lines(plaster.coats.map(coat => wedge.arc(F64(coat.top))), weight)
+  sheet.outline(wedge.band(0.0, F64(plaster.depth())), 1.1)
   sheet.lines(gaps_in(plaster).map(depth => wedge.arc(F64(depth))), 2.6 * weight, ink: inks.indigo)
-  sheet.outline(wedge.band(0.0, F64(outer.top)), 1.1)
 }
 
 // Returns the depths at which a year is missing.
@@ -71,6 +69,7 @@ fn gaps_in(plaster: Plaster) -> List<Int> {
     year_beneath = coat.year
   }
 
+  if plaster.years > year_beneath { depths.push(plaster.depth()) }
   depths
 }
 
