@@ -1,3 +1,5 @@
+import ./rules/weather
+
 fn plaster_of(years: Int) -> Plaster {
   var plaster = Plaster()
   for _ in 0..years { plaster.spread(10) }
@@ -50,4 +52,12 @@ test "a link always leads to a surviving coat that names the same person" (
     expect told.mason.thread?.year
       == stories.first_where(earlier => earlier.child.name == told.mason.name)?.year
   }
+}
+
+// On a sheltered wall, light rains fall for three storms before they take a millimeter.
+test "a coat that has been rained on and has lost nothing isn't said to be untouched by rain" {
+  var plaster = plaster_of(1)
+  for storm in 1..=3 { plaster.wash(weather.storm_loss(50, 0, storm)) }
+  expect tell(1, plaster, 0, 0, 1).measure
+    == "It went on 10 mm thick, and the rains have taken none of it."
 }
