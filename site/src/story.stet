@@ -29,7 +29,7 @@ pub fn tell(year: Int, plaster: Plaster, bay: Bay, seed: Int, this_year: Int) ->
 fn measure(survivor: Coat?) -> Text {
   coat = survivor else return "The rains have taken all of it from this spot."
   if coat.washed() == 0 {
-    return "It went on {coat.spread} mm thick, and no rain has touched it."
+    return "It went on {coat.spread} mm thick, and the rains have taken none of it."
   }
 
   "It went on {coat.spread} mm thick, and the rains left {coat.left()}."

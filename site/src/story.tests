@@ -22,7 +22,7 @@ test "a coat is measured as it is now" {
   var plaster = plaster_of(3)
   plaster.wash(13)
   expect [1, 2, 3].map(year => tell(year, plaster, 0, 0, 3).measure) == [
-    "It went on 10 mm thick, and no rain has touched it.",
+    "It went on 10 mm thick, and the rains have taken none of it.",
     "It went on 10 mm thick, and the rains left 7.",
     "The rains have taken all of it from this spot.",
   ]
