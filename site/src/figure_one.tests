@@ -10,6 +10,8 @@ const south_tower_cone = vec2(384.0, 203.0)
 const north_tower_cone = vec2(670.0, 159.0)
 const north_tower_face = vec2(690.0, 380.0)
 
+const solid_red = TestColor { r: 178, g: 63, b: 40, a: 255 }
+
 test "a coat goes on dark, stays as it is during a pause, and dries pale" {
   set_time_limit(2m)
   tab = open_plate()
@@ -95,11 +97,23 @@ test "the red mark and the slice both go to the spot that's touched" {
   expect figure_one.color_at(tab, spot).r != 178
   figure_one.click(tab, spot + vec2(3.0, 3.0))
   wait(500ms)
-  expect figure_one.color_at(tab, spot) == TestColor { r: 178, g: 63, b: 40, a: 255 }
+  expect figure_one.color_at(tab, spot) == solid_red
   expect says(tab, "#whereabouts") == "A slice at A, on the north tower, 4.9 m up and facing east."
 
   figure_one.click(tab, vec2(450.0, 30.0))
   expect says(tab, "#whereabouts") == "A slice at A, on the north tower, 4.9 m up and facing east."
+}
+
+test "the red mark goes faint when another tower is turned in front of its spot" {
+  tab = open_plate()
+  north_towers_south_face = vec2(636.0, 386.0)
+  figure_one.click(tab, north_towers_south_face)
+  wait(500ms)
+  expect figure_one.color_at(tab, north_towers_south_face) == solid_red
+
+  drag_right(tab, 311.0)
+  color = figure_one.color_at(tab, vec2(618.0, 340.0))
+  expect color != solid_red and color.g < figure_one.color_at(tab, vec2(618.0, 352.0)).g - 15
 }
 
 test "the buttons and the arrow keys turn the figure, even during a pause" {
@@ -119,10 +133,12 @@ test "the buttons and the arrow keys turn the figure, even during a pause" {
 // camera, it would be here under this much plaster.
 fn tip_under(millimeters: F64) -> Point { vec2(452.0, 116.5 - 0.02325 * millimeters) }
 
-fn turn_to_the_east(tab: BrowserTab) {
+fn turn_to_the_east(tab: BrowserTab) { drag_right(tab, -180.0) }
+
+fn drag_right(tab: BrowserTab, distance: F64) {
   figure_one.point_at(tab, vec2(480.0, 30.0))
   tab.pointer_down()
-  figure_one.point_at(tab, vec2(300.0, 30.0))
+  figure_one.point_at(tab, vec2(480.0 + distance, 30.0))
   tab.pointer_up()
   wait(500ms)
 }
