@@ -6,7 +6,7 @@ import extra/gestures
 import ./captions
 import ./drawing/camera { Camera }
 import ./drawing/labels { Label }
-import ./drawing/outline
+import ./drawing/outline { Picture }
 import ./drawing/press
 import ./drawing/scene
 import ./rules/season { Wall }
@@ -56,7 +56,7 @@ fn pass_time(seconds: F64) {
 
 fn spot_under(event: PointerEvent) -> Int? {
   point = vec2(event.x, event.y) * (camera.sheet.x / event.width)
-  outline.spot_at(point, visit.building, visit.town.spots, Camera(@table.bearing))
+  Picture(visit.building.parts, visit.town.spots, Camera(@table.bearing)).spot_at(point)
 }
 
 fn move_pointer(event: PointerEvent) {

@@ -14,8 +14,14 @@ const tone_count = 12
 const beam_length = 1.05
 const depth_that_hides_creases = 220.0
 
-pub fn draw_part(sheet: Press, part: Part, town: Town, eye: Camera, shows_wet: Bool = true) {
-  seen = Outline(part, town.spots, eye)
+pub fn draw_part(
+  sheet: Press,
+  part: Part,
+  seen: Outline,
+  town: Town,
+  eye: Camera,
+  shows_wet: Bool = true,
+) {
   draw_beams(sheet, part.beams.filter(beam => not eye.faces(beam.outward)), town.spots, eye)
   draw_facets(sheet, part, seen, eye)
   draw_shade(sheet, part, seen, town.spots, eye)

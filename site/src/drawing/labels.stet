@@ -4,11 +4,11 @@ import ../crowd { Crowd, Villager }
 import ../mosque/mosque { Part }
 import ../mosque/plan { Side }
 import ../mosque/yard
-import ../rules/town { Spot }
 import ./building
 import ./camera { Camera }
 import ./flat { Point }
 import ./inks { Ink }
+import ./outline { Picture }
 import ./press { Press }
 
 // Both the figure and its key are made from this. A letter stands `right` and `up` from its
@@ -73,11 +73,11 @@ fn draw_letter(sheet: Press, letter: Str, subject: Point, offset: Point, ink: In
   sheet.write(letter, at, 15.0 * size, ink: ink)
 }
 
-// The mark is faint while its spot faces away.
-pub fn draw_slice_mark(sheet: Press, spot: Spot, eye: Camera) {
-  at = eye.project(mosque.surface(spot))
+// The mark is faint while its spot is out of sight.
+pub fn draw_slice_mark(sheet: Press, spot: Int, picture: Picture) {
+  at = picture.point_of(spot)
   size = enlargement(sheet)
-  sheet.faded(if eye.faces(spot.place.normal) { 1.0 } else { 0.35 }, () => {
+  sheet.faded(if picture.shows(spot) { 1.0 } else { 0.35 }, () => {
     draw_letter(sheet, "A", at, vec2(-22.0, -17.0) * size, inks.madder)
     sheet.solid([flat.oval(at, 6.0 * size, 6.0 * size)], inks.cotton)
     sheet.solid([flat.oval(at, 4.0 * size, 4.0 * size)], inks.madder)

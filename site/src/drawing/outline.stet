@@ -1,6 +1,6 @@
 // The mosque as the camera sees it. Drawing and touching both go by this, so they agree.
 import vectors { Vec3 }
-import ../mosque/mosque { Facet, Mosque, Part }
+import ../mosque/mosque { Facet, Part }
 import ../mosque/plan
 import ../rules/town { Spot }
 import ./camera { Camera }
@@ -30,7 +30,7 @@ pub fn Outline.shape_of(self, facet: Facet) -> Shape {
 }
 
 // Returns the parts' indexes in an order in which each may be painted over those before it.
-pub fn back_to_front(parts: [Part], eye: Camera) -> List<Int> {
+fn back_to_front(parts: [Part], eye: Camera) -> List<Int> {
   keys = parts.map(part => {
     footing = part.footing
     along = footing.along * eye.nearness(footing.side.rightward()).sign()
@@ -52,16 +52,34 @@ pub fn layer(part: Part, eye: Camera) -> Int {
   }
 }
 
-// Returns the spot that's nearest to a point of the figure, on whichever part shows there.
-pub fn spot_at(point: Point, building: Mosque, spots: [Spot], eye: Camera) -> Int? {
-  is_on_roof = flat.contains(roof(eye), point)
-  for index in reverse back_to_front(building.parts, eye) {
-    part = building.parts[index]
-    if is_on_roof and layer(part, eye) <= 0 { return none }
+// The whole mosque from one side, with an outline for each of its parts.
+pub type Picture {
+  parts: [Part],
+  spots: [Spot],
+  eye: Camera,
+  pub readonly outlines: List<Outline>,
+  pub readonly painting_order: List<Int>,
+}
 
-    seen = Outline(part, spots, eye)
+pub fn Picture.new(parts: [Part], spots: [Spot], eye: Camera) -> Picture {
+  outlines = parts.map(part => Outline(part, spots, eye))
+  Picture { parts, spots, eye, outlines, painting_order: back_to_front(parts, eye) }
+}
+
+pub fn Picture.point_of(self, spot: Int) -> Point { @eye.project(mosque.surface(@spots[spot])) }
+
+pub fn Picture.shows(self, spot: Int) -> Bool { @eye.faces(@spots[spot].place.normal) }
+
+// Returns the spot that's nearest to a point of the figure, on whichever part shows there.
+pub fn Picture.spot_at(self, point: Point) -> Int? {
+  is_on_roof = flat.contains(roof(@eye), point)
+  for index in reverse @painting_order {
+    part = @parts[index]
+    if is_on_roof and layer(part, @eye) <= 0 { return none }
+
+    seen = @outlines[index]
     for at, facet in reverse part.facets {
-      if eye.faces(seen.normals[at]) and flat.contains(seen.shape_of(facet), point) {
+      if @eye.faces(seen.normals[at]) and flat.contains(seen.shape_of(facet), point) {
         nearest = try facet.corners.min_by(corner => (seen.points[corner] - point).length())
         return part.first_spot + nearest
       }

@@ -1,5 +1,6 @@
 import math { pi }
 import vectors { vec2, vec3 }
+import ../mosque/mosque { Mosque }
 import ../rules/season { Wall }
 import ../rules/town { Town }
 
@@ -18,7 +19,8 @@ test "a touch finds the spot that's drawn there, from any side that shows it and
     middle = building.middle_of(wall)
     for slant in [-0.3, 0.0, 0.3] {
       eye = Camera(camera.bearing_of(plan.side_of(wall).outward()) + slant)
-      touched = spot_at(eye.project(mosque.surface(spots[middle])), building, spots, eye)
+      picture = Picture(building.parts, spots, eye)
+      touched = picture.spot_at(picture.point_of(middle))
       if years == 60 and wall == :east {
         // By now a buttress has grown over that spot, so its corner is what's drawn there.
         corner = touched.map(spot => building.places[spot].position.xz())
@@ -53,9 +55,10 @@ test "a touch never goes through one wall to another behind it" {
   spots = spots_after(12, building)
   for step in 0..8 {
     eye = Camera(0.2 + F64(step) * pi / 4.0)
+    picture = Picture(building.parts, spots, eye)
     for x in 150..=750 by 25 {
       point = vec2(F64(x), 400.0)
-      touched = spot_at(point, building, spots, eye).map(spot => building.places[spot].wall)
+      touched = picture.spot_at(point).map(spot => building.places[spot].wall)
       expect touched == nearest_wall_at(point, building, spots, eye)
     }
   }
@@ -70,6 +73,23 @@ test "the sky, the ground and the roof aren't walls" {
     vec2(450.0, 540.0),
     eye.project(vec3(0.0, plan.roof_height, 5.0)),
   ] {
-    expect spot_at(point, building, spots, eye) is none
+    expect Picture(building.parts, spots, eye).spot_at(point) is none
+  }
+}
+
+// A spot on a part's contour has that part on only one side, so this tries all round it.
+fn can_be_touched(spot: Int, picture: Picture) -> Bool {
+  flat.oval(picture.point_of(spot), 0.001, 0.001).any(point => picture.spot_at(point) == spot)
+}
+
+test "a spot is said to show just when touching its mark would find it" {
+  set_time_limit(3m)
+  building = Mosque()
+  spots = spots_after(each(12, 70), building)
+  for step in 0..8 {
+    picture = Picture(building.parts, spots, Camera(0.2 + F64(step) * pi / 4.0))
+    for spot in step..spots.size by 37 {
+      expect (step, spot, picture.shows(spot)) == (step, spot, can_be_touched(spot, picture))
+    }
   }
 }

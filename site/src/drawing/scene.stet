@@ -10,7 +10,7 @@ import ./camera { Camera }
 import ./folk
 import ./ground
 import ./labels
-import ./outline
+import ./outline { Picture }
 import ./press { Press }
 import ./sky
 
@@ -28,12 +28,14 @@ pub fn draw(sheet: Press, mosque: Mosque, town: Town, crowd: Crowd, framing: Fra
   ground.draw(sheet, eye)
   draw_yard(sheet, :behind, people, now, eye)
 
-  order = outline.back_to_front(mosque.parts, eye)
+  picture = Picture(mosque.parts, town.spots, eye)
+  order = picture.painting_order
   behind_roof = order.count(index => outline.layer(mosque.parts[index], eye) <= 0)
   for position, index in order {
     part = mosque.parts[index]
     if position == behind_roof { building.draw_roof(sheet, eye) }
-    building.draw_part(sheet, part, town, eye, shows_wet: not framing.is_hurried)
+    seen = picture.outlines[index]
+    building.draw_part(sheet, part, seen, town, eye, shows_wet: not framing.is_hurried)
     if order.get(position + 1).map(next => mosque.parts[next].footing) != part.footing {
       draw_people(sheet, people.filter(it => depth_of(it, eye) == :on_wall(part.footing)), now, eye)
     }
@@ -43,7 +45,7 @@ pub fn draw(sheet: Press, mosque: Mosque, town: Town, crowd: Crowd, framing: Fra
   sky.draw_rain(sheet, now, town.seed, eye)
   labels.draw_fixed(sheet, mosque.parts, eye)
   sheet.faded(1.0 - sky.wetness(now), () => labels.draw_on_people(sheet, crowd, eye))
-  labels.draw_slice_mark(sheet, town.spots[framing.sliced_spot], eye)
+  labels.draw_slice_mark(sheet, framing.sliced_spot, picture)
 }
 
 fn depth_of(villager: Villager, eye: Camera) -> Depth {
