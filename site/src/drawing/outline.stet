@@ -29,6 +29,10 @@ pub fn Outline.shape_of(self, facet: Facet) -> Shape {
   facet.corners.map(corner => @points[corner])
 }
 
+fn Outline.is_beside(self, point: Point) -> Bool {
+  @points.all(it => it.x < point.x) or @points.all(it => it.x > point.x)
+}
+
 // Returns the parts' indexes in an order in which each may be painted over those before it.
 fn back_to_front(parts: [Part], eye: Camera) -> List<Int> {
   keys = parts.map(part => {
@@ -68,25 +72,33 @@ pub fn Picture.new(parts: [Part], spots: [Spot], eye: Camera) -> Picture {
 
 pub fn Picture.point_of(self, spot: Int) -> Point { @eye.project(mosque.surface(@spots[spot])) }
 
-pub fn Picture.shows(self, spot: Int) -> Bool { @eye.faces(@spots[spot].place.normal) }
+pub fn Picture.shows(self, spot: Int) -> Bool { @corners_at(@point_of(spot), spot: spot).has(spot) }
 
 // Returns the spot that's nearest to a point of the figure, on whichever part shows there.
 pub fn Picture.spot_at(self, point: Point) -> Int? {
+  @corners_at(point).min_by(corner => (@point_of(corner) - point).length())
+}
+
+// Returns the spots at the corners of the facet that shows at a point, if any does. Where the point
+// is a `spot`'s own, it counts as inside each facet that meets there.
+fn Picture.corners_at(self, point: Point, spot: Int? = none) -> List<Int> {
   is_on_roof = flat.contains(roof(@eye), point)
   for index in reverse @painting_order {
     part = @parts[index]
-    if is_on_roof and layer(part, @eye) <= 0 { return none }
-
     seen = @outlines[index]
+    if is_on_roof and layer(part, @eye) <= 0 { break }
+    if seen.is_beside(point) { continue }
+
     for at, facet in reverse part.facets {
-      if @eye.faces(seen.normals[at]) and flat.contains(seen.shape_of(facet), point) {
-        nearest = try facet.corners.min_by(corner => (seen.points[corner] - point).length())
-        return part.first_spot + nearest
+      if not @eye.faces(seen.normals[at]) { continue }
+      if facet.corners.any(corner => part.first_spot + corner == spot)
+          or flat.contains(seen.shape_of(facet), point) {
+        return facet.corners.map(corner => part.first_spot + corner)
       }
     }
   }
 
-  none
+  []
 }
 
 pub fn roof(eye: Camera) -> Shape {

@@ -88,8 +88,8 @@ test "a spot is said to show just when touching its mark would find it" {
   spots = spots_after(each(12, 70), building)
   for step in 0..8 {
     picture = Picture(building.parts, spots, Camera(0.2 + F64(step) * pi / 4.0))
-    for spot in step..spots.size by 37 {
-      expect (step, spot, picture.shows(spot)) == (step, spot, can_be_touched(spot, picture))
-    }
+    sample = List.filled_by(spots.size / 37, index => 37 * index + step)
+    showing = sample.filter(spot => picture.shows(spot))
+    expect showing == sample.filter(spot => can_be_touched(spot, picture)) and showing.size > 10
   }
 }
