@@ -93,3 +93,18 @@ test "a spot is said to show just when touching its mark would find it" {
     expect showing == sample.filter(spot => can_be_touched(spot, picture)) and showing.size > 10
   }
 }
+
+test "a touch on the east wall, just beside the south tower, isn't sliced behind the tower" {
+  building = Mosque()
+  spots = spots_after(12, building)
+  picture = Picture(building.parts, spots, Camera(1.05))
+  touched = picture.spot_at(vec2(435.0, 400.0)) else panic("that's a wall")
+  expect building.places[touched].wall == :east and picture.shows(touched)
+}
+
+test "a doorway has no coats to slice" {
+  building = Mosque()
+  spots = spots_after(12, building)
+  doorway = Camera(0.0).project(plan.Side.south.point(0.0, 1.1, 1.0))
+  expect Picture(building.parts, spots, Camera(0.0)).spot_at(doorway) is none
+}
