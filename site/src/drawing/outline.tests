@@ -108,3 +108,26 @@ test "a doorway has no coats to slice" {
   doorway = Camera(0.0).project(plan.Side.south.point(0.0, 1.1, 1.0))
   expect Picture(building.parts, spots, Camera(0.0)).spot_at(doorway) is none
 }
+
+test "every touch on a wall is sliced close by, in mud that shows, on that same wall" {
+  set_time_limit(3m)
+  building = Mosque()
+  spots = spots_after(each(0, 12, 70), building)
+  for step in 0..12 {
+    picture = Picture(building.parts, spots, Camera(0.1 + F64(step) * pi / 6.0))
+    for x in 150..=750 by 13 {
+      for y in 100..=520 by 21 {
+        point = vec2(F64(x), F64(y))
+        painted = picture.corners_at(point).first() else continue
+        touched = picture.spot_at(point) else panic("a wall is painted there")
+        place = building.places[touched]
+        expect picture.shows(touched) and place.wall == building.places[painted].wall
+        expect (picture.point_of(touched) - point).length() < 1.5 * camera.units_per_meter
+
+        at = place.position
+        is_in_a_doorway = at.x.abs() < 0.5 and at.y < 1.9 and at.z.abs() > 11.0
+        expect not is_in_a_doorway
+      }
+    }
+  }
+}
