@@ -133,8 +133,7 @@ fn draw_beams(sheet: Press, beams: [Fixture], spots: [Spot], eye: Camera) {
 
 fn draw_door(sheet: Press, door: Fixture, spots: [Spot], eye: Camera) {
   sill = emerges_at(door, spots)
-  corners = [(-0.5, 0.0), (-0.5, 1.9), (-0.3, 2.3), (0.0, 2.45), (0.3, 2.3), (0.5, 1.9), (0.5, 0.0)]
-  shape = corners.map(((east, up)) => eye.project(sill + vec3(east, up, 0.0)))
+  shape = outline.doorway.map(corner => eye.project(sill + vec3(corner.x, corner.y, 0.0)))
   sheet.color([shape], inks.timber)
   sheet.outline(shape, 0.9)
 }

@@ -1,10 +1,16 @@
 // The mosque as the camera sees it. Drawing and touching both go by this, so they agree.
-import vectors { Vec3 }
-import ../mosque/mosque { Facet, Part }
+import vectors { Vec3, vec2 }
+import ../mosque/mosque { Facet, Fixture, Part }
 import ../mosque/plan
 import ../rules/town { Spot }
 import ./camera { Camera }
 import ./flat { Point, Shape }
+
+// These are meters east of and above the middle of a door's sill.
+pub const doorway: Shape = [
+  vec2(-0.5, 0.0), vec2(-0.5, 1.9), vec2(-0.3, 2.3), vec2(0.0, 2.45), vec2(0.3, 2.3),
+  vec2(0.5, 1.9), vec2(0.5, 0.0),
+]
 
 // There's a point for each of a part's spots, and a normal for each of its facets.
 pub data Outline { points: List<Point>, normals: List<Vec3<F64>> }
@@ -72,11 +78,29 @@ pub fn Picture.new(parts: [Part], spots: [Spot], eye: Camera) -> Picture {
 
 pub fn Picture.point_of(self, spot: Int) -> Point { @eye.project(mosque.surface(@spots[spot])) }
 
-pub fn Picture.shows(self, spot: Int) -> Bool { @corners_at(@point_of(spot), spot: spot).has(spot) }
+pub fn Picture.shows(self, spot: Int) -> Bool {
+  at = @spots[spot].place.position
+  is_in_a_doorway = @parts.any(part => part.door is some(door) and is_inside(door, at))
+  not is_in_a_doorway and @corners_at(@point_of(spot), spot: spot).has(spot)
+}
 
-// Returns the spot that's nearest to a point of the figure, on whichever part shows there.
+// A porch leans back a little from its door's sill.
+fn is_inside(door: Fixture, position: Vec3<F64>) -> Bool {
+  offset = position - door.root
+  offset.z.abs() < 0.2 and flat.contains(doorway, offset.xy())
+}
+
+// Returns the nearest corner of the facet that shows at a point of the figure. If that's hidden, it
+// returns the nearest spot of the same wall that isn't.
 pub fn Picture.spot_at(self, point: Point) -> Int? {
-  @corners_at(point).min_by(corner => (@point_of(corner) - point).length())
+  corner = try @corners_at(point).min_by(spot => (@point_of(spot) - point).length())
+  if @shows(corner) { return corner }
+
+  List
+    .filled_by(@spots.size, spot => spot)
+    .filter(spot => @spots[spot].place.wall == @spots[corner].place.wall)
+    .sorted_by(spot => (@point_of(spot) - point).length())
+    .first_where(spot => @shows(spot))
 }
 
 // Returns the spots at the corners of the facet that shows at a point, if any does. Where the point

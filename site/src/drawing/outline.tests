@@ -102,11 +102,12 @@ test "a touch on the east wall, just beside the south tower, isn't sliced behind
   expect building.places[touched].wall == :east and picture.shows(touched)
 }
 
-test "a doorway has no coats to slice" {
+test "a touch on a door is sliced beside it, since a doorway has no coats" {
   building = Mosque()
   spots = spots_after(12, building)
-  doorway = Camera(0.0).project(plan.Side.south.point(0.0, 1.1, 1.0))
-  expect Picture(building.parts, spots, Camera(0.0)).spot_at(doorway) is none
+  door = Camera(0.0).project(plan.Side.south.point(0.1, 1.1, 1.0))
+  touched = Picture(building.parts, spots, Camera(0.0)).spot_at(door)
+  expect touched.map(spot => building.places[spot].position.x.round_to(1)) == 1.1
 }
 
 test "every touch on a wall is sliced close by, in mud that shows, on that same wall" {
