@@ -1,3 +1,8 @@
+import ./drawing/camera { Camera }
+import ./drawing/outline { Picture }
+import ./mosque/mosque { Mosque }
+import ./rules/town { Town }
+
 fn Turntable.follow_for(edit self, seconds: Int, wall: Wall?) {
   for _ in 0..seconds * 10 { @pass_time(0.1, wall) }
 }
@@ -26,4 +31,20 @@ test "quick nudges add up, and a drag cancels what's left of them" {
   table.drag(-1.0)
   table.follow_for(5, none)
   expect table.bearing.is_near(4.05, 0.002)
+}
+
+fn view_after_choosing(wall: Wall) -> Camera {
+  var table = Turntable()
+  table.show(wall)
+  table.follow_for(10, none)
+  Camera(table.bearing)
+}
+
+test "choosing the east wall doesn't put the mark on the south tower" {
+  building = Mosque()
+  var town = Town(7, building.places)
+  town.advance(12 * season.year_length)
+  picture = Picture(building.parts, town.spots, view_after_choosing(:east))
+  marked = picture.spot_at(picture.point_of(building.middle_of(:east)))
+  expect marked.map(spot => building.places[spot].wall) == :east
 }
