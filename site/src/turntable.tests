@@ -48,3 +48,22 @@ test "choosing the east wall doesn't put the mark on the south tower" {
   marked = picture.spot_at(picture.point_of(building.middle_of(:east)))
   expect marked.map(spot => building.places[spot].wall) == :east
 }
+
+// The walls have all but stopped thickening by then.
+type Age = Int where 0 <= it <= 150
+
+test "a wall that's chosen by name is sliced in plain view, in any town and at any age" (
+  seed: u16,
+  years: Age,
+) {
+  set_time_limit(3m)
+  building = Mosque()
+  var town = Town(seed, building.places)
+  town.advance(years * season.year_length)
+  hidden = Wall.all.filter(wall => {
+    picture = Picture(building.parts, town.spots, view_after_choosing(wall))
+    not picture.shows(building.middle_of(wall))
+  })
+
+  expect hidden == []
+}
