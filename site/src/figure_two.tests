@@ -42,10 +42,10 @@ test "the slice moves to the wall that's chosen" {
   tab = open_plate()
   tab.click("south wall")
   expect says(tab, "#whereabouts")
-    == "A slice at A, on the south wall, 3.7 m up and facing into the wind."
+    == "A slice at A, on the south wall, 3.2 m up and facing into the wind."
   tab.click("north wall")
   expect says(tab, "#whereabouts")
-    == "A slice at A, on the north wall, 3.7 m up and facing away from the wind."
+    == "A slice at A, on the north wall, 3.2 m up and facing away from the wind."
   tab.click("west wall")
   expect says(tab, "#whereabouts") == "A slice at A, on the west wall, 3.7 m up and facing west."
 }

@@ -13,21 +13,13 @@ fn spots_after(years: Int, building: Mosque) -> List<Spot> {
 test "a touch finds the spot that's drawn there, from any side that shows it and at any age" {
   set_time_limit(2m)
   building = Mosque()
-  years = each(0, 12, 60)
-  spots = spots_after(years, building)
+  spots = spots_after(each(0, 12, 60), building)
   for wall in Wall.all {
     middle = building.middle_of(wall)
     for slant in [-0.3, 0.0, 0.3] {
       eye = Camera(camera.bearing_of(plan.side_of(wall).outward()) + slant)
       picture = Picture(building.parts, spots, eye)
-      touched = picture.spot_at(picture.point_of(middle))
-      if years == 60 and wall == :east {
-        // By now a buttress has grown over that spot, so its corner is what's drawn there.
-        corner = touched.map(spot => building.places[spot].position.xz())
-        expect corner.map(at => (at.x.round_to(1), at.y.round_to(1))) == some((5.9, 4.3))
-      } else {
-        expect touched == middle
-      }
+      expect picture.spot_at(picture.point_of(middle)) == middle
     }
   }
 }

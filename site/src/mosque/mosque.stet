@@ -110,10 +110,14 @@ fn Mosque.nearest_spot(self, part: Part, to: Vec3<F64>) -> Int {
 
 // Returns a spot in plain view, for someone who chooses a wall by its name.
 pub fn Mosque.middle_of(self, wall: Wall) -> Int {
-  part =
-    @parts.first_where(it => @places[it.first_spot].wall == wall) else panic("a wall has parts")
-  climb = plan.climbs.first_where(it => it.wall == wall) else panic("a wall has climbs")
-  @nearest_spot(part, climb.footing.side.point(climb.footing.along, 3.0, 3.8))
+  viewpoint = plan.viewpoint(wall)
+  spots = List.filled_by(@places.size, spot => spot).filter(spot => @places[spot].wall == wall)
+
+  // A corner's spots start together, so this measures from a little way out.
+  nearest = spots.min_by(
+    spot => (@places[spot].position + @places[spot].normal * brick_skin - viewpoint).length()
+  )
+  nearest else panic("a wall has spots")
 }
 
 fn place_at(point: Point, wall: Wall) -> Place {

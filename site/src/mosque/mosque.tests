@@ -19,7 +19,11 @@ test "a wall's middle is on that wall, and faces outward" {
   mosque = Mosque()
   for wall in Wall.all {
     place = mosque.places[mosque.middle_of(wall)]
-    expect place.wall == wall and place.normal.dot(plan.side_of(wall).outward()) > 0.99
+
+    // A buttress has spots only at its corners, and the foremost are turned 20 degrees.
+    slant = if wall == :east { 20.0 } else { 0.0 }
+    expect place.wall == wall
+    expect place.normal.dot(plan.side_of(wall).outward()).is_near(slant.to_radians().cos(), 1e-9)
   }
 }
 

@@ -156,6 +156,18 @@ fn pinnacle(below: Block, right: F64, forward: F64, radius: F64) -> Block {
   }
 }
 
+// This is just in front of a part of each wall that no tower or buttress will ever grow to hide.
+// It's a buttress on the east wall, and the porch on the north and the south.
+pub table viewpoint(wall: Wall) -> Vec3<F64> {
+  :south_tower  => Side.east.point(-7.4, 3.0, 3.8)
+  :middle_tower => Side.east.point(0.0, 3.0, 3.8)
+  :north_tower  => Side.east.point(6.4, 3.0, 3.8)
+  :east         => Side.east.point(-2.9, 1.0, 3.8)
+  :north        => Side.north.point(0.0, 1.5, 3.2)
+  :west         => Side.west.point(-6.95, 0.3, 3.8)
+  :south        => Side.south.point(0.0, 1.5, 3.2)
+}
+
 // The line of palm beams that one bay's mason climbs.
 pub data Climb { wall: Wall, footing: Footing, foot: Vec3<F64>, top: Vec3<F64> }
 
