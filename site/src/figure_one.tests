@@ -129,6 +129,23 @@ test "the buttons and the arrow keys turn the figure, even during a pause" {
   expect figure_one.color_at(tab, south_tower_cone).a == 255
 }
 
+test "with Shift, the arrow keys move the slice, and neither turn the figure nor call the town" {
+  tab = open_plate()
+  tab.press_in(css("#mosque"), "shift+up")
+  expect says(tab, "#whereabouts") == "A slice at A, on the south tower, 4.9 m up and facing east."
+  for _ in 0..2 { tab.press("shift+down") }
+  expect says(tab, "#whereabouts") == "A slice at A, on the south tower, 2.9 m up and facing east."
+  for _ in 0..4 { tab.press("shift+left") }
+  expect says(tab, "#whereabouts")
+    == "A slice at A, on the south tower, 2.9 m up and facing into the wind."
+  for _ in 0..12 { tab.press("shift+right") }
+  expect says(tab, "#whereabouts").contains("on the east wall")
+
+  wait(1s)
+  expect figure_one.color_at(tab, north_tower_cone).a == 255
+  expect says(tab, "[aria-current=true]") == "south tower"
+}
+
 // Seen from the east, the tip of the middle tower stands against the sky. By the plan and the
 // camera, it would be here under this much plaster.
 fn tip_under(millimeters: F64) -> Point { vec2(452.0, 116.5 - 0.02325 * millimeters) }
