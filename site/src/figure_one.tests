@@ -2,6 +2,8 @@ import test_tabs { BrowserTab, TestColor, css, wait }
 import vectors { vec2 }
 import ./drawing/flat { Point }
 import ./helpers { figure_one, open_plate, pass_decades, says }
+import ./rules/people
+import ./rules/season { Wall }
 
 with test_tabs
 
@@ -144,6 +146,26 @@ test "with Shift, the arrow keys move the slice, and neither turn the figure nor
   wait(1s)
   expect figure_one.color_at(tab, north_tower_cone).a == 255
   expect says(tab, "[aria-current=true]") == "south tower"
+}
+
+test "every bay's people can be met with the keyboard alone" {
+  set_time_limit(5m)
+  tab = open_plate()
+  tab.press_in("Pause", "enter")
+  var met = Set<Text>()
+  for wall in Wall.all {
+    for key in ["shift+left", "shift+right"] {
+      tab.press_in(wall.title, "enter")
+      if key == "shift+left" { wait(2s) }
+      tab.focus(css("#mosque"))
+      for _ in 0..(if wall == :west { 60 } else { 4 }) {
+        tab.press(key)
+        if says(tab, "#coat") == "The coat of year 1" { met.add(says(tab, "#mason b")) }
+      }
+    }
+  }
+
+  expect met.size == people.bay_count
 }
 
 // Seen from the east, the tip of the middle tower stands against the sky. By the plan and the
