@@ -21,6 +21,9 @@ canvas.over-wall { cursor: pointer }
   pointer-events: none;
 }
 
+#keys { display: none }
+canvas:focus-visible + .hint #keys { display: block }
+
 .turn { position: absolute; bottom: 0.5rem; width: 2.3rem; height: 2.3rem; padding: 0; border-radius: 50% }
 .turn.right { right: 0 }
 

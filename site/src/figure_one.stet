@@ -55,8 +55,8 @@ fn pass_time(seconds: F64) {
 }
 
 fn spot_under(event: PointerEvent) -> Int? {
-  point = vec2(event.x, event.y) * (camera.sheet.x / event.width)
-  Picture(visit.building.parts, visit.town.spots, Camera(@table.bearing)).spot_at(point)
+  picture = Picture(visit.building.parts, visit.town.spots, Camera(@table.bearing))
+  picture.spot_at(vec2(event.x, event.y) * (camera.sheet.x / event.width))
 }
 
 fn move_pointer(event: PointerEvent) {
@@ -80,6 +80,21 @@ fn turn_by_key(event: KeyEvent, direction: F64) {
   @table.nudge(direction * radians_per_nudge * (if event.repeat { 0.08 } else { 1.0 }))
 }
 
+fn move_slice(event: KeyEvent) {
+  direction = match event.key {
+    "ArrowLeft" => vec2(-1.0, 0.0)
+    "ArrowRight" => vec2(1.0, 0.0)
+    "ArrowUp" => vec2(0.0, -1.0)
+    "ArrowDown" => vec2(0.0, 1.0)
+    else => return
+  }
+
+  event.prevent_default()
+  @table.hold()
+  picture = Picture(visit.building.parts, visit.town.spots, Camera(@table.bearing))
+  if picture.spot_beyond(visit.sliced_spot, direction) is some(spot) { visit.slice_at(spot) }
+}
+
 fn choose(wall: Wall) {
   visit.touch(visit.building.middle_of(wall))
   @table.show(wall)
@@ -94,15 +109,20 @@ pub view FigureOne() {
         role="img"
         tabindex="0"
         aria-label="An earthen mosque with three towers. The left and right arrow keys turn it."
+        aria-describedby="keys"
         on.mount={await animate(element)}
         on.pointerdown={if event.button == 0 { @pointers.press(event) }}
         on.pointermove={move_pointer(event)}
         on.pointerup={lift_pointer(event)}
         on.pointercancel={@pointers.cancel(event)}
+        on.keydown={if event.shift { move_slice(event) }}
         on.keydown.left.prevent={turn_by_key(event, 1.0)}
         on.keydown.right.prevent={turn_by_key(event, -1.0)}
       ></canvas>
-      <p class="hint">"Drag to turn it. Touch a wall to call the town there."</p>
+      <p class="hint">
+        "Drag to turn it. Touch a wall to call the town there."
+        <span id="keys">"Shift and the arrow keys move the slice."</span>
+      </p>
       <button class="turn left" aria-label="Turn left" on.click={@table.nudge(radians_per_nudge)}>
         <Icon name={icons.rotate_cw}/>
       </button>

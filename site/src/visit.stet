@@ -68,8 +68,10 @@ fn stop_hurrying() {
   @crowd = Crowd(@town.season)
 }
 
+pub fn slice_at(spot: Int) { @sliced_spot = spot }
+
 pub fn touch(spot: Int) {
-  @sliced_spot = spot
+  slice_at(spot)
   wall = @building.places[spot].wall
   if @is_hurrying { @waiting_call = wall } else { @town.call_to(wall) }
 }

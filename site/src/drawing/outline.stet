@@ -103,6 +103,18 @@ pub fn Picture.spot_at(self, point: Point) -> Int? {
     .first_where(spot => @shows(spot))
 }
 
+// Returns the next spot that shows, within 45 degrees of a direction on the page.
+pub fn Picture.spot_beyond(self, from: Int, direction: Point) -> Int? {
+  var found = List<(F64, Int)>()
+  for spot in 0..@spots.size {
+    offset = @point_of(spot) - @point_of(from)
+    (ahead, aside) = (offset.dot(direction), offset.cross(direction).abs())
+    if aside < ahead { found.push((ahead + aside, spot)) }
+  }
+
+  found.sorted_by(it => it.0).map(it => it.1).first_where(spot => @shows(spot))
+}
+
 // Returns the spots at the corners of the facet that shows at a point, if any does. Where the point
 // is a `spot`'s own, it counts as inside each facet that meets there.
 fn Picture.corners_at(self, point: Point, spot: Int? = none) -> List<Int> {

@@ -124,3 +124,31 @@ test "every touch on a wall is sliced close by, in mud that shows, on that same 
     }
   }
 }
+
+fn arrow_toward(offset: Point) -> Point {
+  if offset.x.abs() > offset.y.abs() {
+    vec2(offset.x.sign(), 0.0)
+  } else {
+    vec2(0.0, offset.y.sign())
+  }
+}
+
+test "the arrow keys lead to any spot that a touch can find, even from a hidden one" {
+  set_time_limit(3m)
+  building = Mosque()
+  spots = spots_after(each(0, 70), building)
+  picture = Picture(building.parts, spots, Camera(each(1.05, 4.0)))
+  var at = building.middle_of(:west)
+  for y in 200..=450 by 125 {
+    for x in 200..=700 by 50 {
+      goal = picture.spot_at(vec2(F64(x), F64(y))) else continue
+      var presses = 0
+      while at != goal {
+        arrow = arrow_toward(picture.point_of(goal) - picture.point_of(at))
+        at = picture.spot_beyond(at, arrow) else panic("the goal is that way")
+        presses += 1
+        expect picture.shows(at) and presses < 100
+      }
+    }
+  }
+}
