@@ -121,15 +121,22 @@ fn next_unfinished(work_left: [Work; wall_count], from: Wall) -> Wall? {
 }
 
 // Between calls, the town stays at a wall until it's finished, and touches no other. Once the mud
-// is ready, every tick goes to that wall, apart from one walk to get there.
+// is ready, every tick goes to that wall, apart from what's left of the walk there.
 pub spec fn sees_the_wall_through(was: Season, now: Season) -> Bool {
   if now.year != was.year or now.is_finished(was.at) { return true }
 
   time = max(now.tick, plastering_starts) - max(was.tick, plastering_starts)
   work = now.work_done(was.at) - was.work_done(was.at)
   now.at == was.at
-    and work >= time - (walk_length - now.walk_left)
+    and work >= time - (was.walk_left - now.walk_left)
     and every wall: Wall { wall == was.at or now.work_done(wall) == was.work_done(wall) }
+}
+
+// The page moves time a frame at a time, so what's true of each frame has to be true of them all.
+pub proof fn many_frames_lose_only_one_walk(called: Season, then: Season, now: Season) {
+  require called.year == then.year == now.year and not then.is_finished(called.at)
+  require sees_the_wall_through(called, then) and sees_the_wall_through(then, now)
+  claim sees_the_wall_through(called, now)
 }
 
 // A promise stands for the rest of its year. In the next, no wall is begun until that one is done.

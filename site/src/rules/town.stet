@@ -51,6 +51,11 @@ pub fn Town.call_to(edit self, wall: Wall) {
     @season.at == wall and @season.promised == old @season.promised
   }
 
+  // Calling the town to where it's already working doesn't hold it up.
+  claim if wall == old @season.at and not old @season.is_finished(wall) {
+    identical(@season, old @season)
+  }
+
   // The visitor is credited with this wall's coat if there's work left on it, and with no other.
   claim every credit: (Wall, Int) {
     is_earned = credit == (wall, @season.year) and not old @season.is_finished(wall)
