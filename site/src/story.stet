@@ -36,13 +36,13 @@ fn measure(survivor: Coat?) -> Text {
 }
 
 fn childhood(mason: Person, plaster: Plaster, seed: Int) -> Thread? {
-  coat = try lineage.first_carried_by(mason, plaster.coats)
+  coat = try lineage.first_carried_by(mason, plaster)
   Thread { words: "As a child, {mason.given_name(seed)} carried baskets for", year: coat.year }
 }
 
 fn later_life(child: Person, plaster: Plaster, seed: Int, this_year: Int) -> Thread {
   name = child.given_name(seed)
-  if lineage.first_spread_by(child, plaster.coats) is some(coat) {
+  if lineage.first_spread_by(child, plaster) is some(coat) {
     return Thread { words: "{name} grew up to spread", year: coat.year }
   }
 

@@ -136,7 +136,7 @@ pub fn mark_coat(sheet: Press, spot: Spot, year: Int, seed: Int, wedge: Wedge) {
   sheet.outline(band_of(coat, wedge), 1.0, ink: inks.madder)
 
   child = people.carrier(spot.place.bay, year)
-  later = lineage.first_spread_by(child, spot.plaster.coats) else return
+  later = lineage.first_spread_by(child, spot.plaster) else return
   (from, to) = (beside(coat, wedge), beside(later, wedge))
   bow = from.mix(to, 0.5) + vec2(-26.0, 9.0)
   curve = List.filled_by(13, step => {
