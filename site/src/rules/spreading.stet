@@ -13,8 +13,10 @@ const fullest_face = 760.0
 const fullest_corner = 520.0
 
 // Returns the thickness in millimeters of the year's coat, over plaster that's `depth` deep.
-pub fn coat_thickness(seed: Int, year: Int, place: Place, depth: Int) -> Int {
+pub fn coat_thickness(seed: Int, year: Size, place: Place, depth: Int) -> Int {
   claim result >= 1
+  claim never panics
+  claim terminates
 
   hand = people.mason(place.bay, year).hand(seed)
   richness = chance.between(0.75, 1.3, seed, -3, year)
