@@ -7,6 +7,8 @@ is imagined, after the yearly replastering at Djenné, in Mali.
 - **Turn it** by dragging, or with the round buttons or the arrow keys. Left alone, it follows the work.
 - **Touch a wall,** or press its name. The town goes to work there, the slice moves to that spot, and
   the coat shows your handprint. If the wall is done for the year, they begin there next year.
+- **Move the slice** with Shift and the arrow keys, which doesn't call the town. Its mark, A, is faint
+  while its spot is out of sight.
 - **Point at a layer** to learn who spread it and which child carried the baskets. Click to keep it,
   or step through the layers with the arrows.
 - **Let ten years pass,** a few times. Otherwise a year takes 80 seconds.
@@ -20,13 +22,27 @@ It's written in Stet, whose pages are experimental, and it has been tried only i
     stet prove
     stet test           # needs Node 22.15 or later, and Chromium
 
+## Questions for the owner
+
+The spec doesn't settle these.
+
+1. **Should a handprint mean that you were there when that very mud went on?** A call to a nearly
+   finished wall now puts one in all of its coat, even where that was already spread, and a promise that
+   the town keeps earns none. They could go only in mud that's spread after your call or for your promise.
+2. **Should a town outlast a reload?** Its decades and your handprints are now lost without a warning.
+   The browser could keep the town's number, the date and your calls.
+3. **Is it enough to paint the mosque a whole part at a time?** Where two have grown together, the one
+   that's painted last shows, and a touch follows it. That isn't the nearest on about 2% of the building
+   in year 13 and 5% in year 73, and on under 1% it's another wall's. Exact seams need a depth for each pixel.
+4. **Should every coat be dry before the rains?** Every wall is finished by then, but the last is still a
+   little dark. The coats could dry faster, or the year could be longer.
+
 ## The rules that it keeps
 
 The proofs reach as far as `Town.call_to` and `Town.advance`, which are the only ways in which the page
 can change a town. That the page calls them with the right wall and the right time, and all that it
 draws, is only tested. The proofs are about calls that return: an overflow or a bad index that isn't
-ruled out is checked at run time, and so the proof of a spot's history assumes that `coat_thickness`
-returns.
+ruled out is checked at run time.
 
 **The slice agrees with what was spread and washed away.** Each of the mosque's 5,600 or so spots has
 one record of its coats, and both figures are drawn from it, to scale. The waver in the rings is
@@ -42,7 +58,8 @@ decoration, and is zero down the wedge's middle.
   a fixed 3 cm.
 - Only tested: the formulas for a mason's coat and for the strength of a year's rains, which that
   account shares with the code. Also that Figure 1's walls, beams and red mark are drawn at that
-  thickness, and that the rings, seams, brackets, pointing and captions show the record.
+  thickness, that a coat dries from the moment that it's spread, and that the rings, seams, brackets,
+  pointing and captions show the record.
 
 **The town finishes every wall before the rains, whether you help or only watch.** Walking between
 walls stops the work only while there's time to spare.
@@ -50,12 +67,14 @@ walls stops the work only while there's time to spare.
 - Proved: wherever and however often the town is called, every wall is finished before the rains. The
   calendar moves by just the time that it's given, and a call doesn't move it. No storm finds a spot
   without that year's coat, and no spot gets two in a year. Helping never changes the amount of mud.
-- Proved: every call to an unfinished wall sends the town there. Until the next call it works on that
-  wall alone, losing no more time than one walk. A call to a finished wall is a promise, which replaces
-  any earlier one, and unless the town is called away it finishes that wall first in the next year.
-- Only tested: that a touch finds the spot that's drawn under it, on bare brick and after decades, and
-  that a touch while the years hurry by is answered when they stop. Also the pace of the clock, and
-  that the people are where the work is.
+- Proved: every call to an unfinished wall sends the town there. Until that wall is done or the town is
+  called to another, it works there alone, losing no more time than one walk. A call to a finished wall
+  is a promise, which replaces any earlier one, and unless the town is called away it finishes that wall
+  first in the next year.
+- Only tested: that a touch finds a spot that shows, on the same wall and within 1.5 m on the page, that
+  the keys can reach such spots too, and that a wall's button chooses one in plain view. Also that the
+  last touch while the years hurry by is answered when they stop, the pace of the clock, and that the
+  people are where the work is.
 
 **Your handprint is only in the coats that you called the town for.** A coat here is a whole wall's for
 one year, so a call to a half-done wall counts for all of that wall. A promise earns no handprint.
@@ -77,10 +96,10 @@ one year, so a call to a half-done wall counts for all of that wall. A promise e
 **The child who carried baskets becomes the mason.**
 
 - Proved: each child becomes the mason of the same stretch of wall within twenty years. Children are 6
-  to 15, and masons 22 to 35. A search of a spot's coats for someone's work finds one of theirs if any
-  survives, and never someone else's.
-- Only tested: that the page asks about the right people, that its links and its arrow lead to that
-  person's earliest surviving coat, and its names and sentences.
+  to 15, and masons 22 to 35. A search of a spot's coats for someone's work finds the earliest of theirs
+  that survives, and never someone else's.
+- Only tested: that the page asks about the right people, that its links and its arrow lead to the coat
+  that was found, and its names and sentences.
 
 That the corners round with the decades is only tested, too. How the plate looks was checked by eye.
 
