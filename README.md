@@ -6,15 +6,13 @@ is imagined, after the yearly replastering at Djenné, in Mali.
 
 - **Turn it** by dragging, or with the round buttons or the arrow keys. Left alone, it follows the work.
 - **Touch a wall,** or press its name. The town goes to work there, the slice moves to that spot, and
-  the coat shows your handprint. If the wall is done for the year, they begin there next year.
+  the coat shows your handprint. If the wall is done for the year, they promise to begin there next
+  year, and that coat shows it.
 - **Move the slice** with Shift and the arrow keys, which doesn't call the town. Its mark, A, is faint
   while its spot is out of sight.
 - **Point at a layer** to learn who spread it and which child carried the baskets. Click to keep it,
   or step through the layers with the arrows.
-- **Let ten years pass,** a few times. Otherwise a year takes 80 seconds.
-
-The page opens in year 13, so that there's something to slice. Each visit gets a random town, and
-nothing is saved, but an address such as `/?town=7` always gives the same one.
+- **Let ten years pass,** a few times. Otherwise a year takes 90 seconds.
 
 It's written in Stet, whose pages are experimental, and it has been tried only in Chromium.
 
@@ -22,20 +20,28 @@ It's written in Stet, whose pages are experimental, and it has been tried only i
     stet prove
     stet test           # needs Node 22.15 or later, and Chromium
 
-## Questions for the owner
+## The kept town
 
-The spec doesn't settle these.
+The browser keeps one town, and the plain address opens it again: its people, its year and day, the work
+on each wall, where the town is, its promise, every coat and handprint, the sliced spot, and whether it was
+paused. No time passes while the page is closed. The foot of the page says whether this town is being kept.
 
-1. **Should a handprint mean that you were there when that very mud went on?** A call to a nearly
-   finished wall now puts one in all of its coat, even where that was already spread, and a promise that
-   the town keeps earns none. They could go only in mud that's spread after your call or for your promise.
-2. **Should a town outlast a reload?** Its decades and your handprints are now lost without a warning.
-   The browser could keep the town's number, the date and your calls.
-3. **Is it enough to paint the mosque a whole part at a time?** Where two have grown together, the one
-   that's painted last shows, and a touch follows it. That isn't the nearest on about 2% of the building
-   in year 13 and 5% in year 73, and on under 1% it's another wall's. Exact seams need a depth for each pixel.
-4. **Should every coat be dry before the rains?** Every wall is finished by then, but the last is still a
-   little dark. The coats could dry faster, or the year could be longer.
+- A running town may come back up to five seconds behind, but with every call that it had answered. A
+  paused one comes back exactly, and a hurrying one somewhere in those years, no longer hurrying.
+- With nothing kept, the page opens a random town in year 13, so that there's something to slice. It does
+  the same, and says so, if what was kept can't be read or makes no sense.
+- "Begin again from bare brick" replaces the kept town once it's confirmed, even while an old town is
+  still coming back.
+- An address such as `/?town=7` always opens that town afresh in year 13, and never reads or changes the
+  kept one.
+- Of several tabs, the one that was last opened or used is kept. An idle tab never overwrites it.
+- If the browser refuses to keep the town, everything else still works.
+
+## Known limits
+
+The mosque is painted a whole part at a time. Where two have grown together, the one that's painted last
+shows, and a touch follows it. That isn't the nearest on about 2% of the building in year 13 and 5% in
+year 73, and on under 1% it's another wall's.
 
 ## The rules that it keeps
 
@@ -76,8 +82,13 @@ walls stops the work only while there's time to spare.
   last touch while the years hurry by is answered when they stop, the pace of the clock, and that the
   people are where the work is.
 
-**Your handprint is only in the coats that you called the town for.** A coat here is a whole wall's for
-one year, so a call to a half-done wall counts for all of that wall. A promise earns no handprint.
+**Every coat is dry before the rains,** however the town was called about. A fresh one looks wet for at
+least eight seconds.
+
+**Your handprint is in every surviving coat that you called the town for or were promised, and in no
+other.** A coat here is a whole wall's for one year, so a call to a half-done wall counts for all of that
+wall. The promise that stands when a year ends earns that wall's next coat, even if the year is hurried
+or the town is called away first. A promise that was replaced earns nothing.
 
 - Proved: a call to an unfinished wall credits you with that wall's coat of that year, and nothing else
   credits you: not a call to a finished wall, nor watching. A new town starts with no credits. The
