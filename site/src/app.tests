@@ -1,5 +1,6 @@
-import test_tabs { css, wait }
-import ./helpers { open_plate, says }
+import test_tabs { BrowserTab, TestColor, becomes_true, css, wait }
+import vectors { vec2 }
+import ./helpers { figure_one, figure_two, open_plate, says }
 
 with test_tabs
 
@@ -80,6 +81,31 @@ test "a touch while the years hurry by isn't lost if Pause stops them" {
   tab.click("west wall")
   tab.click("Pause")
   expect says(tab, "[aria-current=true]") == "west wall"
+}
+
+// In year 13 of town 21, these are the south wall and its newest coat, once it has been chosen.
+fn south_walls_colors(tab: BrowserTab) -> (TestColor, TestColor) {
+  (figure_one.color_at(tab, vec2(520.0, 425.0)), figure_two.color_at(tab, vec2(134.0, 76.0)))
+}
+
+// The wall has this color before it's plastered, and the coat has this one when it's long dry.
+const dry_colors =
+  (TestColor { r: 198, g: 145, b: 82, a: 255 }, TestColor { r: 224, g: 183, b: 118, a: 255 })
+
+fn pause_as_the_rains_begin(tab: BrowserTab) {
+  expect becomes_true(80s, () => says(tab, "#happening").starts_with("The rains"))
+  tab.click("Pause")
+}
+
+test "in a year that's only watched, the last wall is pale in both figures as the rains begin" {
+  set_time_limit(5m)
+  tab = open_plate(address: "/?town=21")
+  pause_as_the_rains_begin(tab)
+  expect says(tab, "#account")
+    == "Of 150 mm spread here, the rains have taken 73, leaving 77 in 11 coats."
+  tab.click("south wall")
+  wait(2s)
+  expect south_walls_colors(tab) == dry_colors
 }
 
 test "the page fits a phone" {

@@ -86,7 +86,7 @@ test "for someone who only watches, every wall is done and then the rains come" 
     == "Every wall has its new coat, and the town rests while it dries."
   expect tab.count(css(`progress[value="180"]`)) == 7
   expect figure_one.color_at(tab, cloud).a == 0
-  wait(10s)
+  wait(20s)
   expect says(tab, "#happening").starts_with("The rains")
   expect figure_one.color_at(tab, cloud).a == 255
 }

@@ -6,11 +6,11 @@ pub data Figure { selector: Text, width: F64 }
 pub const figure_one = Figure { selector: "#mosque", width: 900.0 }
 pub const figure_two = Figure { selector: "#slice", width: 320.0 }
 
-pub fn open_plate() -> BrowserTab {
+pub fn open_plate(address: Str = "/?town=7") -> BrowserTab {
   tab = open_blank_tab()
   tab.resize(1280, 900)
   tab.set_frame_rate(4)
-  tab.visit("/?town=7")
+  tab.visit(address)
   wait(500ms)
   tab
 }

@@ -12,8 +12,8 @@ import ./press { Press }
 import ./sky
 
 const shade_count = 6
-const ticks_per_shade = 65.0
-const drying_time = ticks_per_shade * F64(shade_count)
+const drying_time = F64(season.drying_time)
+const ticks_per_shade = drying_time / F64(shade_count)
 
 // Returns the ticks since this year's coat was spread here. Until then it's negative, and counts
 // the work that comes first, so the coat's edge can move smoothly from one spot to the next.

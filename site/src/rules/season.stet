@@ -18,9 +18,10 @@ pub const wall_count = 7
 pub const ticks_per_second = 30
 pub const plastering_starts = 90
 pub const plastering_deadline = 1920
-pub const rains_start = 2040
-pub const year_length = 2400
+pub const rains_start = 2340
+pub const year_length = 2700
 pub const work_per_wall = 180
+pub const drying_time = 390
 const walk_length = 70
 
 pub type Phase = treading | plastering | drying | rains

@@ -59,5 +59,5 @@ test "no call changes the date" (calls: List<(Wall, Pause)>) {
     ticks += pause
   }
 
-  expect (season.year, season.tick) == (1 + ticks / 2400, ticks % 2400)
+  expect (season.year, season.tick) == (1 + ticks / 2700, ticks % 2700)
 }

@@ -24,5 +24,5 @@ test yearly_loss {
 }
 
 test "each storm breaks once a year" {
-  expect List.filled_by(2400, tick => tick).filter_map(storm_at) == [1, 2, 3, 4]
+  expect List.filled_by(2700, tick => tick).filter_map(storm_at) == [1, 2, 3, 4]
 }
