@@ -1,7 +1,7 @@
 import test_tabs { BrowserTab, css, wait }
 import vectors { vec2 }
 import ./drawing/flat { Point }
-import ./helpers { figure_two, open_plate, pass_decades, says }
+import ./helpers { figure_two, open_plate, pass_decades, says, years_credited }
 
 with test_tabs
 
@@ -119,18 +119,7 @@ test "a visitor is remembered only in the coat that they called the town for" {
   expect says(tab, "#visitor") == ""
 }
 
-// Steps through the slice from its oldest coat, and returns the years whose note names the visitor.
-fn years_credited(tab: BrowserTab) -> List<Text> {
-  var years = List<Text>()
-  while not tab.is_disabled("Older coat") { tab.press_in(css("#slice"), "down") }
-  loop {
-    if says(tab, "#visitor") != "" { years.push(says(tab, "#coat")) }
-    if tab.is_disabled("Newer coat") { return years }
-    tab.press_in(css("#slice"), "up")
-  }
-}
-
-test "touching a finished wall earns no handprint, in its coat or in the one that's promised" {
+test "a promise's handprint is drawn in next year's coat, and not in the one that was finished" {
   set_time_limit(2m)
   tab = open_plate()
   wait(9s)
@@ -143,8 +132,47 @@ test "touching a finished wall earns no handprint, in its coat or in the one tha
   expect 60 < figure_two.color_at(tab, vec2(76.0, 69.0)).b < 150
   tab.click("Next year")
   wait(1s)
-  expect years_credited(tab).is_empty()
+  expect figure_two.color_at(tab, Wedge { span: 160.0 }.point(143.0, -0.12)).b > 200
+  expect years_credited(tab) == ["The coat of year 14"]
   expect says(tab, "#coat") == "The coat of year 14"
+}
+
+// Steps down to a coat from a later one, and returns what the note says of its thickness.
+fn measure_of(tab: BrowserTab, year: Int) -> Text {
+  while says(tab, "#coat") != "The coat of year {year}" { tab.click("Older coat") }
+  says(tab, "#measure")
+}
+
+test "a promise earns the next year's coat and no later one, even when the years are hurried" {
+  set_time_limit(2m)
+  tab = open_plate(address: "/?town=21")
+  wait(12s)
+  tab.click("south tower")
+  pass_decades(tab, 1)
+  expect says(tab, "#year") == "Year 23"
+  expect years_credited(tab) == ["The coat of year 14"]
+  expect measure_of(tab, 14) == "It went on 19 mm thick, and the rains left 15."
+}
+
+test "a promise is kept though the town is called away, and one that was replaced earns nothing" {
+  set_time_limit(3m)
+  tab = open_plate(address: "/?town=21")
+  wait(20s)
+  tab.click("south tower")
+  tab.click("middle tower")
+  tab.click("Next year")
+  wait(1s)
+  expect says(tab, "#happening")
+    == "The children tread the mud until it is ready for the middle tower."
+  tab.click("west wall")
+  pass_decades(tab, 1)
+  expect years_credited(tab) == ["The coat of year 14"]
+  expect measure_of(tab, 14) == "It went on 16 mm thick, and the rains left 12."
+  tab.click("middle tower")
+  expect years_credited(tab) == ["The coat of year 14"]
+  expect measure_of(tab, 14) == "It went on 20 mm thick, and the rains left 16."
+  tab.click("south tower")
+  expect years_credited(tab).is_empty()
 }
 
 test "a visitor is remembered only on the wall that they called the town to, and only in that town" {

@@ -42,3 +42,14 @@ pub fn Figure.click(self, tab: BrowserTab, point: Point) {
 }
 
 pub fn says(tab: BrowserTab, selector: Str) -> Text { tab.texts(css(selector)).join(" | ") }
+
+// Steps through the slice from its oldest coat, and returns the years whose note names the visitor.
+pub fn years_credited(tab: BrowserTab) -> List<Text> {
+  var years = List<Text>()
+  while not tab.is_disabled("Older coat") { tab.press_in(css("#slice"), "down") }
+  loop {
+    if says(tab, "#visitor") != "" { years.push(says(tab, "#coat")) }
+    if tab.is_disabled("Newer coat") { return years }
+    tab.press_in(css("#slice"), "up")
+  }
+}

@@ -86,9 +86,15 @@ pub fn Town.advance(edit self, ticks: Int) {
   claim season.keeps_its_promise(old @season, @season)
   claim have_same_places(@spots, old @spots) and @seed == old @seed
 
-  // Nobody is credited for watching.
-  claim identical(@helped, old @helped)
+  // The promise that stands when the year ends earns that wall's next coat. Watching earns nothing.
+  claim every credit: (Wall, Int) {
+    is_earned = old @season.promised == credit.0
+      and credit.1 == old @season.year + 1
+      and credit.1 <= @season.year
+    @helped.has(credit) == ((old @helped).has(credit) or is_earned)
+  }
 
+  (promised, first_year) = (@season.promised, @season.year)
   for passed in 0..ticks {
     invariant @season.date() == old @season.date() + passed
     invariant season.keeps_its_promise(old @season, @season)
@@ -102,6 +108,7 @@ pub fn Town.advance(edit self, ticks: Int) {
   }
 
   spread_due_coats(edit @spots, @season, @seed)
+  if @season.year > first_year and promised is some(wall) { @helped.add((wall, first_year + 1)) }
 }
 
 // The spot is up to date, except that until the deadline it may be owed this year's coat.
