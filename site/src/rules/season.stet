@@ -1,5 +1,6 @@
 // The town's year. The rains come on a fixed date and wait for nobody, so this file has to see
 // that the work is done by then, wherever a visitor sends the town and however often.
+import json { Json }
 
 // The walls are in the order in which the town goes round them when it's left alone.
 pub table Wall | title: Str {
@@ -27,26 +28,48 @@ const walk_length = 70
 pub type Phase = treading | plastering | drying | rains
 type Work = Int where 0 <= it <= work_per_wall
 
+// The fields have no defaults, so that a kept season that has lost one can't be read.
 pub type Season {
-  pub readonly year: Int = 1,
-  pub readonly tick: Int = 0,
-  pub readonly at: Wall = :south_tower,  // The town is at this wall, or on its way there.
-  pub readonly promised: Wall? = none,   // The town will begin here next year.
-  pub readonly work_left: [Work; wall_count] = [work_per_wall; wall_count],
-  walk_left: Int = 0,
-  worked_at: [[Int; work_per_wall]; wall_count] = [[0; work_per_wall]; wall_count],
+  pub readonly year: Int,
+  pub readonly tick: Int,
+  pub readonly at: Wall,         // The town is at this wall, or on its way there.
+  pub readonly promised: Wall?,  // The town will begin here next year.
+  pub readonly work_left: [Work; wall_count],
+  walk_left: Int,
+  worked_at: [[Int; work_per_wall]; wall_count],
 }
   claim @year >= 1 and 0 <= @tick < year_length and 0 <= @walk_left <= walk_length
   // The work that's left always fits in the time that's left.
   claim @work_left.sum() <= working_time_after(@tick)
   // The town doesn't stand at a finished wall while another one waits.
   claim @work_left[Int(@at)] > 0 or @work_left.sum() == 0
+  // No more has been done than there was time for, and only a finished wall is promised.
+  claim wall_count * work_per_wall - @work_left.sum() <= max(@tick - plastering_starts, 0)
+  claim if @promised is some(wall) { @work_left[Int(wall)] == 0 }
+  // No mud was spread later than today, or after the deadline.
+  claim every times in @worked_at {
+    every time in times { 0 <= time <= min(@tick, plastering_deadline) }
+  }
+
+pub Season is Json
 
 fn working_time_after(tick: Int) -> Int {
   plastering_deadline - tick.clamp(plastering_starts, plastering_deadline)
 }
 
-pub fn Season.new() -> Season { Season {} }
+pub fn Season.new() -> Season { start_of(1, :south_tower) }
+
+fn start_of(year: Int, at: Wall) -> Season {
+  Season {
+    year,
+    tick: 0,
+    at,
+    promised: none,
+    work_left: [work_per_wall; wall_count],
+    walk_left: 0,
+    worked_at: [[0; work_per_wall]; wall_count],
+  }
+}
 
 pub spec fn Season.date(self) -> Int { @year * year_length + @tick }
 
@@ -99,7 +122,7 @@ pub fn Season.step(edit self) {
   claim @date() == old @date() + 1
 
   if @tick + 1 == year_length {
-    self = Season { year: @year + 1, at: @promised else :south_tower }
+    self = start_of(@year + 1, @promised else :south_tower)
     return
   }
 

@@ -1,4 +1,5 @@
 // The whole history: the calendar, and the plaster on every spot of the mosque.
+import json { Json }
 import ./history
 import ./place { Place }
 import ./plaster { Coat, Plaster }
@@ -19,6 +20,13 @@ pub type Town {
   claim every spot in @spots { spot.plaster.years == coats_due(@season, spot.place) }
   // Every spot holds just what its masons have spread, less what the storms so far have taken.
   claim every spot in @spots { is_true_to_history(spot, @season, @seed) }
+  claim every credit in @helped { 1 <= credit.1 <= @season.year }
+
+// All that has to be kept of a town. Its plaster follows from this, and is worked out again.
+pub type Keepsake { pub readonly seed: Int, pub readonly season: Season, helped: Set<(Wall, Int)> }
+  claim every credit in @helped { 1 <= credit.1 <= @season.year }
+
+pub Keepsake is Json
 
 spec fn is_true_to_history(spot: Spot, now: Season, seed: Int) -> Bool {
   is_coated = spot.plaster.years == now.year
@@ -109,6 +117,35 @@ pub fn Town.advance(edit self, ticks: Int) {
 
   spread_due_coats(edit @spots, @season, @seed)
   if @season.year > first_year and promised is some(wall) { @helped.add((wall, first_year + 1)) }
+}
+
+pub fn Town.keepsake(self) -> Keepsake {
+  Keepsake { seed: @seed, season: @season, helped: @helped }
+}
+
+// Takes a new town up to `years` nearer to the one that was kept, so that the page can answer
+// between calls. Returns true once it has become that town.
+pub fn Town.grow_into(edit self, kept: Keepsake, years: Int) -> Bool {
+  require @seed == kept.seed and @season.year <= kept.season.year and @season.tick == 0
+  require years >= 1
+  claim result == (kept.season.year <= old @season.year + years)
+  claim if result {
+    identical(@season, kept.season) and identical(@helped, kept.helped)
+  } else {
+    @season.year == old @season.year + years and @season.tick == 0
+  }
+
+  claim have_same_places(@spots, old @spots) and @seed == old @seed
+
+  @advance(min(years, kept.season.year - @season.year) * season.year_length)
+  if @season.year < kept.season.year { return false }
+
+  // Until the deadline, which spots have this year's coat depends on where the town was called.
+  if kept.season.tick >= season.plastering_deadline { @advance(kept.season.tick) }
+  @season = kept.season
+  @helped = kept.helped
+  spread_due_coats(edit @spots, @season, @seed)
+  true
 }
 
 // The spot is up to date, except that until the deadline it may be owed this year's coat.

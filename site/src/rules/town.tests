@@ -107,3 +107,61 @@ test "handprints are in the surviving coats that were called for or promised, an
       == spot.plaster.coats.filter(coat => earned.has((spot.place.wall, coat.year)))
   }
 }
+
+fn brought_back(town: Town, years_at_a_time: Int) -> Town {
+  kept = json.decode<Keepsake>(json.encode(town.keepsake()))
+  var back = Town(kept.seed, town.spots.map(spot => spot.place))
+  while not back.grow_into(kept, years_at_a_time) {}
+  back
+}
+
+test "a town that's kept and brought back after every step is the same as one that never left" (
+  seed: u16,
+  calls: Calls,
+) {
+  var stayed = small_town(seed), left = small_town(seed)
+  for (wall, pause) in calls {
+    stayed.call_to(wall)
+    left.call_to(wall)
+    left = brought_back(left, 1)
+    expect left == stayed
+    stayed.advance(pause)
+    left.advance(pause)
+    left = brought_back(left, 3)
+    expect left == stayed
+  }
+}
+
+test "a town comes back as it was on every day of the year" {
+  var town = small_town(21)
+  town.advance(season.year_length - 1)
+  for day in 0..=season.year_length {
+    if day % 100 == 0 { town.call_to(Wall.all[day / 100 * 3 % 7]) }
+    expect brought_back(town, 1) == town
+    town.advance(1)
+  }
+}
+
+test "a keepsake that makes no sense can't be read" {
+  var town = small_town(21)
+  town.advance(season.year_length)
+  town.call_to(:south_tower)
+  town.advance(100)
+  text = json.encode(town.keepsake())
+  expect json.try_decode<Keepsake>(text) == town.keepsake()
+
+  (sound, damaged) = each(
+    (`"year":2`, `"year":-5`),
+    (`"year":2,`, ""),
+    (`"tick":100`, `"tick":2700`),
+    (`"tick":100`, `"tick":2400`),  // The rains would find bare walls.
+    (`"at":"south_tower"`, `"at":"roof"`),
+    (`"at":"south_tower"`, `"at":"south_tower","promised":"west"`),
+    ("[170,180,", "[170,0,"),
+    ("[170,180,", "[170,181,"),
+    ("[[91,", "[[101,"),
+    (`"south_tower",2]`, `"south_tower",3]`),
+    (`"south_tower",2]`, `"south_tower",0]`),
+  )
+  expect json.try_decode<Keepsake>(text.replace(sound, damaged)) is none
+}
