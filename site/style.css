@@ -58,6 +58,7 @@ body {
 }
 
 .plate > footer > p { flex: 1 1 20rem; color: var(--faded-ink); font-size: 0.9rem }
+#keeping { display: block }
 .plate > header p { font-style: italic }
 
 h1 {
@@ -67,6 +68,8 @@ h1 {
   text-transform: uppercase;
   text-shadow: 1.5px 1px 0 #cf8f4566;
 }
+
+#lost { grid-column: 1 / -1; margin-bottom: 0.6rem; color: var(--faded-ink); font-style: italic }
 
 .margin { display: flex; flex-direction: column; padding-left: 1.5rem; border-left: 1px solid var(--rule) }
 

@@ -3,13 +3,35 @@ import ./coat_card { CoatCard }
 import ./colophon { Colophon }
 import ./figure_one { FigureOne }
 import ./figure_two { FigureTwo }
+import ./visit
 
 view Page() {
+  // These hear each use of the plate after its own handler has, and so keep whatever that did.
+  <div
+    role="presentation"
+    style.display="contents"
+    on.click={visit.keep_town()}
+    on.pointerup={if event.button == 0 { visit.keep_town() }}
+    on.keyup={if is_for_a_figure(event) { visit.keep_town() }}
+  >
+    <Plate/>
+  </div>
+}
+
+// With Alt, Ctrl or Command, an arrow is meant for the browser.
+fn is_for_a_figure(event: KeyEvent) -> Bool {
+  event.key.starts_with("Arrow") and not (event.alt or event.ctrl or event.meta)
+}
+
+view Plate() {
   <main class="plate light">
     <header>
       <h1>"A New Coat of Mud"</h1>
       <p>"A house of earth lasts for as long as it is cared for."</p>
     </header>
+    if visit.was_town_lost {
+      <p id="lost">"The earlier town couldn’t be brought back, so this is a new one."</p>
+    }
     <div>
       <Calendar/>
       <FigureOne/>

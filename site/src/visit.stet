@@ -1,6 +1,7 @@
 // The town that this visitor is watching, and the passing of its time.
 import router
 import ./crowd { Crowd }
+import ./keeping { Bookmark, Finding }
 import ./mosque/mosque { Mosque }
 import ./rules/season { Wall, ticks_per_second, year_length }
 import ./rules/town { Town }
@@ -9,12 +10,19 @@ import ./rules/town { Town }
 const years_before_arrival = 12
 const hurried_years_per_second = 3
 const town_count = 100_000
+const time_between_saves = 1s
 
 pub live building = Mosque()
+
+// This is what the browser had kept, until that has come back or been given up.
+var found = find_kept_town()
+pub live was_town_lost = @found == :unreadable
+live returning: Bookmark? = if @found is :bookmark(kept) { kept } else { none }
+
 pub var town = town_on_arrival()
 pub var crowd = Crowd(@town.season)
-pub var sliced_spot = @building.middle_of(:south_tower)
-pub var is_paused = false
+pub var sliced_spot = @returning?.sliced_spot else @building.middle_of(:south_tower)
+pub var is_paused = @returning?.is_paused else false
 
 var hurrying_to_year: Int? = none
 pub live is_hurrying = @hurrying_to_year is not none
@@ -32,12 +40,45 @@ pub live busy_wall: Wall? = if @is_hurrying or @town.season.is_finished(@town.se
 // This is the part of a tick that has passed, and that the town hasn't been told of yet.
 var spare_time = 0.0
 
+fn find_kept_town() -> Finding {
+  match keeping.find() {
+    :bookmark(kept) if not (0 <= kept.town.seed < town_count) => :unreadable
+    :bookmark(kept) if not (0 <= kept.sliced_spot < @building.places.size) => :unreadable
+    finding => finding
+  }
+}
+
 // An address such as /?town=7 always gives the same people and the same weather.
 fn town_on_arrival() -> Town {
+  if @returning is some(kept) { return Town(kept.town.seed, @building.places) }
+
   asked = router.query("town")?.to_int()
   var arrived = Town((asked else Random.below(town_count)).floor_mod(town_count), @building.places)
   arrived.advance(years_before_arrival * year_length)
   arrived
+}
+
+task bring_town_back {
+  while @returning is some(kept) {
+    if @town.grow_into(kept.town, years_before_arrival) {
+      @found = :nothing
+      @crowd = Crowd(@town.season)
+    }
+  }
+}
+
+fn bookmark() -> Bookmark {
+  @returning
+    else Bookmark { town: @town.keepsake(), sliced_spot: @sliced_spot, is_paused: @is_paused }
+}
+
+pub fn keep_town() { keeping.keep(bookmark()) }
+
+task keep_up {
+  loop {
+    keep_town()
+    await sleep(time_between_saves)
+  }
 }
 
 // A figure needn't be drawn again until this changes. It includes the clock's `second`, so that a
@@ -55,6 +96,7 @@ pub fn edition(frame_ms: F64) -> Edition {
 }
 
 pub fn begin_another_town() {
+  @found = :nothing
   @town = Town(Random.below(town_count), @building.places)
   @sliced_spot = @building.middle_of(:south_tower)
   @is_paused = false
@@ -66,6 +108,7 @@ fn stop_hurrying() {
   @hurrying_to_year = none
   if @waiting_call.take() is some(wall) { @town.call_to(wall) }
   @crowd = Crowd(@town.season)
+  keep_town()
 }
 
 pub fn slice_at(spot: Int) { @sliced_spot = spot }

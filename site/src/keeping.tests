@@ -1,0 +1,190 @@
+import test_tabs { BrowserTab, becomes_true, css, open_blank_tab, wait }
+import vectors { vec2 }
+import ./helpers { figure_one, open_plate, pass_decades, says, years_credited }
+
+with test_tabs
+
+const is_kept = "This browser is keeping this town for your next visit."
+const was_lost = "The earlier town couldn’t be brought back, so this is a new one."
+
+fn reload(tab: BrowserTab) {
+  tab.reload()
+  expect becomes_true(1s, () => says(tab, "#year") != "")
+}
+
+fn kept_text(tab: BrowserTab) -> Text { tab.stored(:local, "town") else panic("nothing is kept") }
+fn kept_bookmark(tab: BrowserTab) -> Bookmark { json.decode<Bookmark>(kept_text(tab)) }
+
+// All that the page says, with the day of the year and the work on each wall.
+fn showing(tab: BrowserTab) -> (Text, Text?, List<Text?>) {
+  work =
+    List.filled_by(7, at => tab.attribute(css(".walls > :nth-child({at + 1}) progress"), "value"))
+  (tab.screen(), tab.attribute(css(".today"), "style"), work)
+}
+
+fn begin_again(tab: BrowserTab) {
+  tab.click("Begin again from bare brick")
+  tab.click("Begin")
+}
+
+test "a paused town comes back exactly, and goes on as it would have" {
+  set_time_limit(5m)
+  tab = open_plate(address: "/")
+  expect (says(tab, "#year"), says(tab, "#keeping"), says(tab, "#lost")) == ("Year 13", is_kept, "")
+  tab.click("west wall")
+  pass_decades(tab, 2)
+  wait(12s)
+  tab.click("south tower")
+  tab.click("Pause")
+  (before, text) = (showing(tab), kept_text(tab))
+  pass_decades(tab, 1)
+  never_left = (showing(tab), kept_bookmark(tab))
+
+  tab.store(:local, "town", text)
+  reload(tab)
+  wait(2s)
+  expect (says(tab, "#year"), says(tab, "#paused")) == ("Year 33", "(Paused.)")
+  expect says(tab, "#promise").starts_with("The south tower is done for this year.")
+  expect showing(tab) == before
+  pass_decades(tab, 1)
+  expect (showing(tab), kept_bookmark(tab)) == never_left
+  expect years_credited(tab) == ["The coat of year 34"]
+  tab.click("west wall")
+  expect years_credited(tab) == ["The coat of year 13"]
+}
+
+test "a running town comes back close to where it was, still wet, and no time passes meanwhile" {
+  set_time_limit(2m)
+  tab = open_plate(address: "/")
+  wait(10s)
+  tab.close()
+  wait(24h)
+  back = open_plate(address: "/")
+  expect (says(back, "#year"), says(back, "#paused")) == ("Year 13", "")
+  expect says(back, "#happening") == "The town takes its baskets to the middle tower."
+  expect figure_one.color_at(back, vec2(384.0, 203.0)).r < 130
+}
+
+test "a touch or a key is kept at once" {
+  set_time_limit(2m)
+  tab = open_plate(address: "/")
+  figure_one.click(tab, vec2(703.0, 347.0))
+  reload(tab)
+  expect says(tab, "[aria-current=true]") == "north tower"
+  expect says(tab, "#whereabouts") == "A slice at A, on the north tower, 4.9 m up and facing east."
+  tab.press_in(css("#mosque"), "shift+down")
+  reload(tab)
+  expect says(tab, "#whereabouts") == "A slice at A, on the north tower, 3.9 m up and facing east."
+  tab.press_in("west wall", "enter")
+  reload(tab)
+  expect says(tab, "[aria-current=true]") == "west wall"
+}
+
+test "after a reload amid hurried years, the town is in one of them and no longer hurries" {
+  set_time_limit(2m)
+  tab = open_plate(address: "/")
+  tab.click("Let ten years pass")
+  wait(2s)
+  reload(tab)
+  year = says(tab, "#year")
+  expect ["Year 16", "Year 17", "Year 18", "Year 19"].has(year)
+  wait(3s)
+  expect says(tab, "#year") == year
+}
+
+test "a call that waited for the hurried years is kept as soon as it's answered" {
+  set_time_limit(2m)
+  tab = open_plate(address: "/")
+  wait(500ms)
+  tab.click("Next year")
+  tab.click("north wall")
+  expect becomes_true(1s, () => says(tab, "[aria-current=true]") == "north wall")
+  reload(tab)
+  expect (says(tab, "#year"), says(tab, "[aria-current=true]")) == ("Year 14", "north wall")
+}
+
+test "a numbered town neither reads nor changes the kept one" {
+  set_time_limit(3m)
+  tab = open_plate(address: "/")
+  tab.click("Pause")
+  pass_decades(tab, 2)
+  (before, text) = (showing(tab), kept_text(tab))
+
+  tab.visit("/?town=21")
+  expect says(tab, "#year") == "Year 13"
+  expect says(tab, "#account")
+    == "Of 137 mm spread here, the rains have taken 73, leaving 64 in 10 coats."
+  expect says(tab, "#keeping")
+    == "This town isn’t kept, since the address asks for a town by number."
+  pass_decades(tab, 1)
+  begin_again(tab)
+  wait(2s)
+  expect kept_text(tab) == text
+
+  tab.visit("/")
+  wait(500ms)
+  expect says(tab, "#year") == "Year 33" and showing(tab) == before
+}
+
+test "beginning again replaces the kept town, but only once it's confirmed" {
+  set_time_limit(3m)
+  tab = open_plate(address: "/")
+  tab.click("south tower")
+  wait(9s)
+  tab.click("south tower")
+  tab.click("Begin again from bare brick")
+  tab.click("Cancel")
+  reload(tab)
+  expect says(tab, "#promise") != "" and years_credited(tab) == ["The coat of year 13"]
+
+  begin_again(tab)
+  reload(tab)
+  expect (says(tab, "#year"), says(tab, "#promise")) == ("Year 1", "")
+  expect says(tab, "#account") == "The brick is waiting for its first coat."
+  pass_decades(tab, 1)
+  expect says(tab, "#year") == "Year 11" and years_credited(tab).is_empty()
+}
+
+test "if what's kept can't be read or makes no sense, a new town opens and the page says so" {
+  set_time_limit(3m)
+  tab = open_plate(address: "/")
+  tab.click("Next year")
+  wait(1s)
+  text = kept_text(tab)
+  for damaged in [
+    Text("mud"),
+    "",
+    text.replace(`"year":14`, `"year":-5`),
+    text.replace(`"seed":`, `"seed":100000`),
+    text.replace(`"sliced_spot":`, `"sliced_spot":-`),
+    text.replace(`"sliced_spot":`, `"sliced_spot":9000`),
+  ] {
+    tab.store(:local, "town", damaged)
+    reload(tab)
+    expect (says(tab, "#year"), says(tab, "#lost"), says(tab, "#keeping"))
+      == ("Year 13", was_lost, is_kept)
+  }
+
+  mason = says(tab, "#mason")
+  reload(tab)
+  expect (says(tab, "#lost"), says(tab, "#mason")) == ("", mason)
+}
+
+test "if the browser refuses to keep the town, the page says so and works, until it relents" {
+  set_time_limit(2m)
+  tab = open_blank_tab()
+  tab.set_frame_rate(4)
+  tab.set_storage_full(true)
+  tab.visit("/")
+  expect says(tab, "#keeping") == "This town isn’t being kept, since the browser won’t store it."
+  begin_again(tab)
+  tab.click("Next year")
+  wait(1s)
+  expect says(tab, "#year") == "Year 2" and says(tab, "#keeping") != is_kept
+
+  tab.set_storage_full(false)
+  wait(2s)
+  expect says(tab, "#keeping") == is_kept
+  reload(tab)
+  expect says(tab, "#year") == "Year 2"
+}
