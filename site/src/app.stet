@@ -3,6 +3,7 @@ import ./coat_card { CoatCard }
 import ./colophon { Colophon }
 import ./figure_one { FigureOne }
 import ./figure_two { FigureTwo }
+import ./homecoming { Homecoming }
 import ./visit
 
 view Page() {
@@ -32,14 +33,18 @@ view Plate() {
     if visit.was_town_lost {
       <p id="lost">"The earlier town couldn’t be brought back, so this is a new one."</p>
     }
-    <div>
-      <Calendar/>
-      <FigureOne/>
-    </div>
-    <aside class="margin">
-      <FigureTwo/>
-      <CoatCard/>
-    </aside>
+    if visit.returning is some(kept) {
+      <Homecoming year={kept.town.season.year}/>
+    } else {
+      <div>
+        <Calendar/>
+        <FigureOne/>
+      </div>
+      <aside class="margin">
+        <FigureTwo/>
+        <CoatCard/>
+      </aside>
+    }
     <Colophon/>
   </main>
 }

@@ -16,6 +16,7 @@ var year_lifted_from: Int? = none
 
 fn animate(canvas: HTMLCanvasElement) {
   var sheet = press.for_canvas(canvas) else return
+  @wedge = Wedge.fitting(reading.spot.plaster)  // A kept town was bare when the page opened.
   var last_frame = await Window.next_frame()
   var printed: (Edition, Wedge, Int?)? = none
   loop {

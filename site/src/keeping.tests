@@ -188,3 +188,38 @@ test "if the browser refuses to keep the town, the page says so and works, until
   reload(tab)
   expect says(tab, "#year") == "Year 2"
 }
+
+// Opens a paused town that has a handprint in year 13, as if it had been kept in a later year.
+fn open_in_year(year: Int) -> BrowserTab {
+  tab = open_plate(address: "/")
+  tab.click("north wall")
+  tab.click("Pause")
+  tab.store(:local, "town", kept_text(tab).replace(`"year":13`, "\"year\":{year}"))
+  tab.reload()
+  tab
+}
+
+test "a town in year 2,000 comes back, even if the page is reloaded while it's on its way" {
+  set_time_limit(10m)
+  tab = open_in_year(2000)
+  wait(5ms)
+  expect says(tab, "#returning") == "Your town of year 2000 is coming back, coat by coat."
+  expect not tab.is_visible("Next year") and not tab.is_visible("west wall")
+  tab.click(css("#returning"))
+  tab.reload()
+  wait(1s)
+  expect (says(tab, "#year"), says(tab, "#returning"), says(tab, "#lost")) == ("Year 2000", "", "")
+  expect tab.is_visible("Next year") and tab.is_visible("west wall")
+  expect says(tab, "#whereabouts").contains("north wall") and tab.is_visible("Go on")
+}
+
+test "one can begin again while an old town is on its way, and then it never arrives" {
+  set_time_limit(3m)
+  tab = open_in_year(each(2000, Int.max_value()))
+  expect says(tab, "#returning") != ""
+  begin_again(tab)
+  wait(2s)
+  expect (says(tab, "#year"), says(tab, "#returning")) == ("Year 1", "")
+  reload(tab)
+  expect (says(tab, "#year"), says(tab, "#paused")) == ("Year 1", "")
+}

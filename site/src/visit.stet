@@ -12,12 +12,15 @@ const hurried_years_per_second = 3
 const town_count = 100_000
 const time_between_saves = 1s
 
+// These take about a tenth of a second, and the page can answer only in between.
+const years_brought_back_at_once = 12
+
 pub live building = Mosque()
 
 // This is what the browser had kept, until that has come back or been given up.
 var found = find_kept_town()
 pub live was_town_lost = @found == :unreadable
-live returning: Bookmark? = if @found is :bookmark(kept) { kept } else { none }
+pub live returning: Bookmark? = if @found is :bookmark(kept) { kept } else { none }
 
 pub var town = town_on_arrival()
 pub var crowd = Crowd(@town.season)
@@ -60,9 +63,11 @@ fn town_on_arrival() -> Town {
 
 task bring_town_back {
   while @returning is some(kept) {
-    if @town.grow_into(kept.town, years_before_arrival) {
+    if @town.grow_into(kept.town, years_brought_back_at_once) {
       @found = :nothing
       @crowd = Crowd(@town.season)
+    } else {
+      await sleep(1ms)
     }
   }
 }

@@ -1,0 +1,9 @@
+// What stands in for the figures while a kept town's coats are worked out again.
+import ./visit
+
+pub view Homecoming(year: Int) {
+  <div class="homecoming">
+    <p id="returning" role="status">"Your town of year {year} is coming back, coat by coat."</p>
+    <p id="reached" aria-hidden="true">"Year {visit.town.season.year}"</p>
+  </div>
+}
