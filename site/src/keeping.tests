@@ -5,6 +5,10 @@ import ./helpers { figure_one, open_plate, pass_decades, says, years_credited }
 with test_tabs
 
 const is_kept = "This browser is keeping this town for your next visit."
+
+const is_displaced =
+  "This town isn’t being kept now, since the browser keeps only the one last used."
+
 const was_lost = "The earlier town couldn’t be brought back, so this is a new one."
 
 fn reload(tab: BrowserTab) {
@@ -13,7 +17,7 @@ fn reload(tab: BrowserTab) {
 }
 
 fn kept_text(tab: BrowserTab) -> Text { tab.stored(:local, "town") else panic("nothing is kept") }
-fn kept_bookmark(tab: BrowserTab) -> Bookmark { json.decode<Bookmark>(kept_text(tab)) }
+fn kept_bookmark(tab: BrowserTab) -> Bookmark { json.decode<Entry>(kept_text(tab)).bookmark }
 
 // All that the page says, with the day of the year and the work on each wall.
 fn showing(tab: BrowserTab) -> (Text, Text?, List<Text?>) {
@@ -222,4 +226,50 @@ test "one can begin again while an old town is on its way, and then it never arr
   expect (says(tab, "#year"), says(tab, "#returning")) == ("Year 1", "")
   reload(tab)
   expect (says(tab, "#year"), says(tab, "#paused")) == ("Year 1", "")
+}
+
+test "an idle tab never overwrites the town of one that was used, even after that has closed" {
+  set_time_limit(3m)
+  (first, second) = (open_plate(address: "/"), open_plate(address: "/"))
+  pass_decades(second, 1)
+  second.close()
+  wait(20s)
+  expect (says(first, "#year"), says(first, "#keeping")) == ("Year 13", is_displaced)
+  expect says(open_plate(address: "/"), "#year") == "Year 23"
+}
+
+test "of two running tabs, the one that was last opened or used is kept, whole" {
+  set_time_limit(3m)
+  (first, second) = (open_plate(address: "/"), open_plate(address: "/"))
+  wait(1s)
+  expect (says(first, "#keeping"), says(second, "#keeping")) == (is_displaced, is_kept)
+  first.click("west wall")
+  firsts = kept_bookmark(first)
+  begin_again(second)
+  second.click("north wall")
+
+  // The pointer may cross a tab, and the browser's own keys may reach it, without its being used.
+  first.hover(css("#slice"))
+  first.press("ctrl+alt+right")
+  wait(2s)
+  expect kept_bookmark(first).town.season.year == 1
+
+  first.click("Turn left")
+  wait(2s)
+  expect (says(first, "#keeping"), says(second, "#keeping")) == (is_kept, is_displaced)
+  reload(second)
+  expect kept_bookmark(second).town.seed == firsts.town.seed
+  expect (says(second, "#year"), says(second, "[aria-current=true]")) == ("Year 13", "west wall")
+}
+
+test "an idle tab's save that lands just after another tab has taken over is put right" {
+  set_time_limit(2m)
+  (used, idle) = (open_plate(address: "/"), open_plate(address: "/"))
+  late = kept_text(idle)
+  begin_again(used)
+  used.click("Pause")
+  idle.store(:local, "town", late)
+  wait(3s)
+  expect kept_bookmark(used).town.season.year == 1
+  expect (says(used, "#keeping"), says(idle, "#keeping")) == (is_kept, is_displaced)
 }

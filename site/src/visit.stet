@@ -77,12 +77,14 @@ fn bookmark() -> Bookmark {
     else Bookmark { town: @town.keepsake(), sliced_spot: @sliced_spot, is_paused: @is_paused }
 }
 
-pub fn keep_town() { keeping.keep(bookmark()) }
+// Only opening or using the page calls this, since it takes the place of another tab's town.
+pub fn keep_town() { keeping.take_over(bookmark()) }
 
 task keep_up {
+  keep_town()
   loop {
-    keep_town()
     await sleep(time_between_saves)
+    keeping.update(bookmark())
   }
 }
 
@@ -107,13 +109,14 @@ pub fn begin_another_town() {
   @is_paused = false
   @waiting_call = none
   stop_hurrying()
+  keep_town()
 }
 
 fn stop_hurrying() {
   @hurrying_to_year = none
   if @waiting_call.take() is some(wall) { @town.call_to(wall) }
   @crowd = Crowd(@town.season)
-  keep_town()
+  keeping.update(bookmark())
 }
 
 pub fn slice_at(spot: Int) { @sliced_spot = spot }
