@@ -60,6 +60,8 @@ fn working_time_after(tick: Int) -> Int {
 pub fn Season.new() -> Season { start_of(1, :south_tower) }
 
 fn start_of(year: Int, at: Wall) -> Season {
+  proved require year >= 1
+
   Season {
     year,
     tick: 0,
@@ -176,3 +178,10 @@ pub proof fn every_wall_is_finished_before_the_rains(season: Season, wall: Wall)
   claim if season.tick >= plastering_deadline { season.is_finished(wall) }
   claim if season.phase() == :rains { season.is_finished(wall) }
 }
+
+pub proof fn every_coat_is_dry_before_the_rains(season: Season, wall: Wall, turn: Work) {
+  require turn >= 1 and season.phase() == :rains
+  claim season.time_since(wall, turn) is some(age) and age >= drying_time
+}
+
+claim drying_time >= 8 * ticks_per_second and year_length <= 90 * ticks_per_second
