@@ -15,7 +15,43 @@ pub spec fn agrees(plaster: Plaster, seed: Int, place: Place, storms: Int) -> Bo
     and every coat in plaster.coats {
       coat.spread == coat_in(seed, place, coat.year)
         and coat.base == depth_before(seed, place, coat.year)
+        and every later in coat.year + 1..=year { coat.top <= depth_before(seed, place, later) }
     }
+}
+
+// The account leaves no choice about which coats survive, or how much of each.
+pub proof fn only_one_record_agrees(
+  one: Plaster,
+  other: Plaster,
+  seed: Int,
+  place: Place,
+  storms: Int,
+) {
+  require agrees(one, seed, place, storms) and agrees(other, seed, place, storms)
+  require one.years == other.years
+  claim one == other
+
+  inner_coats_match(one, other, seed, place, storms, min(one.coats.size, other.coats.size))
+}
+
+proof fn inner_coats_match(
+  one: Plaster,
+  other: Plaster,
+  seed: Int,
+  place: Place,
+  storms: Int,
+  count: Int,
+) {
+  require agrees(one, seed, place, storms) and agrees(other, seed, place, storms)
+  require one.years == other.years and 0 <= count <= min(one.coats.size, other.coats.size)
+  claim every i in 0..count { one.coats[i] == other.coats[i] }
+
+  if count > 0 {
+    inner_coats_match(one, other, seed, place, storms, count - 1)
+    prove one.coats[count - 1].base == other.coats[count - 1].base
+    prove one.coats[count - 1].year == other.coats[count - 1].year
+    prove one.coats[count - 1].top == other.coats[count - 1].top
+  }
 }
 
 pub spec fn depth_during(seed: Int, place: Place, year: Int, storms: Int) -> Int {

@@ -29,9 +29,11 @@ pub type Keepsake { pub readonly seed: Int, pub readonly season: Season, helped:
 pub Keepsake is Json
 
 spec fn is_true_to_history(spot: Spot, now: Season, seed: Int) -> Bool {
-  is_coated = spot.plaster.years == now.year
-  storms = if is_coated { weather.storms_by(now.tick) } else { weather.storms_per_year }
-  history.agrees(spot.plaster, seed, spot.place, storms)
+  history.agrees(spot.plaster, seed, spot.place, storms_since_coat(spot, now))
+}
+
+spec fn storms_since_coat(spot: Spot, now: Season) -> Int {
+  if spot.plaster.years == now.year { weather.storms_by(now.tick) } else { weather.storms_per_year }
 }
 
 spec fn have_same_places(spots: [Spot], others: [Spot]) -> Bool {
@@ -120,6 +122,9 @@ pub fn Town.advance(edit self, ticks: Int) {
 }
 
 pub fn Town.keepsake(self) -> Keepsake {
+  claim result.seed == @seed
+  claim identical(result.season, @season) and identical(result.helped, @helped)
+
   Keepsake { seed: @seed, season: @season, helped: @helped }
 }
 
@@ -227,6 +232,22 @@ spec fn are_one_town(one: Town, other: Town) -> Bool {
   one.seed == other.seed and have_same_places(one.spots, other.spots)
 }
 
+// grow_into restores the season, so this makes a town that comes back the one that was kept.
+pub proof fn the_season_decides_every_coat(kept: Town, back: Town, spot: Int) {
+  require are_one_town(kept, back) and identical(kept.season, back.season)
+  require 0 <= spot < kept.spots.size
+  claim kept.spots[spot].plaster == back.spots[spot].plaster
+
+  spec one = kept.spots[spot]
+  history.only_one_record_agrees(
+    one.plaster,
+    back.spots[spot].plaster,
+    kept.seed,
+    one.place,
+    storms_since_coat(one, kept.season),
+  )
+}
+
 pub proof fn helping_never_changes_the_amount_of_mud(helped: Town, watched: Town, spot: Int) {
   require are_one_town(helped, watched) and 0 <= spot < helped.spots.size
   require helped.season.date() == watched.season.date() and helped.season.phase() == :rains
@@ -251,4 +272,23 @@ pub proof fn the_windward_side_loses_most(dry: Town, wet: Town, lee: Int, windwa
   claim if less <= more { lee_loss <= windward_loss or is_bare }
   claim if are_over and less == 0 and more == 100 { 2 * lee_loss <= windward_loss or is_bare }
   claim if are_over { lee_loss >= 1 }
+
+  a_spot_loses_its_share_of_the_rains(dry, wet, lee)
+  a_spot_loses_its_share_of_the_rains(dry, wet, windward)
+  weather.rain_takes_most_from_the_windward_side(
+    weather.strength(dry.seed, dry.season.year),
+    less,
+    more,
+  )
+}
+
+proof fn a_spot_loses_its_share_of_the_rains(dry: Town, wet: Town, spot: Int) {
+  require are_one_town(dry, wet) and dry.season.year == wet.season.year
+  require dry.season.tick == season.rains_start <= wet.season.tick and 0 <= spot < dry.spots.size
+
+  spec rains = weather.strength(dry.seed, dry.season.year)
+  spec whole = weather.yearly_loss(rains, weather.exposure(dry.spots[spot].place.normal))
+  spec share = whole * weather.storms_by(wet.season.tick) / weather.storms_per_year
+  claim dry.spots[spot].plaster.depth() >= 1
+  claim wet.spots[spot].plaster.depth() == max(dry.spots[spot].plaster.depth() - share, 0)
 }
