@@ -27,14 +27,18 @@ on each wall, where the town is, its promise, every coat and handprint, the slic
 paused. No time passes while the page is closed. The foot of the page says whether this town is being kept.
 
 - A running town may come back up to five seconds behind, but with every call that it had answered. A
-  paused one comes back exactly, and a hurrying one somewhere in those years, no longer hurrying.
+  paused one comes back exactly, and a hurrying one somewhere in those years, no longer hurrying. A touch
+  that was still waiting for those years to end is lost. Anyone who was on the move is found where they
+  were heading.
 - With nothing kept, the page opens a random town in year 13, so that there's something to slice. It does
   the same, and says so, if what was kept can't be read or makes no sense.
 - "Begin again from bare brick" replaces the kept town once it's confirmed, even while an old town is
-  still coming back.
+  still coming back. The coats are worked out again at each opening, which took under 2 seconds for 200
+  years, and half a minute for 2,000.
 - An address such as `/?town=7` always opens that town afresh in year 13, and never reads or changes the
-  kept one.
-- Of several tabs, the one that was last opened or used is kept. An idle tab never overwrites it.
+  kept one. Nor does an address whose `town` isn't a number, which opens a random town.
+- Of several tabs, the one that was last opened or used is kept. An idle tab never overwrites it. A
+  click, a tap, a drag or an arrow key is a use, and pointing or scrolling isn't.
 - If the browser refuses to keep the town, everything else still works.
 
 ## Known limits
@@ -43,12 +47,14 @@ The mosque is painted a whole part at a time. Where two have grown together, the
 shows, and a touch follows it. That isn't the nearest on about 2% of the building in year 13 and 5% in
 year 73, and on under 1% it's another wall's.
 
+The town is saved every second and at each use, but a browser that crashes can lose its last minute of saves.
+
 ## The rules that it keeps
 
-The proofs reach as far as `Town.call_to` and `Town.advance`, which are the only ways in which the page
-can change a town. That the page calls them with the right wall and the right time, and all that it
-draws, is only tested. The proofs are about calls that return: an overflow or a bad index that isn't
-ruled out is checked at run time.
+The proofs reach as far as `Town.call_to`, `Town.advance` and `Town.grow_into`, which are the only ways
+in which the page can change a town. That the page calls them with the right wall, time and kept town, and
+all that it draws, is only tested. The proofs are about calls that return: an overflow or a bad index that
+isn't ruled out is checked at run time.
 
 **The slice agrees with what was spread and washed away.** Each of the mosque's 5,600 or so spots has
 one record of its coats, and both figures are drawn from it, to scale. The waver in the rings is
@@ -85,15 +91,29 @@ walls stops the work only while there's time to spare.
 **Every coat is dry before the rains,** however the town was called about. A fresh one looks wet for at
 least eight seconds.
 
+- Proved: when the rains begin, the town's record of every spot's coat is at least as old as a coat takes
+  to dry. That time is at least eight seconds, and a year is at most 90.
+- Only tested: that the record has the moment at which the mud went on, and that both figures go by it,
+  with a coat that's still dark after eight seconds and fully pale at the rains.
+
 **Your handprint is in every surviving coat that you called the town for or were promised, and in no
 other.** A coat here is a whole wall's for one year, so a call to a half-done wall counts for all of that
 wall. The promise that stands when a year ends earns that wall's next coat, even if the year is hurried
 or the town is called away first. A promise that was replaced earns nothing.
 
-- Proved: a call to an unfinished wall credits you with that wall's coat of that year, and nothing else
-  credits you: not a call to a finished wall, nor watching. A new town starts with no credits. The
-  coats that are listed as yours at a spot are just its surviving ones that you were credited with.
+- Proved: a call to an unfinished wall credits you with that wall's coat of that year, and the promise
+  that stands at a year's end with that wall's coat of the next. No other call or passing of time credits
+  you, or takes a credit away. A new town starts with no credits. The coats that are listed as yours at a
+  spot are just its surviving ones that you were credited with.
 - Only tested: that the handprints and the note show that list.
+
+**A town that comes back has just the coats and handprints that it had, and goes on as it would have.**
+
+- Proved: a town that's grown again from what was kept has the same number, date, work, whereabouts, promise
+  and credits, and at every spot the very same coats. A town holds nothing else. Every real town passes
+  the checks on its season and credits that a kept one has to pass.
+- Only tested: writing that to the browser and reading it back, refusing what makes no sense, the sliced
+  spot and the pause, when a town is saved and from which tab, and what the page says about it.
 
 **The rains take most from the windward side,** which is the south.
 
@@ -119,8 +139,12 @@ That the corners round with the decades is only tested, too. How the plate looks
 In site/src, rules/ has the plaster, the calendar, the weather and the people, with nearly all of the
 claims. Its history.stet is the year-by-year account, which only the proofs use. mosque/ has the
 building's plan and mesh, and drawing/ paints both figures. visit.stet and reading.stet hold the state,
-and app.stet puts the views together.
+keeping.stet stores it in the browser, and app.stet puts the views together.
+
+A kept town has no plaster in it. So a change to the mosque's plan, or to the formulas for coats or weather,
+would change the past of every town that's already kept.
 
 The page uses Stet's look, icons, dialog and extra/gestures. It leaves out extra/zoomable, since a drag
 has to turn the mosque and not pan it; tooltips, since a layer is no element, and its note has links
-that must stay put; and shortcuts, since the only keys are the arrows on a focused figure.
+that must stay put; and shortcuts, since the only keys are the arrows on a focused figure. It uses
+`Storage` and not `storage.slot`, since a slot makes every tab follow the latest save.
