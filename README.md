@@ -11,14 +11,43 @@ is imagined, after the yearly replastering at Djenné, in Mali.
 - **Move the slice** with Shift and the arrow keys, which doesn't call the town. Its mark, A, is faint
   while its spot is out of sight.
 - **Point at a layer** to learn who spread it and which child carried the baskets. Click to keep it,
-  or step through the layers with the arrows.
+  or step through the years with the arrows. The chosen coat is outlined in red, and keeps its own color.
+- **Point at a blue seam,** or at its pin, to read of a year that the rains took.
 - **Let ten years pass,** a few times. Otherwise a year takes 90 seconds.
+- **Look back** at any year, before or after its rains.
+
+On a phone of 390 by 800, the mosque, the slice and the calendar or timeline fit on one screen.
 
 It's written in Stet, whose pages are experimental, and it has been tried only in Chromium.
 
     stet run --watch    # serves it at http://127.0.0.1:8080
     stet prove
     stet test           # needs Node 22.15 or later, and Chromium
+
+## Looking back
+
+"Look back" opens a timeline of stops: bare brick, and then each year before the rains (just as they begin)
+and after them (as the year ends). It offers only those that have come, and opens at the latest. Drag along
+it, or use its buttons, the arrow keys, Home and End.
+
+- Both figures show the mosque as it stood then, dry and with the town at rest, and a thin line traces
+  today's outline over it. The slice's caption and note know nothing of later years.
+- Each stop opens the note at that year's coat, wherever the slice is moved. Bare brick has no note.
+- Time stands still. Touching a wall moves the slice, but calls nobody and promises nothing.
+- Looking back amid hurried years first ends the hurry, and answers any waiting touch.
+- "Back to today" resumes the town, running or paused as it was, with the slice where it was moved. A coat
+  that was kept today comes back too. A reload opens on today, and beginning again ends the look.
+- A note's "See it new" leads to its year before the rains, unless that stop hasn't come or is showing.
+
+## Lost years
+
+A blue seam reads as the earliest year that was lost there, and is marked while any of its years is being
+read. A lost year's note says how thick its coat went on and which year's rains took the last of it. It names
+its people, and you if you earned it, but has no handprint. Links through a life lead only to surviving coats.
+
+- Each seam has a pin beside the wedge, where no coat is. Inside the wedge a seam answers only on its own
+  blue ink, and not even there if that's over a thin coat.
+- With nothing chosen today, the note opens at the oldest surviving coat, or at year 1 if none survives.
 
 ## The kept town
 
