@@ -78,6 +78,9 @@ pub view FigureTwo() {
       " "
       <span id="account">{captions.account(reading.spot.plaster)}</span>
       " Blue seams mark lost years."
+      if slice.dashed_depth(reading.spot.plaster, visit.is_hurrying) is not none {
+        <span id="dashes">" The dashed line shows how far the outer coat reached when new."</span>
+      }
     </figcaption>
   </figure>
 }

@@ -79,7 +79,12 @@ test "the child who carried baskets for an early coat is the mason of a later on
       + "As a child, Amadou carried baskets for the coat of year 1."
 }
 
-test "a clicked coat is inked red and comes back when the pointer leaves, until the slice moves" {
+fn is_red_at(tab: BrowserTab, point: Point) -> Bool {
+  color = figure_two.color_at(tab, point)
+  color.r > 150 and color.g < 110
+}
+
+test "a clicked coat is framed in red and comes back when the pointer leaves, until the slice moves" {
   set_time_limit(2m)
   tab = open_plate()
   figure_two.click(tab, at_depth(60.0))
@@ -88,10 +93,27 @@ test "a clicked coat is inked red and comes back when the pointer leaves, until 
   tab.hover("Pause")
   wait(500ms)
   expect says(tab, "#coat") == "The coat of year 6"
-  expect figure_two.color_at(tab, at_depth(60.0)).g < 110
-  expect figure_two.color_at(tab, at_depth(15.0)).g > 130
+
+  // The coat of year 6 lies from 53 to 69 mm, and that of year 2 from 9 to 23.
+  expect [8.0, 15.0, 24.0, 52.0, 60.0, 70.0].filter(depth => is_red_at(tab, at_depth(depth)))
+    == [52.0, 70.0]
   tab.click("east wall")
   expect says(tab, "#coat") == "The coat of year 1"
+}
+
+test "a chosen coat keeps its own color, wet or dry" {
+  set_time_limit(2m)
+  tab = open_plate()
+  wait(6s)
+  tab.click("Pause")
+  wait(1s)
+  (depth, year) = each((136.0, 13), (97.0, 9))
+  point = at_depth(depth, span: 160.0)
+  unchosen = figure_two.color_at(tab, point)
+  figure_two.click(tab, point)
+  wait(500ms)
+  expect says(tab, "#coat") == "The coat of year {year}"
+  expect figure_two.color_at(tab, point) == unchosen and (unchosen.r < 130) == (year == 13)
 }
 
 test "the arrows step through the coats, and stop at the ends" {
@@ -298,6 +320,23 @@ test "the dashes show where the outer coat reached, and a bracket ends with its 
   // Fanta's last coat, of year 8, ends at 90 mm, and those beside it at 77 and 100.
   ticks = [77.0, 90.0, 100.0].map(depth => drawn.point(depth, rings.half_angle) + vec2(4.5, 1.5))
   expect ticks.map(tick => has_ink_near(tab, tick)) == [false, true, false]
+}
+
+test "the caption explains the dashed line just while it's drawn" {
+  set_time_limit(2m)
+  tab = open_plate()
+  explained = "The dashed line shows how far the outer coat reached when new."
+  expect says(tab, "#dashes") == explained
+  wait(6s)
+  expect says(tab, "#dashes") == ""
+  tab.click("Let ten years pass")
+  for _ in 0..8 {
+    wait(250ms)
+    expect says(tab, "#dashes") == ""
+  }
+
+  wait(2s)
+  expect says(tab, "#dashes") == explained
 }
 
 fn is_blue_at(tab: BrowserTab, depth: Int, span: F64) -> Bool {

@@ -22,6 +22,10 @@ pub fn Wedge.fitting(plaster: Plaster) -> Wedge {
 
 pub fn Wedge.units_per_millimeter(self) -> F64 { room_for_coats / @span }
 
+// The lines between the coats get finer as the coats do.
+pub fn Wedge.line_width(self) -> F64 { (@units_per_millimeter() * 0.5).clamp(0.25, 0.7) }
+pub fn Wedge.seam_width(self) -> F64 { 2.6 * @line_width() }
+
 // The rings waver as hand-laid mud does, but down the wedge's middle they're exactly to scale.
 fn Wedge.radius(self, depth: F64, angle: F64) -> F64 {
   height = depth * @units_per_millimeter()

@@ -14,6 +14,8 @@ import ./rings { Wedge, half_angle }
 import ./sky
 import ./wet
 
+const frame_width = 2.0
+
 pub fn draw(sheet: Press, spot: Spot, town: Town, wedge: Wedge, is_hurried: Bool) {
   coats = spot.plaster.coats
   draw_brick(sheet, wedge)
@@ -24,7 +26,7 @@ pub fn draw(sheet: Press, spot: Spot, town: Town, wedge: Wedge, is_hurried: Bool
   }
 
   draw_seams(sheet, spot.plaster, wedge)
-  if coats.last() is some(outer) and not is_hurried { draw_loss(sheet, outer, wedge) }
+  if dashed_depth(spot.plaster, is_hurried) is some(depth) { draw_dashes(sheet, depth, wedge) }
   draw_masons(sheet, coats, spot.place.bay, town.seed, wedge)
   draw_scale(sheet, wedge)
   if not is_hurried { draw_rain(sheet, spot, town.season, wedge) }
@@ -55,10 +57,9 @@ fn draw_brick(sheet: Press, wedge: Wedge) {
 
 // A blue seam marks where one or more whole coats were washed away.
 fn draw_seams(sheet: Press, plaster: Plaster, wedge: Wedge) {
-  weight = (wedge.units_per_millimeter() * 0.5).clamp(0.25, 0.7)
-  sheet.lines(plaster.coats.map(coat => wedge.arc(F64(coat.top))), weight)
+  sheet.lines(plaster.coats.map(coat => wedge.arc(F64(coat.top))), wedge.line_width())
   sheet.outline(wedge.band(0.0, F64(plaster.depth())), 1.1)
-  sheet.lines(gaps_in(plaster).map(depth => wedge.arc(F64(depth))), 2.6 * weight, ink: inks.indigo)
+  sheet.lines(gaps_in(plaster).map(depth => wedge.arc(F64(depth))), wedge.seam_width(), ink: inks.indigo)
 }
 
 // Returns the depths at which a year is missing.
@@ -74,9 +75,13 @@ fn gaps_in(plaster: Plaster) -> List<Int> {
 }
 
 // A dashed line shows how far out the outer coat reached when it was new.
-fn draw_loss(sheet: Press, outer: Coat, wedge: Wedge) {
-  if outer.washed() == 0 { return }
-  arc = wedge.arc(F64(outer.base + outer.spread))
+pub fn dashed_depth(plaster: Plaster, is_hurried: Bool) -> Int? {
+  outer = try plaster.coats.last()
+  if is_hurried or outer.washed() == 0 { none } else { outer.base + outer.spread }
+}
+
+fn draw_dashes(sheet: Press, depth: Int, wedge: Wedge) {
+  arc = wedge.arc(F64(depth))
   dashes =
     List.filled_by(arc.size - 1, at => [0.2, 0.7].map(share => arc[at].mix(arc[at + 1], share)))
   sheet.lines(dashes, 0.9, ink: inks.indigo)
@@ -128,12 +133,18 @@ fn draw_rain(sheet: Press, spot: Spot, now: Season, wedge: Wedge) {
   sheet.lines(streaks, 0.9, ink: inks.indigo.thinned(0.7))
 }
 
-// Inks a coat red, and leads an arrow from it to the coat that its basket carrier grew up to
+// The line runs just outside of the mud that it marks, so that even a thin coat's color shows.
+fn draw_frame(sheet: Press, base: Int, top: Int, wedge: Wedge) {
+  clearance = (frame_width + wedge.seam_width()) / 2.0 / wedge.units_per_millimeter()
+  frame = wedge.band(F64(base) - clearance, F64(top) + clearance)
+  sheet.outline(frame, frame_width, ink: inks.madder)
+}
+
+// Frames a coat in red, and leads an arrow from it to the coat that its basket carrier grew up to
 // spread.
 pub fn mark_coat(sheet: Press, spot: Spot, year: Int, seed: Int, wedge: Wedge) {
   coat = spot.plaster.coat_of(year) else return
-  sheet.solid([band_of(coat, wedge)], inks.madder.thinned(0.8))
-  sheet.outline(band_of(coat, wedge), 1.0, ink: inks.madder)
+  draw_frame(sheet, coat.base, coat.top, wedge)
 
   child = people.carrier(spot.place.bay, year)
   later = lineage.first_spread_by(child, spot.plaster) else return
