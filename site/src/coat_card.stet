@@ -28,7 +28,7 @@ pub view CoatCard() {
       <p id="measure">{told.measure}</p>
       <p id="mason"><CreditLine credit={told.mason}/></p>
       <p id="child"><CreditLine credit={told.child}/></p>
-      if reading.helped_coats.any(coat => coat.year == told.year) {
+      if reading.was_helped {
         <p id="visitor"><b>"You"</b>" called the town to this wall, and lent a hand."</p>
       }
     </div>

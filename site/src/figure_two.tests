@@ -237,7 +237,7 @@ test "a touch while the years hurry by counts for the year in which they stop, a
 }
 
 // Amadou's thin coat of year 19 met rains that took 11 mm.
-test "a coat that the rains took whole is missing from the slice" {
+test "the arrows step through a year whose coat the rains took whole" {
   set_time_limit(2m)
   tab = open_plate()
   tab.click("Let ten years pass")
@@ -245,7 +245,28 @@ test "a coat that the rains took whole is missing from the slice" {
   tab.click("the coat of year 17.")
   tab.click("Newer coat")
   tab.click("Newer coat")
+  expect says(tab, "#coat") == "The coat of year 19"
+  expect says(tab, "#measure").ends_with("and the rains of year 19 took the last of it.")
+  tab.press_in(css("#slice"), "up")
   expect says(tab, "#coat") == "The coat of year 20"
+}
+
+test "the note opens at the oldest surviving coat, and steps back to a lost first year" {
+  tab = open_plate(address: "/?town=21")
+  expect says(tab, "#coat") == "The coat of year 2"
+  tab.click("Older coat")
+  expect says(tab, "#measure")
+    == "It went on 10 mm thick, and the rains of year 1 took the last of it."
+  expect tab.is_disabled("Older coat")
+}
+
+test "a lost year that the visitor helped with names them" {
+  set_time_limit(2m)
+  tab = open_plate(address: "/?town=21")
+  tab.click("south wall")
+  pass_decades(tab, 1)
+  expect years_credited(tab) == ["The coat of year 13"]
+  expect measure_of(tab, 13).ends_with("and the rains of year 13 took the last of it.")
 }
 
 test "another wall has its own masons" {

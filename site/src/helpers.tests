@@ -43,7 +43,7 @@ pub fn Figure.click(self, tab: BrowserTab, point: Point) {
 
 pub fn says(tab: BrowserTab, selector: Str) -> Text { tab.texts(css(selector)).join(" | ") }
 
-// Steps through the slice from its oldest coat, and returns the years whose note names the visitor.
+// Steps through the slice from its first year, and returns the years whose note names the visitor.
 pub fn years_credited(tab: BrowserTab) -> List<Text> {
   var years = List<Text>()
   while not tab.is_disabled("Older coat") { tab.press_in(css("#slice"), "down") }

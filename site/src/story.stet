@@ -1,18 +1,20 @@
 // What the margin says about one coat and the people who made it.
 import ./rules/lineage
-import ./rules/people { Bay, Person }
-import ./rules/plaster { Coat, Plaster }
+import ./rules/past
+import ./rules/people { Person }
+import ./rules/place { Place }
+import ./rules/plaster { Plaster }
 
 // A sentence about another part of someone's life. It may lead up to another coat's `year`.
 pub data Thread { words: Text, year: Int? = none }
 pub data Credit { name: Text, deed: Text, thread: Thread? }
 pub data Story { year: Int, measure: Text, mason: Credit, child: Credit }
 
-pub fn tell(year: Int, plaster: Plaster, bay: Bay, seed: Int, this_year: Int) -> Story {
-  (mason, child) = (people.mason(bay, year), people.carrier(bay, year))
+pub fn tell(year: Int, plaster: Plaster, place: Place, seed: Int, this_year: Int) -> Story {
+  (mason, child) = (people.mason(place.bay, year), people.carrier(place.bay, year))
   Story {
     year,
-    measure: measure(plaster.coat_of(year)),
+    measure: measure(year, plaster, place, seed),
     mason: Credit {
       name: mason.name(seed),
       deed: ", aged {mason.age_in(year)}, spread it, {mason.hand(seed).habit}.",
@@ -26,8 +28,13 @@ pub fn tell(year: Int, plaster: Plaster, bay: Bay, seed: Int, this_year: Int) ->
   }
 }
 
-fn measure(survivor: Coat?) -> Text {
-  coat = survivor else return "The rains have taken all of it from this spot."
+fn measure(year: Int, plaster: Plaster, place: Place, seed: Int) -> Text {
+  coat = plaster.coat_of(year) else {
+    loss = past.loss_of(seed, place, year, plaster.years) else panic("a missing coat was lost")
+    return "It went on {loss.spread} mm thick, "
+      + "and the rains of year {loss.last_year} took the last of it."
+  }
+
   if coat.washed() == 0 {
     return "It went on {coat.spread} mm thick, and the rains have taken none of it."
   }

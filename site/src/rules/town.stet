@@ -79,12 +79,15 @@ pub fn Town.call_to(edit self, wall: Wall) {
   if not @season.is_finished(wall) { @helped.add((wall, @season.year)) }
 }
 
+// This is so whether or not any of that coat survives.
+pub fn Town.was_helped(self, wall: Wall, year: Int) -> Bool { @helped.has((wall, year)) }
+
 pub fn Town.helped_coats(self, spot: Spot) -> List<Coat> {
   claim every coat: Coat {
     result.has(coat) == (spot.plaster.coats.has(coat) and @helped.has((spot.place.wall, coat.year)))
   }
 
-  spot.plaster.coats.filter(coat => @helped.has((spot.place.wall, coat.year)))
+  spot.plaster.coats.filter(coat => @was_helped(spot.place.wall, coat.year))
 }
 
 // The spots are brought up to date only when the weather or the caller needs them to be, so that

@@ -1,0 +1,55 @@
+// Works out what's no longer on the wall. A spot's past follows from its masons and its weather
+// alone, so any of it can be gone through again.
+import ./history
+import ./place { Place }
+import ./spreading
+import ./weather
+
+// A coat went on `spread` millimeters thick, and the rains of `last_year` took the last of it.
+pub data Loss { spread: Int, last_year: Int }
+
+fn loss_in(seed: Int, place: Place, year: Int) -> Int {
+  claim result == history.loss_in(seed, place, year)
+
+  weather.yearly_loss(weather.strength(seed, year), weather.exposure(place.normal))
+}
+
+// Returns a spot's depth after a year's coat and its rains, given its depth before them.
+fn depth_after(seed: Int, place: Place, year: Size, depth: Int) -> Int {
+  proved require year >= 1 and depth == history.depth_before(seed, place, year)
+  claim result == history.depth_before(seed, place, year + 1)
+
+  max(depth + spreading.coat_thickness(seed, year, place, depth) - loss_in(seed, place, year), 0)
+}
+
+// The rains of `by_year` leave the wall no thicker than it was before `year`'s coat.
+spec fn is_washed_back(seed: Int, place: Place, year: Int, by_year: Int) -> Bool {
+  history.depth_before(seed, place, by_year + 1) <= history.depth_before(seed, place, year)
+}
+
+// Returns how a year's coat was lost, or none if some of it outlasts the rains of `by_year`.
+pub fn loss_of(seed: Int, place: Place, year: Size, by_year: Size) -> Loss? {
+  require year >= 1
+  claim if result is some(loss) {
+    loss.spread == history.coat_in(seed, place, year)
+      and year <= loss.last_year <= by_year
+      and is_washed_back(seed, place, year, loss.last_year)
+  }
+
+  claim every earlier in year..(result?.last_year else (by_year + 1)) {
+    not is_washed_back(seed, place, year, earlier)
+  }
+
+  var base = 0
+  for earlier in 1..year { base = depth_after(seed, place, earlier, base) }
+
+  var depth = base
+  for last_year in year..=by_year {
+    depth = depth_after(seed, place, last_year, depth)
+    if depth <= base {
+      return Loss { spread: spreading.coat_thickness(seed, year, place, base), last_year }
+    }
+  }
+
+  none
+}
