@@ -36,7 +36,7 @@ fn animate(canvas: HTMLCanvasElement) {
 fn draw(sheet: Press) {
   slice.draw(sheet, reading.spot, visit.town, @wedge, visit.is_hurrying)
   if reading.told is some(told) {
-    slice.mark_coat(sheet, reading.spot, told.year, visit.town.seed, @wedge)
+    slice.mark_year(sheet, reading.spot, told.year, visit.town.seed, @wedge)
   }
 
   for coat in reading.helped_coats { slice.draw_handprint(sheet, coat, @wedge) }
@@ -49,7 +49,7 @@ fn ease_scale(seconds: F64) {
 }
 
 fn year_under(event: PointerEvent) -> Int? {
-  @wedge.coat_at(vec2(event.x, event.y) * (rings.sheet.x / event.width), reading.spot.plaster)?.year
+  @wedge.year_at(vec2(event.x, event.y) * (rings.sheet.x / event.width), reading.spot.plaster)
 }
 
 pub view FigureTwo() {
@@ -77,7 +77,7 @@ pub view FigureTwo() {
       <span id="whereabouts">{captions.whereabouts(reading.spot.place)}</span>
       " "
       <span id="account">{captions.account(reading.spot.plaster)}</span>
-      " Blue seams mark lost years."
+      " Blue seams mark lost years. Point at their pins."
       if slice.dashed_depth(reading.spot.plaster, visit.is_hurrying) is not none {
         <span id="dashes">" The dashed line shows how far the outer coat reached when new."</span>
       }

@@ -2,6 +2,7 @@ import test_tabs { BrowserTab, css, wait }
 import vectors { vec2 }
 import ./drawing/flat { Point }
 import ./helpers { figure_two, open_plate, pass_decades, says, years_credited }
+import ./rules/plaster { Seam }
 
 with test_tabs
 
@@ -384,4 +385,57 @@ test "a lost year has its blue seam at once, before another coat is spread over 
   wait(3s)
   expect says(tab, "#year") == "Year 20" and says(tab, "#account").ends_with("171 in 18 coats.")
   expect is_blue_at(tab, 171, 180.0)
+}
+
+// As town 21 opens, year 6 is lost from between the coats of years 5 and 7, 25 mm from the brick.
+test "a seam can be pointed at and kept, and is marked while it's being read" {
+  set_time_limit(2m)
+  tab = open_plate(address: "/?town=21")
+  tab.click("Pause")
+  (seam, beside_it) = (at_depth(25.0, span: 80.0), at_depth(25.6, span: 80.0))
+  expect not is_red_at(tab, beside_it)
+  figure_two.point_at(tab, seam)
+  expect says(tab, "#coat") == "The coat of year 6"
+  expect says(tab, "#measure")
+    == "It went on 9 mm thick, and the rains of year 6 took the last of it."
+  expect says(tab, "#mason").starts_with("Kola Keïta, aged 27, spread it")
+  expect says(tab, "#child").starts_with("Salif Kontao, aged 11, carried the baskets.")
+
+  figure_two.click(tab, seam)
+  tab.hover("Go on")
+  wait(500ms)
+  expect says(tab, "#coat") == "The coat of year 6"
+  expect is_red_at(tab, beside_it) and is_blue_at(tab, 25, 80.0)
+}
+
+test "one seam stands for many years, and is read by its pin where the coats are too thin" {
+  set_time_limit(3m)
+  tab = open_plate(address: "/?town=21")
+  tab.click("Pause")
+  pass_decades(tab, 6)
+  tab.click("south wall")
+  wait(1s)
+  for (depth, year) in [(268.5, 48), (269.5, 65)] {
+    figure_two.point_at(tab, at_depth(depth, span: 320.0))
+    expect says(tab, "#coat") == "The coat of year {year}"
+  }
+
+  pin = Wedge { span: 320.0 }.pin(Seam { depth: 269, first_year: 49, last_year: 64 })
+  finger = figure_two.pixel(tab, pin + vec2(-5.0, 1.0))
+  tab.finger_down(css("#slice"), finger.x, finger.y)
+  tab.finger_up()
+  expect says(tab, "#coat") == "The coat of year 49"
+  expect says(tab, "#measure")
+    == "It went on 12 mm thick, and the rains of year 54 took the last of it."
+  expect (says(tab, "#mason b"), says(tab, "#child b")) == ("Almamy Samaké", "Djénéba Touré")
+  expect says(tab, "#mason").contains("aged 31") and says(tab, "#child").contains("aged 13")
+
+  var marked = List<Int>()
+  for year in 50..=65 {
+    tab.click("Newer coat")
+    wait(250ms)
+    if is_red_at(tab, pin - vec2(4.6, 0.0)) { marked.push(year) }
+  }
+
+  expect marked == List.filled_by(15, step => 50 + step)
 }

@@ -1,7 +1,8 @@
 // Where each coat lies in Figure 2, which is a wedge with the brick at its point. Drawing and
 // pointing both go by this, so they agree.
+import math { pi }
 import vectors { vec2 }
-import ../rules/plaster { Coat, Plaster }
+import ../rules/plaster { Coat, Plaster, Seam }
 import ./flat { Point, Shape }
 
 pub const sheet = vec2(320.0, 340.0)
@@ -9,6 +10,13 @@ pub const half_angle = 0.335
 const center = vec2(134.0, 365.0)
 const brick_radius = 72.0
 const room_for_coats = 280.0
+const pin_length = 10.0
+
+// Where no coat is in the way, a seam and its pin can be missed by this much.
+const seam_reach = 12.0
+
+// A coat that's drawn thinner than this keeps even the edge that a seam's ink covers.
+const thinnest_coat_to_yield = 8.0
 
 // `span` is the depth of plaster, in millimeters, that would fill the figure.
 pub data Wedge { span: F64 }
@@ -45,9 +53,38 @@ pub fn Wedge.band(self, from: F64, to: F64) -> Shape { @arc(from) + @arc(to).rev
 
 pub fn Wedge.coat_at(self, point: Point, plaster: Plaster) -> Coat? {
   offset = point - center
-  angle = offset.x.atan2(-offset.y)
+  angle = angle_of(point)
   if angle.abs() > half_angle { return none }
   plaster.coats.first_where(
     coat => @radius(F64(coat.base), angle) <= offset.length() < @radius(F64(coat.top), angle)
   )
 }
+
+pub fn Wedge.pin(self, seam: Seam) -> Point {
+  @point(F64(seam.depth), -half_angle) + flat.heading(-half_angle - pi / 2.0) * pin_length
+}
+
+// Returns the year of the coat at a point, or the earliest one of the seam that's there.
+pub fn Wedge.year_at(self, point: Point, plaster: Plaster) -> Int? {
+  coat = @coat_at(point, plaster) else return @seam_near(point, plaster, seam_reach)?.first_year
+  if F64(coat.left()) * @units_per_millimeter() < thinnest_coat_to_yield { return coat.year }
+  @seam_near(point, plaster, @seam_width() / 2.0)?.first_year else coat.year
+}
+
+fn Wedge.seam_near(self, point: Point, plaster: Plaster, reach: F64) -> Seam? {
+  seam = try plaster.seams().min_by(it => @distance_to(it, point))
+  if @distance_to(seam, point) <= reach { seam } else { none }
+}
+
+fn Wedge.distance_to(self, seam: Seam, point: Point) -> F64 {
+  angle = angle_of(point)
+  nearest = if angle < -half_angle {
+    @pin(seam)
+  } else {
+    @point(F64(seam.depth), min(angle, half_angle))
+  }
+
+  (point - nearest).length()
+}
+
+fn angle_of(point: Point) -> F64 { (point.x - center.x).atan2(center.y - point.y) }

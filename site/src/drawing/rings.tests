@@ -32,3 +32,54 @@ test "every coat is on the sheet, and pointing finds the one that's drawn there"
     }
   }
 }
+
+fn worn_by(years: [(Amount, Amount)]) -> Plaster {
+  var plaster = Plaster()
+  for (spread, washed) in years {
+    plaster.spread(spread)
+    plaster.wash(washed * 2 / 3)
+  }
+
+  plaster
+}
+
+test "every seam's pin is on the sheet, and reads as the earliest year that was lost there" (
+  years: List<(Amount, Amount)>,
+) {
+  plaster = worn_by(years)
+  wedge = Wedge.fitting(plaster)
+  for seam in plaster.seams() {
+    pin = wedge.pin(seam)
+    beneath = plaster.coats.last_where(coat => coat.top <= seam.depth)
+    expect 5.0 < pin.x < sheet.x and 5.0 < pin.y < sheet.y
+    expect wedge.year_at(pin, plaster) == (beneath?.year else 0) + 1
+  }
+}
+
+test "a seam takes nothing from a thin coat, and from a thick one only what its ink hides" (
+  years: List<(Amount, Amount)>,
+) {
+  plaster = worn_by(years)
+  wedge = Wedge.fitting(plaster)
+  scale = wedge.units_per_millimeter()
+  for coat in plaster.coats {
+    hidden = if F64(coat.left()) * scale < 8.0 { 0.0 } else { wedge.seam_width() / 2.0 }
+    for angle in [-0.33, 0.0, 0.18] {
+      for (edge, inward) in [(coat.base, 1.0), (coat.top, -1.0)] {
+        point = wedge.point(F64(edge), angle) + flat.heading(angle) * inward * (hidden + 0.01)
+        expect wedge.year_at(point, plaster) == coat.year
+      }
+    }
+  }
+}
+
+test "a seam at the brick or at the surface can be missed a little, but not by far" {
+  plaster = worn_by([(10, 15), (30, 1), (10, 15)])
+
+  // The brick ends at 293, and the one coat at 153.
+  years = [310.0, 300.0, 293.0, 290.0, 156.0, 153.0, 143.0, 133.0].map(y => {
+    Wedge.fitting(plaster).year_at(vec2(134.0, y), plaster)
+  })
+
+  expect years == [none, some(1), some(1), some(2), some(2), some(3), some(3), none]
+}

@@ -55,23 +55,16 @@ fn draw_brick(sheet: Press, wedge: Wedge) {
   sheet.write("brick", wedge.point(2.0 * course, half_angle) + vec2(12.0, 0.0), 13.0, align: :left)
 }
 
-// A blue seam marks where one or more whole coats were washed away.
+// A blue seam marks where one or more whole coats were washed away. It runs out to a pin,
+// which can be pointed at however thin the coats beside it are.
 fn draw_seams(sheet: Press, plaster: Plaster, wedge: Wedge) {
   sheet.lines(plaster.coats.map(coat => wedge.arc(F64(coat.top))), wedge.line_width())
   sheet.outline(wedge.band(0.0, F64(plaster.depth())), 1.1)
-  sheet.lines(gaps_in(plaster).map(depth => wedge.arc(F64(depth))), wedge.seam_width(), ink: inks.indigo)
-}
 
-// Returns the depths at which a year is missing.
-fn gaps_in(plaster: Plaster) -> List<Int> {
-  var depths = List<Int>(), year_beneath = 0
-  for coat in plaster.coats {
-    if coat.year > year_beneath + 1 { depths.push(coat.base) }
-    year_beneath = coat.year
-  }
-
-  if plaster.years > year_beneath { depths.push(plaster.depth()) }
-  depths
+  seams = plaster.seams()
+  lines = seams.map(seam => [wedge.pin(seam)] + wedge.arc(F64(seam.depth)))
+  sheet.lines(lines, wedge.seam_width(), ink: inks.indigo)
+  sheet.solid(seams.map(seam => flat.oval(wedge.pin(seam), 2.4, 2.4)), inks.indigo)
 }
 
 // A dashed line shows how far out the outer coat reached when it was new.
@@ -140,13 +133,20 @@ fn draw_frame(sheet: Press, base: Int, top: Int, wedge: Wedge) {
   sheet.outline(frame, frame_width, ink: inks.madder)
 }
 
+pub fn mark_year(sheet: Press, spot: Spot, year: Int, seed: Int, wedge: Wedge) {
+  if spot.plaster.coat_of(year) is some(coat) { mark_coat(sheet, spot, coat, seed, wedge) }
+  if spot.plaster.seams().first_where(seam => seam.holds(year)) is some(seam) {
+    draw_frame(sheet, seam.depth, seam.depth, wedge)
+    sheet.outline(flat.oval(wedge.pin(seam), 4.6, 4.6), frame_width, ink: inks.madder)
+  }
+}
+
 // Frames a coat in red, and leads an arrow from it to the coat that its basket carrier grew up to
 // spread.
-pub fn mark_coat(sheet: Press, spot: Spot, year: Int, seed: Int, wedge: Wedge) {
-  coat = spot.plaster.coat_of(year) else return
+fn mark_coat(sheet: Press, spot: Spot, coat: Coat, seed: Int, wedge: Wedge) {
   draw_frame(sheet, coat.base, coat.top, wedge)
 
-  child = people.carrier(spot.place.bay, year)
+  child = people.carrier(spot.place.bay, coat.year)
   later = lineage.first_spread_by(child, spot.plaster) else return
   (from, to) = (beside(coat, wedge), beside(later, wedge))
   bow = from.mix(to, 0.5) + vec2(-26.0, 9.0)

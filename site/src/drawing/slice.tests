@@ -9,7 +9,10 @@ fn worn_plaster() -> Plaster {
   worn
 }
 
-test "there's a blue seam wherever years are missing" { expect gaps_in(worn_plaster()) == [0, 30] }
+test "there's a blue seam wherever years are missing" {
+  expect worn_plaster().seams().map(seam => (seam.depth, seam.first_year, seam.last_year))
+    == [(0, 1, 1), (30, 5, 6)]
+}
 
 type Amount = Int where 1 <= it <= 30
 
@@ -28,7 +31,7 @@ test "every lost year has a seam where its coat would lie, and there are no othe
     if worn.coat_of(year) is none { seams.add(earlier.sum(coat => coat.left())) }
   }
 
-  expect Set.of(gaps_in(worn)) == seams
+  expect Set.of(worn.seams().map(seam => seam.depth)) == seams
 }
 
 test "each mason's bracket spans just that mason's coats" {

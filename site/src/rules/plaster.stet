@@ -8,6 +8,11 @@ pub data Coat { year: Int, spread: Int, base: Int, top: Int }
 pub fn Coat.left(self) -> Int { @top - @base }
 pub fn Coat.washed(self) -> Int { @spread - @left() }
 
+// Where a run of years would lie, had the rains not taken all of their coats.
+pub data Seam { depth: Int, first_year: Int, last_year: Int }
+
+pub fn Seam.holds(self, year: Int) -> Bool { @first_year <= year <= @last_year }
+
 pub type Plaster {
   pub readonly coats: List<Coat> = [],  // These are the survivors, from the brick outward.
   pub readonly years: Size = 0,         // One coat has been spread in each year up to this one.
@@ -41,6 +46,26 @@ pub fn Plaster.coat_of(self, year: Int) -> Coat? {
   }
 
   @coats.first_where(coat => coat.year == year)
+}
+
+pub fn Plaster.seams(self) -> List<Seam> {
+  // The seams hold just the years that have come and have no coat.
+  claim every year: Int {
+    result.any(seam => seam.holds(year))
+      == (1 <= year <= @years and not @coats.any(coat => coat.year == year))
+  }
+
+  var seams = List<Seam>(), first_year = 1
+  for coat in @coats {
+    if coat.year > first_year {
+      seams.push(Seam { depth: coat.base, first_year, last_year: coat.year - 1 })
+    }
+
+    first_year = coat.year + 1
+  }
+
+  if @years >= first_year { seams.push(Seam { depth: @depth(), first_year, last_year: @years }) }
+  seams
 }
 
 // Lays the next year's coat over the others.
