@@ -7,7 +7,7 @@ import ./captions
 import ./drawing/camera { Camera }
 import ./drawing/labels { Label }
 import ./drawing/outline { Picture }
-import ./drawing/press
+import ./drawing/press { Press }
 import ./drawing/scene
 import ./rules/season { Wall }
 import ./turntable { Turntable }
@@ -36,7 +36,7 @@ fn animate(canvas: HTMLCanvasElement) {
     wanted = (visit.edition(last_frame), @framing)
     if printed != wanted {
       sheet.begin_sheet(camera.sheet)
-      scene.draw(sheet, visit.building, visit.town, visit.crowd, @framing)
+      draw(sheet)
       printed = wanted
     }
 
@@ -44,6 +44,12 @@ fn animate(canvas: HTMLCanvasElement) {
     pass_time(min(now - last_frame, longest_frame_ms) / 1000.0)
     last_frame = now
   }
+}
+
+fn draw(sheet: Press) {
+  (patches, town) = (visit.town.patches(), visit.town)
+  sight = scene.Sight { patches, season: town.season, seed: town.seed, crowd: visit.crowd }
+  scene.draw(sheet, visit.building, sight, @framing)
 }
 
 fn pass_time(seconds: F64) {
@@ -55,7 +61,7 @@ fn pass_time(seconds: F64) {
 }
 
 fn spot_under(event: PointerEvent) -> Int? {
-  picture = Picture(visit.building.parts, visit.town.spots, Camera(@table.bearing))
+  picture = Picture(visit.building.parts, visit.town.patches(), Camera(@table.bearing))
   picture.spot_at(vec2(event.x, event.y) * (camera.sheet.x / event.width))
 }
 
@@ -91,7 +97,7 @@ fn move_slice(event: KeyEvent) {
 
   event.prevent_default()
   @table.hold()
-  picture = Picture(visit.building.parts, visit.town.spots, Camera(@table.bearing))
+  picture = Picture(visit.building.parts, visit.town.patches(), Camera(@table.bearing))
   if picture.spot_beyond(visit.sliced_spot, direction) is some(spot) { visit.slice_at(spot) }
 }
 

@@ -34,7 +34,7 @@ fn animate(canvas: HTMLCanvasElement) {
 }
 
 fn draw(sheet: Press) {
-  slice.draw(sheet, reading.spot, visit.town, @wedge, visit.is_hurrying)
+  slice.draw(sheet, reading.spot, visit.town.season, visit.town.seed, @wedge, visit.is_hurrying)
   if reading.told is some(told) {
     slice.mark_year(sheet, reading.spot, told.year, visit.town.seed, @wedge)
   }

@@ -44,7 +44,7 @@ test "choosing the east wall doesn't put the mark on the south tower" {
   building = Mosque()
   var town = Town(7, building.places)
   town.advance(12 * season.year_length)
-  picture = Picture(building.parts, town.spots, view_after_choosing(:east))
+  picture = Picture(building.parts, town.patches(), view_after_choosing(:east))
   marked = picture.spot_at(picture.point_of(building.middle_of(:east)))
   expect marked.map(spot => building.places[spot].wall) == :east
 }
@@ -61,7 +61,7 @@ test "a wall that's chosen by name is sliced in plain view, in any town and at a
   var town = Town(seed, building.places)
   town.advance(years * season.year_length)
   hidden = Wall.all.filter(wall => {
-    picture = Picture(building.parts, town.spots, view_after_choosing(wall))
+    picture = Picture(building.parts, town.patches(), view_after_choosing(wall))
     not picture.shows(building.middle_of(wall))
   })
 

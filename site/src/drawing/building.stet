@@ -2,7 +2,8 @@
 import vectors { Vec3, vec3 }
 import ../mosque/mosque { Fixture, Part }
 import ../mosque/plan
-import ../rules/town { Spot, Town }
+import ../rules/season { Season }
+import ../rules/town { Patch }
 import ./camera { Camera }
 import ./flat { Point, Shape }
 import ./inks
@@ -18,21 +19,22 @@ pub fn draw_part(
   sheet: Press,
   part: Part,
   seen: Outline,
-  town: Town,
+  patches: [Patch],
+  now: Season,
   eye: Camera,
   shows_wet: Bool = true,
 ) {
-  draw_beams(sheet, part.beams.filter(beam => not eye.faces(beam.outward)), town.spots, eye)
+  draw_beams(sheet, part.beams.filter(beam => not eye.faces(beam.outward)), patches, eye)
   draw_facets(sheet, part, seen, eye)
-  draw_shade(sheet, part, seen, town.spots, eye)
+  draw_shade(sheet, part, seen, patches, eye)
   if shows_wet {
-    wet.draw_coat(sheet, part, seen, town, eye)
-    wet.draw_damp(sheet, part, seen, town.season, eye)
+    wet.draw_coat(sheet, part, seen, patches, now, eye)
+    wet.draw_damp(sheet, part, seen, now, eye)
   }
 
-  draw_edges(sheet, part, seen, town.spots[part.first_spot].plaster.depth(), eye)
-  if part.door is some(door) and eye.faces(door.outward) { draw_door(sheet, door, town.spots, eye) }
-  draw_beams(sheet, part.beams.filter(beam => eye.faces(beam.outward)), town.spots, eye)
+  draw_edges(sheet, part, seen, patches[part.first_spot].depth, eye)
+  if part.door is some(door) and eye.faces(door.outward) { draw_door(sheet, door, patches, eye) }
+  draw_beams(sheet, part.beams.filter(beam => eye.faces(beam.outward)), patches, eye)
 }
 
 fn tone_of(normal: Vec3<F64>, sun: Vec3<F64>) -> Int {
@@ -69,13 +71,13 @@ fn undercoat(part: Part, seen: Outline) -> Shape {
 
 // The stipple goes by how the brick beneath faces, so that a lumpy wall doesn't break into
 // blotches.
-fn draw_shade(sheet: Press, part: Part, seen: Outline, spots: [Spot], eye: Camera) {
+fn draw_shade(sheet: Press, part: Part, seen: Outline, patches: [Patch], eye: Camera) {
   sun = eye.toward_sun().xz()
   var shaded = List<Shape>()
   for index, facet in part.facets {
     if not eye.faces(seen.normals[index]) { continue }
     if facet.corners.all(
-      corner => spots[part.first_spot + corner].place.normal.xz().dot(sun) < -0.1
+      corner => patches[part.first_spot + corner].place.normal.xz().dot(sun) < -0.1
     ) {
       shaded.push(seen.shape_of(facet))
     }
@@ -109,17 +111,17 @@ fn draw_edges(sheet: Press, part: Part, seen: Outline, depth: Int, eye: Camera) 
   sheet.lines(contour, 1.0)
 }
 
-fn emerges_at(fixture: Fixture, spots: [Spot]) -> Vec3<F64> {
-  fixture.root + fixture.outward * mosque.thickness(spots[fixture.spot])
+fn emerges_at(fixture: Fixture, patches: [Patch]) -> Vec3<F64> {
+  fixture.root + fixture.outward * mosque.thickness(patches[fixture.spot])
 }
 
 pub fn tip_of(beam: Fixture) -> Vec3<F64> { beam.root + beam.outward * beam_length }
 
-fn draw_beams(sheet: Press, beams: [Fixture], spots: [Spot], eye: Camera) {
+fn draw_beams(sheet: Press, beams: [Fixture], patches: [Patch], eye: Camera) {
   sun = eye.toward_sun()
   var timbers = List<Shape>(), shadows = List<Shape>()
   for beam in beams {
-    (root, tip) = (emerges_at(beam, spots), tip_of(beam))
+    (root, tip) = (emerges_at(beam, patches), tip_of(beam))
     timbers.push([eye.project(root), eye.project(tip)])
     if eye.faces(beam.outward) and beam.outward.dot(sun) > 0.1 {
       down_the_wall = beam.outward * beam.outward.dot(sun) - sun
@@ -131,8 +133,8 @@ fn draw_beams(sheet: Press, beams: [Fixture], spots: [Spot], eye: Camera) {
   sheet.lines(timbers, 2.7, ink: inks.timber)
 }
 
-fn draw_door(sheet: Press, door: Fixture, spots: [Spot], eye: Camera) {
-  sill = emerges_at(door, spots)
+fn draw_door(sheet: Press, door: Fixture, patches: [Patch], eye: Camera) {
+  sill = emerges_at(door, patches)
   shape = outline.doorway.map(corner => eye.project(sill + vec3(corner.x, corner.y, 0.0)))
   sheet.color([shape], inks.timber)
   sheet.outline(shape, 0.9)

@@ -1,4 +1,5 @@
 import ../mosque/mosque { Mosque }
+import ../rules/town { Town }
 
 test "beams and doors come out at the surface that the rains have left" {
   whole = Mosque()
@@ -8,9 +9,10 @@ test "beams and doors come out at the surface that the rains have left" {
     spot.plaster.wash(230)
   }
 
+  patches = spots.map(spot => spot.patch())
   for part in whole.parts {
     for fixture in part.beams + [part.door].filter_map(door => door) {
-      expect (emerges_at(fixture, spots) - fixture.root).dot(fixture.outward).is_near(0.4, 1e-9)
+      expect (emerges_at(fixture, patches) - fixture.root).dot(fixture.outward).is_near(0.4, 1e-9)
       expect (spots[fixture.spot].place.position - fixture.root).length() < 1.0
     }
   }

@@ -2,7 +2,7 @@
 import vectors { Vec3, vec2 }
 import ../mosque/mosque { Facet, Fixture, Part }
 import ../mosque/plan
-import ../rules/town { Spot }
+import ../rules/town { Patch }
 import ./camera { Camera }
 import ./flat { Point, Shape }
 
@@ -15,8 +15,8 @@ pub const doorway: Shape = [
 // There's a point for each of a part's spots, and a normal for each of its facets.
 pub data Outline { points: List<Point>, normals: List<Vec3<F64>> }
 
-pub fn Outline.new(part: Part, spots: [Spot], eye: Camera) -> Outline {
-  surface = spots[part.first_spot..part.first_spot + part.spot_count].map(mosque.surface)
+pub fn Outline.new(part: Part, patches: [Patch], eye: Camera) -> Outline {
+  surface = patches[part.first_spot..part.first_spot + part.spot_count].map(mosque.surface)
   Outline {
     points: surface.map(point => eye.project(point)),
     normals: part.facets.map(facet => normal_of(facet, surface)),
@@ -65,21 +65,21 @@ pub fn layer(part: Part, eye: Camera) -> Int {
 // The whole mosque from one side, with an outline for each of its parts.
 pub type Picture {
   parts: [Part],
-  spots: [Spot],
+  patches: [Patch],
   eye: Camera,
   pub readonly outlines: List<Outline>,
   pub readonly painting_order: List<Int>,
 }
 
-pub fn Picture.new(parts: [Part], spots: [Spot], eye: Camera) -> Picture {
-  outlines = parts.map(part => Outline(part, spots, eye))
-  Picture { parts, spots, eye, outlines, painting_order: back_to_front(parts, eye) }
+pub fn Picture.new(parts: [Part], patches: [Patch], eye: Camera) -> Picture {
+  outlines = parts.map(part => Outline(part, patches, eye))
+  Picture { parts, patches, eye, outlines, painting_order: back_to_front(parts, eye) }
 }
 
-pub fn Picture.point_of(self, spot: Int) -> Point { @eye.project(mosque.surface(@spots[spot])) }
+pub fn Picture.point_of(self, spot: Int) -> Point { @eye.project(mosque.surface(@patches[spot])) }
 
 pub fn Picture.shows(self, spot: Int) -> Bool {
-  at = @spots[spot].place.position
+  at = @patches[spot].place.position
   is_in_a_doorway = @parts.any(part => part.door is some(door) and is_inside(door, at))
   not is_in_a_doorway and @corners_at(@point_of(spot), spot: spot).has(spot)
 }
@@ -97,8 +97,8 @@ pub fn Picture.spot_at(self, point: Point) -> Int? {
   if @shows(corner) { return corner }
 
   List
-    .filled_by(@spots.size, spot => spot)
-    .filter(spot => @spots[spot].place.wall == @spots[corner].place.wall)
+    .filled_by(@patches.size, spot => spot)
+    .filter(spot => @patches[spot].place.wall == @patches[corner].place.wall)
     .sorted_by(spot => (@point_of(spot) - point).length())
     .first_where(spot => @shows(spot))
 }
@@ -106,7 +106,7 @@ pub fn Picture.spot_at(self, point: Point) -> Int? {
 // Returns the next spot that shows, within 45 degrees of a direction on the page.
 pub fn Picture.spot_beyond(self, from: Int, direction: Point) -> Int? {
   var found = List<(F64, Int)>()
-  for spot in 0..@spots.size {
+  for spot in 0..@patches.size {
     offset = @point_of(spot) - @point_of(from)
     (ahead, aside) = (offset.dot(direction), offset.cross(direction).abs())
     if aside < ahead { found.push((ahead + aside, spot)) }

@@ -4,7 +4,7 @@ import ../mosque/mosque { Mosque }
 import ../mosque/plan { Footing }
 import ../mosque/yard
 import ../rules/season { Season }
-import ../rules/town { Town }
+import ../rules/town { Patch }
 import ./building
 import ./camera { Camera }
 import ./folk
@@ -18,33 +18,36 @@ type Depth = behind | on_wall(Footing) | in_front
 
 pub data Framing { bearing: F64, sliced_spot: Int, is_hurried: Bool }
 
-pub fn draw(sheet: Press, mosque: Mosque, town: Town, crowd: Crowd, framing: Framing) {
+// How the town looks on one day.
+pub data Sight { patches: [Patch], season: read Season, seed: Int, crowd: read Crowd }
+
+pub fn draw(sheet: Press, mosque: Mosque, sight: Sight, framing: Framing) {
   // While the years are hurried past, whatever comes and goes within one is left out, since it
   // would only flicker.
-  now = if framing.is_hurried { Season() } else { town.season }
+  now = if framing.is_hurried { Season() } else { sight.season }
   eye = Camera(framing.bearing)
-  people = crowd.villagers.sorted_by(villager => eye.nearness(villager.stance.position))
+  people = sight.crowd.villagers.sorted_by(villager => eye.nearness(villager.stance.position))
   sky.draw_clouds(sheet, now, eye)
   ground.draw(sheet, eye)
   draw_yard(sheet, :behind, people, now, eye)
 
-  picture = Picture(mosque.parts, town.spots, eye)
+  picture = Picture(mosque.parts, sight.patches, eye)
   order = picture.painting_order
   behind_roof = order.count(index => outline.layer(mosque.parts[index], eye) <= 0)
   for position, index in order {
     part = mosque.parts[index]
     if position == behind_roof { building.draw_roof(sheet, eye) }
     seen = picture.outlines[index]
-    building.draw_part(sheet, part, seen, town, eye, shows_wet: not framing.is_hurried)
+    building.draw_part(sheet, part, seen, sight.patches, now, eye, shows_wet: not framing.is_hurried)
     if order.get(position + 1).map(next => mosque.parts[next].footing) != part.footing {
       draw_people(sheet, people.filter(it => depth_of(it, eye) == :on_wall(part.footing)), now, eye)
     }
   }
 
   draw_yard(sheet, :in_front, people, now, eye)
-  sky.draw_rain(sheet, now, town.seed, eye)
+  sky.draw_rain(sheet, now, sight.seed, eye)
   labels.draw_fixed(sheet, mosque.parts, eye)
-  sheet.faded(1.0 - sky.wetness(now), () => labels.draw_on_people(sheet, crowd, eye))
+  sheet.faded(1.0 - sky.wetness(now), () => labels.draw_on_people(sheet, sight.crowd, eye))
   labels.draw_slice_mark(sheet, framing.sliced_spot, picture)
 }
 

@@ -5,7 +5,7 @@ import ../rules/lineage
 import ../rules/people { Bay, Person }
 import ../rules/plaster { Coat, Plaster }
 import ../rules/season { Season }
-import ../rules/town { Spot, Town }
+import ../rules/town { Spot }
 import ../rules/weather
 import ./flat { Point, Shape }
 import ./inks { Ink }
@@ -16,20 +16,20 @@ import ./wet
 
 const frame_width = 2.0
 
-pub fn draw(sheet: Press, spot: Spot, town: Town, wedge: Wedge, is_hurried: Bool) {
+pub fn draw(sheet: Press, spot: Spot, now: Season, seed: Int, wedge: Wedge, is_hurried: Bool) {
   coats = spot.plaster.coats
   draw_brick(sheet, wedge)
   for coat in coats {
-    is_new = coat.year == town.season.year and not is_hurried
-    wetness = if is_new { wet.wetness(spot, town.season) } else { 0.0 }
-    sheet.solid([band_of(coat, wedge)], dry_ink(coat.year, town.seed).mixed(inks.wet_mud, wetness))
+    is_new = coat.year == now.year and not is_hurried
+    wetness = if is_new { wet.wetness(spot, now) } else { 0.0 }
+    sheet.solid([band_of(coat, wedge)], dry_ink(coat.year, seed).mixed(inks.wet_mud, wetness))
   }
 
   draw_seams(sheet, spot.plaster, wedge)
   if dashed_depth(spot.plaster, is_hurried) is some(depth) { draw_dashes(sheet, depth, wedge) }
-  draw_masons(sheet, coats, spot.place.bay, town.seed, wedge)
+  draw_masons(sheet, coats, spot.place.bay, seed, wedge)
   draw_scale(sheet, wedge)
-  if not is_hurried { draw_rain(sheet, spot, town.season, wedge) }
+  if not is_hurried { draw_rain(sheet, spot, now, wedge) }
 }
 
 fn band_of(coat: Coat, wedge: Wedge) -> Shape { wedge.band(F64(coat.base), F64(coat.top)) }

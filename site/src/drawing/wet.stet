@@ -1,8 +1,9 @@
 // The dark of a fresh coat, which pales in a few flat steps as it dries, and the damp of the rains.
 import ../mosque/mosque { Part }
 import ../rules/chance
+import ../rules/place { Place }
 import ../rules/season { Season }
-import ../rules/town { Spot, Town }
+import ../rules/town { Patch, Spot }
 import ../rules/weather
 import ./camera { Camera }
 import ./flat { Point, Shape }
@@ -17,20 +18,27 @@ const ticks_per_shade = drying_time / F64(shade_count)
 
 // Returns the ticks since this year's coat was spread here. Until then it's negative, and counts
 // the work that comes first, so the coat's edge can move smoothly from one spot to the next.
-fn coat_age(spot: Spot, now: Season) -> F64 {
-  (wall, turn) = (spot.place.wall, spot.place.turn)
+fn coat_age(place: Place, now: Season) -> F64 {
+  (wall, turn) = (place.wall, place.turn)
   F64(now.time_since(wall, turn) else (now.work_done(wall) - turn))
 }
 
 // This falls from 1, when the spot gets its coat, to 0.
 pub fn wetness(spot: Spot, now: Season) -> F64 {
-  age = coat_age(spot, now)
+  age = coat_age(spot.place, now)
   if age < 0.0 { 0.0 } else { max(1.0 - age / drying_time, 0.0) }
 }
 
-pub fn draw_coat(sheet: Press, part: Part, seen: Outline, town: Town, eye: Camera) {
-  spots = town.spots[part.first_spot..part.first_spot + part.spot_count]
-  ages = spots.map(spot => coat_age(spot, town.season))
+pub fn draw_coat(
+  sheet: Press,
+  part: Part,
+  seen: Outline,
+  patches: [Patch],
+  now: Season,
+  eye: Camera,
+) {
+  own = patches[part.first_spot..part.first_spot + part.spot_count]
+  ages = own.map(patch => coat_age(patch.place, now))
   if ages.all(age => age < 0.0) or ages.all(age => age >= drying_time) { return }
 
   var by_shade = List.filled_by(shade_count, _ => List<Shape>())

@@ -1,5 +1,6 @@
 import vectors { vec2 }
 import ../mosque/mosque { Mosque }
+import ../rules/town { Town }
 
 fn square(left_age: F64, right_age: F64) -> List<(Point, F64)> {
   [
@@ -31,7 +32,7 @@ test "when the hurrying years are paused, only the walls that were just plastere
 
 fn is_dry_in_both_figures(town: Town) -> Bool {
   town.spots.all(spot => {
-    age = coat_age(spot, town.season)
+    age = coat_age(spot.place, town.season)
     age >= 0.0 and wetness(spot, town.season) == 0.0 and shades_of(square(age, age)).is_empty()
   })
 }
@@ -64,7 +65,7 @@ test "a fresh coat still looks wet in both figures after eight seconds" {
   var town = Town(21, Mosque().places[..1])
   while town.spots[0].plaster.years == 0 { town.advance(1) }
   town.advance(8 * season.ticks_per_second)
-  age = coat_age(town.spots[0], town.season)
+  age = coat_age(town.spots[0].place, town.season)
   expect wetness(town.spots[0], town.season) > 0.35
   expect shades_of(square(age, age)).map(piece => piece.0) == [3]
 }

@@ -3,7 +3,7 @@ import vectors { Vec3 }
 import ../rules/chance
 import ../rules/place { Place }
 import ../rules/season { Wall, work_per_wall }
-import ../rules/town { Spot }
+import ../rules/town { Patch, Town }
 import ./plan { Block, Footing, Side }
 import ./skin { Point }
 
@@ -34,15 +34,19 @@ pub type Mosque { pub readonly places: List<Place> = [], pub readonly parts: Lis
 
 // Returns where the surface of the plaster is. It's to scale, so the shape is just the sum of the
 // coats.
-pub fn surface(spot: Spot) -> Vec3<F64> {
-  spot.place.position + spot.place.normal * thickness(spot)
+pub fn surface(patch: Patch) -> Vec3<F64> {
+  patch.place.position + patch.place.normal * thickness(patch)
 }
 
-pub fn thickness(spot: Spot) -> F64 {
-  // The building keeps only what the rains have left.
-  claim result == brick_skin + F64(spot.plaster.total_spread - spot.plaster.total_washed) / 1000.0
+pub fn thickness(patch: Patch) -> F64 { brick_skin + F64(patch.depth) / 1000.0 }
 
-  brick_skin + F64(spot.plaster.depth()) / 1000.0
+// The building keeps only what the rains have left.
+pub proof fn the_wall_is_as_thick_as_its_record(town: Town, spot: Int) {
+  require 0 <= spot < town.spots.size
+
+  spec record = town.spots[spot].plaster
+  claim thickness(town.patches()[spot])
+    == brick_skin + F64(record.total_spread - record.total_washed) / 1000.0
 }
 
 pub fn Mosque.new() -> Mosque {

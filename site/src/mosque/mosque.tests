@@ -1,5 +1,5 @@
 import vectors { vec3 }
-import ../rules/town { Town }
+import ../rules/town { Spot }
 
 test "each edge is shared by the two facets that it names" {
   for part in Mosque().parts {
@@ -32,20 +32,20 @@ test "in forty years a sharp corner becomes a curve that's wider than a hand" {
   tower = mosque.parts.first_where(part => mosque.places[part.first_spot].wall == :middle_tower)
   corner = tower?.first_spot else panic("there's a middle tower")
   var town = Town(1, mosque.places[corner..corner + 3])
-  expect (surface(town.spots[0]) - surface(town.spots[2])).length() < 0.04
+  expect (surface(town.patches()[0]) - surface(town.patches()[2])).length() < 0.04
   town.advance(40 * season.year_length)
-  expect (surface(town.spots[0]) - surface(town.spots[2])).length() > 0.2
+  expect (surface(town.patches()[0]) - surface(town.patches()[2])).length() > 0.2
 }
 
 test "a coat moves the surface out by its thickness, and rain moves it back as far as the brick" {
   (position, normal) = (vec3(1.0, 2.0, 3.0), vec3(0.6, 0.0, 0.8))
   var spot = Spot { place: Place { wall: :south, bay: 13, turn: 1, position, normal } }
   spot.plaster.spread(470)
-  expect (surface(spot) - vec3(1.3, 2.0, 3.4)).length() < 1e-9
+  expect (surface(spot.patch()) - vec3(1.3, 2.0, 3.4)).length() < 1e-9
   spot.plaster.wash(250)
-  expect (surface(spot) - vec3(1.15, 2.0, 3.2)).length() < 1e-9
+  expect (surface(spot.patch()) - vec3(1.15, 2.0, 3.2)).length() < 1e-9
   spot.plaster.wash(999)
-  expect (surface(spot) - vec3(1.018, 2.0, 3.024)).length() < 1e-9
+  expect (surface(spot.patch()) - vec3(1.018, 2.0, 3.024)).length() < 1e-9
 }
 
 test "a millimeter of plaster is a millimeter at every spot" {

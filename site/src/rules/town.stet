@@ -9,6 +9,13 @@ import ./weather { Storm }
 
 pub data Spot { place: Place, plaster: Plaster = Plaster() }
 
+// A spot as it's seen from outside, which shows how deep its plaster is but not its coats.
+pub data Patch { place: Place, depth: Int }
+
+pub fn Spot.patch(self) -> Patch {
+  Patch { place: @place, depth: @plaster.depth() }
+}
+
 pub type Town {
   pub readonly seed: Int,
   pub readonly season: Season,
@@ -52,6 +59,8 @@ pub fn Town.new(seed: Int, places: [Place]) -> Town {
 
   Town { seed, season: Season(), spots: places.map(place => Spot { place }) }
 }
+
+pub fn Town.patches(self) -> List<Patch> { @spots.map(spot => spot.patch()) }
 
 pub fn Town.call_to(edit self, wall: Wall) {
   // No call is dropped: the town goes to the wall now, or promises to begin there next year.
