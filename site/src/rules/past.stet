@@ -2,7 +2,9 @@
 // alone, so any of it can be gone through again.
 import ./history
 import ./place { Place }
+import ./plaster { Plaster }
 import ./spreading
+import ./stops { Stop }
 import ./weather
 
 // A coat went on `spread` millimeters thick, and the rains of `last_year` took the last of it.
@@ -20,6 +22,38 @@ fn depth_after(seed: Int, place: Place, year: Size, depth: Int) -> Int {
   claim result == history.depth_before(seed, place, year + 1)
 
   max(depth + spreading.coat_thickness(seed, year, place, depth) - loss_in(seed, place, year), 0)
+}
+
+pub spec fn storms_at(stop: Stop) -> Int {
+  if stop.is_before_rains() { 0 } else { weather.storms_per_year }
+}
+
+// Returns a spot's depth at a stop, given the depth that it had once `years` years had ended.
+pub fn depth_at(seed: Int, place: Place, stop: Stop, years: Size, known: Int) -> Int {
+  proved require years <= stop.years_ended()
+  proved require known == history.depth_before(seed, place, years + 1)
+  claim result == history.depth_during(seed, place, stop.year(), storms_at(stop))
+
+  var depth = known
+  for ended in years..stop.years_ended() { depth = depth_after(seed, place, ended + 1, depth) }
+  if stop.is_before_rains() { depth += spreading.coat_thickness(seed, stop.year(), place, depth) }
+  depth
+}
+
+pub fn plaster_at(seed: Int, place: Place, stop: Stop) -> Plaster {
+  claim result.years == stop.year() and history.agrees(result, seed, place, storms_at(stop))
+
+  var plaster = Plaster()
+  for ended in 0..stop.years_ended() {
+    plaster.spread(spreading.coat_thickness(seed, ended + 1, place, plaster.depth()))
+    plaster.wash(loss_in(seed, place, ended + 1))
+  }
+
+  if stop.is_before_rains() {
+    plaster.spread(spreading.coat_thickness(seed, stop.year(), place, plaster.depth()))
+  }
+
+  plaster
 }
 
 // The rains of `by_year` leave the wall no thicker than it was before `year`'s coat.

@@ -1,26 +1,30 @@
 // The whole history: the calendar, and the plaster on every spot of the mosque.
 import json { Json }
 import ./history
+import ./past
 import ./place { Place }
 import ./plaster { Coat, Plaster }
 import ./season { Season, Wall }
 import ./spreading
+import ./stops { Stop }
 import ./weather { Storm }
+
+// To draw the mosque at any stop, fewer years than this have to be gone through again.
+const years_between_surveys = 10
 
 pub data Spot { place: Place, plaster: Plaster = Plaster() }
 
 // A spot as it's seen from outside, which shows how deep its plaster is but not its coats.
 pub data Patch { place: Place, depth: Int }
 
-pub fn Spot.patch(self) -> Patch {
-  Patch { place: @place, depth: @plaster.depth() }
-}
+pub fn Spot.patch(self) -> Patch { Patch { place: @place, depth: @plaster.depth() } }
 
 pub type Town {
   pub readonly seed: Int,
   pub readonly season: Season,
   pub readonly spots: List<Spot>,
   helped: Set<(Wall, Int)> = Set(),  // The visitor had a hand in these walls, in these years.
+  surveys: List<List<Int>>,          // Each has every spot's depth as a decade began.
 }
   // Every spot has had one coat in each past year, and has this year's just if a mason has got
   // to it.
@@ -28,6 +32,7 @@ pub type Town {
   // Every spot holds just what its masons have spread, less what the storms so far have taken.
   claim every spot in @spots { is_true_to_history(spot, @season, @seed) }
   claim every credit in @helped { 1 <= credit.1 <= @season.year }
+  claim are_true_surveys(@surveys, @spots, @season, @seed)
 
 // All that has to be kept of a town. Its plaster follows from this, and is worked out again.
 pub type Keepsake { pub readonly seed: Int, pub readonly season: Season, helped: Set<(Wall, Int)> }
@@ -41,6 +46,18 @@ spec fn is_true_to_history(spot: Spot, now: Season, seed: Int) -> Bool {
 
 spec fn storms_since_coat(spot: Spot, now: Season) -> Int {
   if spot.plaster.years == now.year { weather.storms_by(now.tick) } else { weather.storms_per_year }
+}
+
+spec fn are_true_surveys(surveys: [List<Int>], spots: [Spot], now: Season, seed: Int) -> Bool {
+  surveys.size == (now.year - 1) / years_between_surveys + 1 and every i in 0..surveys.size {
+    is_true_survey(surveys[i], spots, i * years_between_surveys + 1, seed)
+  }
+}
+
+spec fn is_true_survey(depths: [Int], spots: [Spot], year: Int, seed: Int) -> Bool {
+  depths.size == spots.size and every i in 0..spots.size {
+    depths[i] == history.depth_before(seed, spots[i].place, year)
+  }
 }
 
 spec fn have_same_places(spots: [Spot], others: [Spot]) -> Bool {
@@ -57,10 +74,34 @@ pub fn Town.new(seed: Int, places: [Place]) -> Town {
   claim result.seed == seed and result.season == Season() and result.spots.size == places.size
   claim every i in 0..places.size { identical(result.spots[i].place, places[i]) }
 
-  Town { seed, season: Season(), spots: places.map(place => Spot { place }) }
+  spots = places.map(place => Spot { place })
+  Town { seed, season: Season(), spots, surveys: [List.filled(places.size, 0)] }
 }
 
 pub fn Town.patches(self) -> List<Patch> { @spots.map(spot => spot.patch()) }
+
+// Figure 1 needs every spot, and so goes on from the last survey before the stop.
+pub fn Town.patches_at(self, stop: Stop) -> List<Patch> {
+  require stop.has_come(@season)
+  claim result.size == @spots.size
+  claim every i in 0..@spots.size {
+    place = @spots[i].place
+    identical(result[i].place, place)
+      and result[i].depth == history.depth_during(@seed, place, stop.year(), past.storms_at(stop))
+  }
+
+  survey = stop.years_ended() / years_between_surveys
+  List.filled_by(@spots.size, spot => {
+    (place, known) = (@spots[spot].place, @surveys[survey][spot])
+    Patch { place, depth: past.depth_at(@seed, place, stop, survey * years_between_surveys, known) }
+  })
+}
+
+// Figure 2 needs just one, which is quick to go through from the brick.
+pub fn Town.spot_at(self, stop: Stop, spot: Int) -> Spot {
+  place = @spots[spot].place
+  Spot { place, plaster: past.plaster_at(@seed, place, stop) }
+}
 
 pub fn Town.call_to(edit self, wall: Wall) {
   // No call is dropped: the town goes to the wall now, or promises to begin there next year.
@@ -127,6 +168,9 @@ pub fn Town.advance(edit self, ticks: Int) {
     spec was = @season
     @season.step()
     meet_the_weather(edit @spots, proof_only(was), @season, @seed)
+    if @season.tick == 0 and (@season.year - 1) % years_between_surveys == 0 {
+      @surveys.push(@spots.map(spot => spot.plaster.depth()))
+    }
   }
 
   spread_due_coats(edit @spots, @season, @seed)
