@@ -4,6 +4,7 @@ import ./colophon { Colophon }
 import ./figure_one { FigureOne }
 import ./figure_two { FigureTwo }
 import ./homecoming { Homecoming }
+import ./timeline { Timeline }
 import ./visit
 
 view Page() {
@@ -37,7 +38,7 @@ view Plate() {
       <Homecoming year={kept.town.season.year}/>
     } else {
       <div>
-        <Calendar/>
+        if visit.stop is some(stop) { <Timeline stop={stop}/> } else { <Calendar/> }
         <FigureOne/>
       </div>
       <aside class="margin">

@@ -1,5 +1,6 @@
 // The year and its seasons, with the controls that move time along.
 import ./rules/season
+import ./timeline
 import ./visit
 
 fn percent_of_year(tick: Int) -> F64 { (100.0 * F64(tick) / F64(season.year_length)).round_to(1) }
@@ -18,6 +19,7 @@ pub view Calendar() {
       </button>
       <button on.click={visit.let_years_pass(1)}>"Next year"</button>
       <button class="primary" on.click={visit.let_years_pass(10)}>"Let ten years pass"</button>
+      <button id="look-back" on.click={timeline.jump_to(visit.latest_stop)}>"Look back"</button>
     </div>
   </div>
 }

@@ -1,8 +1,14 @@
-// The sentences under the two figures.
+// The words over and under the two figures.
 import ./rules/place { Place }
 import ./rules/plaster { Plaster }
 import ./rules/season { Season }
+import ./rules/stops { Stop }
 import ./rules/weather
+
+pub fn heading(stop: Stop) -> Text {
+  if stop == stops.bare_brick { return "Bare brick" }
+  "Year {stop.year()}, {if stop.is_before_rains() { "before" } else { "after" }} the rains"
+}
 
 pub fn happening(now: Season, seed: Int) -> Text {
   match now.phase() {

@@ -41,6 +41,7 @@ canvas:focus-visible + .hint #keys { display: block }
 }
 
 .walls button[aria-current="true"] { color: var(--madder) }
+.walls.at-rest progress { visibility: hidden }
 
 progress { display: block; flex: none; width: 100%; height: 6px; border: 0; box-shadow: 0 0 0 1px; border-radius: 0; appearance: none; background: none }
 progress::-webkit-progress-bar { height: 6px; background: none }

@@ -10,6 +10,7 @@ import ./drawing/outline { Picture }
 import ./drawing/press { Press }
 import ./drawing/scene
 import ./rules/season { Wall }
+import ./shown
 import ./turntable { Turntable }
 import ./visit { Edition }
 
@@ -47,21 +48,28 @@ fn animate(canvas: HTMLCanvasElement) {
 }
 
 fn draw(sheet: Press) {
-  (patches, town) = (visit.town.patches(), visit.town)
-  sight = scene.Sight { patches, season: town.season, seed: town.seed, crowd: visit.crowd }
+  sight = scene.Sight {
+    patches: shown.patches,
+    season: shown.day,
+    seed: visit.town.seed,
+    crowd: shown.people,
+  }
+
   scene.draw(sheet, visit.building, sight, @framing)
 }
 
 fn pass_time(seconds: F64) {
   visit.pass_time(seconds)
   if @pointers.count() > 0 { @table.hold() }
-  keeps_still =
-    visit.is_paused or visit.is_hurrying or Window.matches_media("(prefers-reduced-motion: reduce)")
+  keeps_still = visit.is_paused
+    or visit.is_hurrying
+    or visit.is_looking_back
+    or Window.matches_media("(prefers-reduced-motion: reduce)")
   @table.pass_time(seconds, if keeps_still { none } else { visit.town.season.at })
 }
 
 fn spot_under(event: PointerEvent) -> Int? {
-  picture = Picture(visit.building.parts, visit.town.patches(), Camera(@table.bearing))
+  picture = Picture(visit.building.parts, shown.patches, Camera(@table.bearing))
   picture.spot_at(vec2(event.x, event.y) * (camera.sheet.x / event.width))
 }
 
@@ -97,7 +105,7 @@ fn move_slice(event: KeyEvent) {
 
   event.prevent_default()
   @table.hold()
-  picture = Picture(visit.building.parts, visit.town.patches(), Camera(@table.bearing))
+  picture = Picture(visit.building.parts, shown.patches, Camera(@table.bearing))
   if picture.spot_beyond(visit.sliced_spot, direction) is some(spot) { visit.slice_at(spot) }
 }
 
@@ -126,7 +134,12 @@ pub view FigureOne() {
         on.keydown.right.prevent={turn_by_key(event, -1.0)}
       ></canvas>
       <p class="hint">
-        "Drag to turn it. Touch a wall to call the town there."
+        "Drag to turn it. "
+        if visit.is_looking_back {
+          "Touching a wall moves the slice, but calls nobody and promises nothing."
+        } else {
+          "Touch a wall to call the town there."
+        }
         <span id="keys">"Shift and the arrow keys move the slice."</span>
       </p>
       <button class="turn left" aria-label="Turn left" on.click={@table.nudge(radians_per_nudge)}>
@@ -156,10 +169,10 @@ pub view FigureOne() {
 }
 
 view Walls() {
-  <div class="walls" role="group" aria-label="Walls">
+  <div class="walls" class.at-rest={visit.is_looking_back} role="group" aria-label="Walls">
     for wall in Wall.all {
       <button
-        aria-current={if visit.busy_wall == wall { "true" } else { "false" }}
+        aria-current={if shown.busy_wall == wall { "true" } else { "false" }}
         on.click={choose(wall)}
       >
         {wall.title}
@@ -175,12 +188,16 @@ view Walls() {
 
 view Happening() {
   <p class="happening">
-    if visit.is_hurrying {
+    if visit.is_looking_back {
+      <span id="happening">
+        "Time stands still while you look back. Today is in year {visit.town.season.year}."
+      </span>
+    } else if visit.is_hurrying {
       <span id="happening">"The years go by, each with its coat and its rains."</span>
     } else {
       <span id="happening">{captions.happening(visit.town.season, visit.town.seed)}</span>
     }
-    if visit.is_still { <span id="paused">" (Paused.)"</span> }
-    <span id="promise" role="status">{captions.promise(visit.town.season) else ""}</span>
+    if visit.is_still and not visit.is_looking_back { <span id="paused">" (Paused.)"</span> }
+    <span id="promise" role="status">{captions.promise(shown.day) else ""}</span>
   </p>
 }

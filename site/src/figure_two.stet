@@ -6,9 +6,10 @@ import ./drawing/press { Press }
 import ./drawing/rings { Wedge }
 import ./drawing/slice
 import ./reading
+import ./shown
 import ./visit { Edition }
 
-var wedge = Wedge.fitting(reading.spot.plaster)
+var wedge = Wedge.fitting(shown.spot.plaster)
 
 // The browser cuts a click's position to whole pixels, which can move it to the next ring. So a
 // click keeps the coat that the pointer was lifted from.
@@ -16,7 +17,7 @@ var year_lifted_from: Int? = none
 
 fn animate(canvas: HTMLCanvasElement) {
   var sheet = press.for_canvas(canvas) else return
-  @wedge = Wedge.fitting(reading.spot.plaster)  // A kept town was bare when the page opened.
+  @wedge = Wedge.fitting(shown.spot.plaster)  // A kept town was bare when the page opened.
   var last_frame = await Window.next_frame()
   var printed: (Edition, Wedge, Int?)? = none
   loop {
@@ -34,22 +35,22 @@ fn animate(canvas: HTMLCanvasElement) {
 }
 
 fn draw(sheet: Press) {
-  slice.draw(sheet, reading.spot, visit.town.season, visit.town.seed, @wedge, visit.is_hurrying)
+  slice.draw(sheet, shown.spot, shown.day, visit.town.seed, @wedge, visit.is_hurrying)
   if reading.told is some(told) {
-    slice.mark_year(sheet, reading.spot, told.year, visit.town.seed, @wedge)
+    slice.mark_year(sheet, shown.spot, told.year, visit.town.seed, @wedge)
   }
 
   for coat in reading.helped_coats { slice.draw_handprint(sheet, coat, @wedge) }
 }
 
 fn ease_scale(seconds: F64) {
-  goal = Wedge.fitting(reading.spot.plaster).span
+  goal = Wedge.fitting(shown.spot.plaster).span
   eased = @wedge.span + (goal - @wedge.span) * min(8.0 * seconds, 1.0)
   @wedge = Wedge { span: if eased.is_near(goal, 0.1) { goal } else { eased } }
 }
 
 fn year_under(event: PointerEvent) -> Int? {
-  @wedge.year_at(vec2(event.x, event.y) * (rings.sheet.x / event.width), reading.spot.plaster)
+  @wedge.year_at(vec2(event.x, event.y) * (rings.sheet.x / event.width), shown.spot.plaster)
 }
 
 pub view FigureTwo() {
@@ -61,7 +62,7 @@ pub view FigureTwo() {
       aria-label="The year of a coat in the slice"
       aria-orientation="vertical"
       aria-valuemin="0"
-      aria-valuemax={reading.spot.plaster.years}
+      aria-valuemax={shown.spot.plaster.years}
       aria-valuenow={reading.told?.year else 0}
       tabindex="0"
       on.mount={await animate(element)}
@@ -74,11 +75,11 @@ pub view FigureTwo() {
     ></canvas>
     <figcaption>
       <b>"Fig. 2. "</b>
-      <span id="whereabouts">{captions.whereabouts(reading.spot.place)}</span>
+      <span id="whereabouts">{captions.whereabouts(shown.spot.place)}</span>
       " "
-      <span id="account">{captions.account(reading.spot.plaster)}</span>
+      <span id="account">{captions.account(shown.spot.plaster)}</span>
       " Blue seams mark lost years. Point at their pins."
-      if slice.dashed_depth(reading.spot.plaster, visit.is_hurrying) is not none {
+      if slice.dashed_depth(shown.spot.plaster, visit.is_hurrying) is not none {
         <span id="dashes">" The dashed line shows how far the outer coat reached when new."</span>
       }
     </figcaption>

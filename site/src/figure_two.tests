@@ -1,7 +1,7 @@
 import test_tabs { BrowserTab, css, wait }
 import vectors { vec2 }
 import ./drawing/flat { Point }
-import ./helpers { figure_two, open_plate, pass_decades, says, years_credited }
+import ./helpers { figure_two, measure_of, open_plate, pass_decades, says, years_credited }
 import ./rules/plaster { Seam }
 
 with test_tabs
@@ -158,12 +158,6 @@ test "a promise's handprint is drawn in next year's coat, and not in the one tha
   expect figure_two.color_at(tab, Wedge { span: 160.0 }.point(143.0, -0.12)).b > 200
   expect years_credited(tab) == ["The coat of year 14"]
   expect says(tab, "#coat") == "The coat of year 14"
-}
-
-// Steps down to a coat from a later one, and returns what the note says of its thickness.
-fn measure_of(tab: BrowserTab, year: Int) -> Text {
-  while says(tab, "#coat") != "The coat of year {year}" { tab.click("Older coat") }
-  says(tab, "#measure")
 }
 
 test "a promise earns the next year's coat and no later one, even when the years are hurried" {

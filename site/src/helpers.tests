@@ -1,4 +1,4 @@
-import test_tabs { BrowserTab, TestColor, css, open_blank_tab, wait }
+import test_tabs { BrowserTab, TestColor, becomes_true, css, open_blank_tab, wait }
 import ./drawing/flat { Point }
 
 pub data Figure { selector: Text, width: F64 }
@@ -42,6 +42,20 @@ pub fn Figure.click(self, tab: BrowserTab, point: Point) {
 }
 
 pub fn says(tab: BrowserTab, selector: Str) -> Text { tab.texts(css(selector)).join(" | ") }
+
+// Steps to a year's note, and returns what it says of that coat's thickness.
+pub fn measure_of(tab: BrowserTab, year: Int) -> Text {
+  loop {
+    showing = says(tab, "#coat").strip_prefix("The coat of year ")?.to_int() else panic("no note")
+    if showing == year { return says(tab, "#measure") }
+    tab.click(if showing > year { "Older coat" } else { "Newer coat" })
+  }
+}
+
+pub fn reload(tab: BrowserTab) {
+  tab.reload()
+  expect becomes_true(1s, () => says(tab, "#year") != "")
+}
 
 // Steps through the slice from its first year, and returns the years whose note names the visitor.
 pub fn years_credited(tab: BrowserTab) -> List<Text> {

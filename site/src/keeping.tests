@@ -1,6 +1,6 @@
 import test_tabs { BrowserTab, becomes_true, css, open_blank_tab, wait }
 import vectors { vec2 }
-import ./helpers { figure_one, open_plate, pass_decades, says, years_credited }
+import ./helpers { figure_one, open_plate, pass_decades, reload, says, years_credited }
 
 with test_tabs
 
@@ -10,11 +10,6 @@ const is_displaced =
   "This town isn’t being kept now, since the browser keeps only the one last used."
 
 const was_lost = "The earlier town couldn’t be brought back, so this is a new one."
-
-fn reload(tab: BrowserTab) {
-  tab.reload()
-  expect becomes_true(1s, () => says(tab, "#year") != "")
-}
 
 fn kept_text(tab: BrowserTab) -> Text { tab.stored(:local, "town") else panic("nothing is kept") }
 fn kept_bookmark(tab: BrowserTab) -> Bookmark { json.decode<Entry>(kept_text(tab)).bookmark }

@@ -4,6 +4,7 @@ import ./crowd { Crowd }
 import ./keeping { Bookmark, Finding }
 import ./mosque/mosque { Mosque }
 import ./rules/season { Wall, ticks_per_second, year_length }
+import ./rules/stops { Stop }
 import ./rules/town { Town }
 
 // The plate opens with some history, so that there's something in the first slice.
@@ -34,11 +35,10 @@ pub live is_still = @is_paused and not @is_hurrying
 // A call in a hurried year would be over before it was seen, so it waits for the hurry to end.
 var waiting_call: Wall? = none
 
-pub live busy_wall: Wall? = if @is_hurrying or @town.season.is_finished(@town.season.at) {
-  none
-} else {
-  @town.season.at
-}
+// While the visitor looks back at a stop, the town is told of neither time nor touches.
+pub var stop: Stop? = none
+pub live is_looking_back = @stop is not none
+pub live latest_stop = stops.latest(@town.season)
 
 // This is the part of a tick that has passed, and that the town hasn't been told of yet.
 var spare_time = 0.0
@@ -90,13 +90,14 @@ task keep_up {
 
 // A figure needn't be drawn again until this changes. It includes the clock's `second`, so that a
 // canvas that's resized or wiped during a pause is soon mended.
-pub data Edition { year: Int, tick: Int, sliced_spot: Int, second: F64 }
+pub data Edition { year: Int, tick: Int, stop: Stop?, sliced_spot: Int, second: F64 }
 
 pub fn edition(frame_ms: F64) -> Edition {
   now = @town.season
   Edition {
     year: now.year,
     tick: now.tick,
+    stop: @stop,
     sliced_spot: @sliced_spot,
     second: (frame_ms / 1000.0).floor(),
   }
@@ -107,6 +108,7 @@ pub fn begin_another_town() {
   @town = Town(Random.below(town_count), @building.places)
   @sliced_spot = @building.middle_of(:south_tower)
   @is_paused = false
+  @stop = none
   @waiting_call = none
   stop_hurrying()
   keep_town()
@@ -119,10 +121,18 @@ fn stop_hurrying() {
   keeping.update(bookmark())
 }
 
+pub fn look_at(stop: Stop) {
+  if @is_hurrying { stop_hurrying() }
+  @stop = stop
+}
+
+pub fn return_to_today() { @stop = none }
+
 pub fn slice_at(spot: Int) { @sliced_spot = spot }
 
 pub fn touch(spot: Int) {
   slice_at(spot)
+  if @is_looking_back { return }
   wall = @building.places[spot].wall
   if @is_hurrying { @waiting_call = wall } else { @town.call_to(wall) }
 }
@@ -139,6 +149,7 @@ pub fn let_years_pass(years: Int) {
 }
 
 pub fn pass_time(seconds: F64) {
+  if @is_looking_back { return }
   if @hurrying_to_year is some(goal) {
     remaining = (goal - @town.season.year) * year_length - @town.season.tick
     @town.advance(

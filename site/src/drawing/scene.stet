@@ -38,7 +38,15 @@ pub fn draw(sheet: Press, mosque: Mosque, sight: Sight, framing: Framing) {
     part = mosque.parts[index]
     if position == behind_roof { building.draw_roof(sheet, eye) }
     seen = picture.outlines[index]
-    building.draw_part(sheet, part, seen, sight.patches, now, eye, shows_wet: not framing.is_hurried)
+    building.draw_part(
+      sheet,
+      part,
+      seen,
+      sight.patches,
+      now,
+      eye,
+      shows_wet: not framing.is_hurried,
+    )
     if order.get(position + 1).map(next => mosque.parts[next].footing) != part.footing {
       draw_people(sheet, people.filter(it => depth_of(it, eye) == :on_wall(part.footing)), now, eye)
     }

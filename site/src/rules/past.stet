@@ -36,7 +36,10 @@ pub fn depth_at(seed: Int, place: Place, stop: Stop, years: Size, known: Int) ->
 
   var depth = known
   for ended in years..stop.years_ended() { depth = depth_after(seed, place, ended + 1, depth) }
-  if stop.is_before_rains() { depth += spreading.coat_thickness(seed, stop.year(), place, depth) }
+  if stop.is_before_rains() {
+    depth += spreading.coat_thickness(seed, stop.year(), place, depth)
+  }
+
   depth
 }
 

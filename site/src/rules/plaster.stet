@@ -64,7 +64,10 @@ pub fn Plaster.seams(self) -> List<Seam> {
     first_year = coat.year + 1
   }
 
-  if @years >= first_year { seams.push(Seam { depth: @depth(), first_year, last_year: @years }) }
+  if @years >= first_year {
+    seams.push(Seam { depth: @depth(), first_year, last_year: @years })
+  }
+
   seams
 }
 

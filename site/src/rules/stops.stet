@@ -24,7 +24,9 @@ pub fn before_rains(year: Int) -> Stop {
 
 pub fn latest(today: Season) -> Stop {
   // The stops up to this one are just those that have come.
-  claim every stop: Stop { (stop.number <= result.number) == (stop.date() <= today.date()) }
+  claim every stop: Stop {
+    (stop.number <= result.number) == (stop.date() <= today.date())
+  }
 
   Stop { number: 2 * (today.year - 1) + (if today.tick >= rains_start { 1 } else { 0 }) }
 }

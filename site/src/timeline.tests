@@ -1,0 +1,170 @@
+import test_tabs { BrowserTab, becomes_true, css, wait }
+import vectors { vec2 }
+import ./helpers {
+  figure_one, figure_two, measure_of, open_plate, pass_decades, reload, says, years_credited,
+}
+
+with test_tabs
+
+fn open_paused(decades: Int) -> BrowserTab {
+  tab = open_plate(address: "/?town=21")
+  tab.click("Pause")
+  pass_decades(tab, decades)
+  tab
+}
+
+fn slide_to(tab: BrowserTab, year: Int, side: Str) {
+  tab.type(css("#stops"), "{2 * year - (if side == "before" { 1 } else { 0 })}")
+  expect says(tab, "#year") == "Year {year}, {side} the rains"
+}
+
+// Returns the millimeters that were spread, taken and left, and the number of coats.
+fn reads(tab: BrowserTab) -> List<Int> {
+  says(tab, "#account").replace(",", "").words().list().filter_map(word => word.to_int())
+}
+
+test "the timeline opens at the latest stop, and each stop has its own day's slice" {
+  set_time_limit(3m)
+  tab = open_paused(6)
+  tab.click("Look back")
+  expect says(tab, "#year") == "Year 72, after the rains" and reads(tab) == [753, 302, 451, 68]
+  expect tab.is_disabled("Later stop") and tab.is_disabled("Latest stop")
+  slide_to(tab, 40, "before")
+  expect reads(tab) == [471, 180, 291, 38] and says(tab, "#coat") == "The coat of year 40"
+  slide_to(tab, 13, "before")
+  expect reads(tab) == [150, 73, 77, 11]
+  tab.click("Later stop")
+  expect says(tab, "#year") == "Year 13, after the rains" and reads(tab) == [150, 84, 66, 11]
+  tab.click("First stop")
+  expect (says(tab, "#year"), says(tab, "#coat")) == ("Bare brick", "")
+  expect says(tab, "#account") == "The brick is waiting for its first coat."
+  expect tab.is_disabled("Earlier stop") and tab.is_disabled("First stop")
+
+  // A stop's note knows nothing of later years.
+  slide_to(tab, 2, "after")
+  expect reads(tab) == [24, 14, 10, 1] and says(tab, "#coat") == "The coat of year 2"
+  expect says(tab, "#child").ends_with("Salif is 7 now, and takes over as mason here in year 17.")
+  expect tab.count(css("#child button")) == 0 and tab.is_disabled("Newer coat")
+  tab.click("Back to today")
+  expect (says(tab, "#year"), says(tab, "#paused")) == ("Year 73", "(Paused.)")
+  expect says(tab, "#child").ends_with("Salif grew up to spread the coat of year 17.")
+
+  // Nor does it know that its coat will be lost.
+  tab.click("south wall")
+  tab.click("Look back")
+  slide_to(tab, 53, "after")
+  expect reads(tab) == [748, 471, 277, 39]
+  expect measure_of(tab, 49) == "It went on 12 mm thick, and the rains left 4."
+  slide_to(tab, 54, "after")
+  expect reads(tab) == [753, 481, 272, 37] and says(tab, "#coat") == "The coat of year 54"
+  expect measure_of(tab, 49)
+    == "It went on 12 mm thick, and the rains of year 54 took the last of it."
+}
+
+test "the keys step and jump, from the slider or a button, and the slider can be dragged" {
+  set_time_limit(2m)
+  tab = open_plate()
+  tab.press_in("Look back", "enter")
+  for (key, heading) in [
+    ("right", "Year 12, after the rains"),
+    ("left", "Year 12, before the rains"),
+    ("left", "Year 11, after the rains"),
+    ("home", "Bare brick"),
+    ("left", "Bare brick"),
+    ("right", "Year 1, before the rains"),
+    ("end", "Year 12, after the rains"),
+  ] {
+    tab.press(key)
+    expect says(tab, "#year") == heading
+  }
+
+  tab.click("Earlier stop")
+  tab.press("left")
+  expect says(tab, "#year") == "Year 11, after the rains"
+
+  slider = tab.bounding_box(css("#stops"))
+  tab.point_at(css("#stops"), slider.width - 2.0, slider.height / 2.0)
+  tab.pointer_down()
+  tab.point_at(css("#stops"), slider.width / 2.0, slider.height / 2.0)
+  expect says(tab, "#year") == "Year 6, after the rains"
+  tab.pointer_up()
+  expect tab.bounding_box(css("#stops")) == slider
+
+  tab.press_in("Back to today", "enter")
+  expect tab.is_focused("Look back")
+}
+
+test "time stands still, and a touch only moves the slice" {
+  set_time_limit(5m)
+  tab = open_plate(address: "/?town=21")
+  wait(12s)
+  left = (tab.attribute(css(".today"), "style"), says(tab, "#happening"))
+  tab.click("Look back")
+  expect says(tab, "#year") == "Year 12, after the rains" and reads(tab) == [137, 73, 64, 10]
+  expect says(tab, ".stage .hint").contains("calls nobody and promises nothing")
+  for control in ["Pause", "Next year", "Let ten years pass"] { expect not tab.is_visible(control) }
+  figure_one.click(tab, vec2(690.0, 380.0))
+  expect says(tab, "#whereabouts").contains("north tower")
+  tab.click("south tower")
+  tab.click("west wall")
+  slide_to(tab, 5, "before")
+  expect reads(tab) == [92, 25, 67, 5]
+  tab.set_frame_rate(1)
+  wait(2m)
+  tab.set_frame_rate(4)
+
+  tab.click("Back to today")
+  expect (tab.attribute(css(".today"), "style"), says(tab, "#happening")) == left
+  expect (says(tab, "#year"), says(tab, "#paused"), says(tab, "#promise")) == ("Year 13", "", "")
+  expect says(tab, "#whereabouts").contains("west wall")
+  pass_decades(tab, 1)
+  for wall in ["west wall", "south tower", "north tower"] {
+    tab.click("Look back")
+    tab.click(wall)
+    tab.click("Back to today")
+    expect years_credited(tab).is_empty()
+  }
+}
+
+test "both figures show a stop dry, whether today is wet with mud or with rain" {
+  set_time_limit(5m)
+  tab = open_plate(address: "/?town=21")
+  (cone, cloud, over_slice) = (vec2(384.0, 203.0), vec2(760.0, 60.0), vec2(134.0, 76.0))
+  wait(9s)
+  expect figure_one.color_at(tab, cone).r < 130
+  tab.click("Look back")
+  wait(500ms)
+  expect figure_one.color_at(tab, cone).r > 190 and says(tab, "[aria-current=true]") == ""
+  expect figure_two.color_at(tab, over_slice).r > 190
+
+  tab.click("Back to today")
+  tab.set_frame_rate(4)
+  expect becomes_true(80s, () => says(tab, "#happening").starts_with("The rains"))
+  expect figure_one.color_at(tab, cloud).a == 255
+  tab.click("Look back")
+  wait(500ms)
+  expect says(tab, "#year") == "Year 13, before the rains" and reads(tab) == [150, 73, 77, 11]
+  expect figure_one.color_at(tab, cloud).a == 0
+}
+
+test "looking back ends a hurry and answers its touch, and a reload or a new town ends the look" {
+  set_time_limit(3m)
+  tab = open_plate(address: "/")
+  tab.click("Let ten years pass")
+  wait(750ms)
+  tab.click("north wall")
+  tab.click("Look back")
+  expect says(tab, "#year") == "Year 14, after the rains"
+  tab.click("First stop")
+  wait(2s)
+  reload(tab)
+  expect (says(tab, "#year"), says(tab, "[aria-current=true]")) == ("Year 15", "north wall")
+
+  tab.click("Look back")
+  tab.click("Begin again from bare brick")
+  tab.click("Begin")
+  expect says(tab, "#year") == "Year 1" and tab.is_visible("Pause")
+  tab.click("Look back")
+  expect (says(tab, "#year"), tab.attribute(css("#stops"), "max")) == ("Bare brick", "0")
+  expect tab.is_disabled("Earlier stop") and tab.is_disabled("Later stop")
+}
