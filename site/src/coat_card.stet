@@ -2,6 +2,7 @@
 import icons { Icon }
 import ./reading
 import ./story { Credit }
+import ./timeline
 
 pub view CoatCard() {
   told = reading.told else return
@@ -25,7 +26,13 @@ pub view CoatCard() {
       </button>
     </header>
     <div aria-live="polite">
-      <p id="measure">{told.measure}</p>
+      <p>
+        <span id="measure">{told.measure}</span>
+        if reading.stop_when_new is some(stop) {
+          " "
+          <button class="link" on.click={timeline.jump_to(stop)}>"See it new"</button>
+        }
+      </p>
       <p id="mason"><CreditLine credit={told.mason}/></p>
       <p id="child"><CreditLine credit={told.child}/></p>
       if reading.was_helped {

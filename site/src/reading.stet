@@ -42,6 +42,15 @@ pub live newer: Int? = if @year is some(it) and it < shown.spot.plaster.years {
   none
 }
 
+// This is where the coat that's being read can be seen new, unless it hasn't come or is showing.
+pub live stop_when_new: Stop? = if @year.map(stops.before_rains) is some(stop)
+    and stop.has_come(visit.town.season)
+    and stop != visit.stop {
+  stop
+} else {
+  none
+}
+
 pub fn hover(chosen: Int?) {
   @hovered = chosen.map(it => Choice { spot: visit.sliced_spot, year: it })
 }

@@ -1,5 +1,6 @@
 import test_tabs { BrowserTab, becomes_true, css, wait }
 import vectors { vec2 }
+import ./drawing/rings { Wedge }
 import ./helpers {
   figure_one, figure_two, measure_of, open_plate, pass_decades, reload, says, years_credited,
 }
@@ -167,4 +168,82 @@ test "looking back ends a hurry and answers its touch, and a reload or a new tow
   tab.click("Look back")
   expect (says(tab, "#year"), tab.attribute(css("#stops"), "max")) == ("Bare brick", "0")
   expect tab.is_disabled("Earlier stop") and tab.is_disabled("Later stop")
+}
+
+test "a lost coat can be seen new, and is still the one that's kept back in today" {
+  set_time_limit(2m)
+  tab = open_paused(0)
+  figure_two.click(tab, vec2(134.0, 205.5))
+  tab.click("See it new")
+  expect says(tab, "#year") == "Year 6, before the rains" and reads(tab) == [62, 27, 35, 5]
+  expect says(tab, "#measure") == "It went on 9 mm thick, and the rains have taken none of it."
+  expect not tab.is_visible("See it new")
+  tab.click("Later stop")
+  expect reads(tab) == [62, 37, 25, 4] and says(tab, "#coat") == "The coat of year 6"
+  tab.click("Older coat")
+  tab.click("See it new")
+  expect says(tab, "#year") == "Year 5, before the rains"
+
+  tab.click("Back to today")
+  expect says(tab, "#coat") == "The coat of year 6"
+  tab.click("Newer coat")
+  for year in reverse 1..=6 {
+    tab.click("Older coat")
+    expect says(tab, "#coat") == "The coat of year {year}"
+  }
+}
+
+// Nothing else in the slice is as white as a handprint's palm.
+fn has_handprint(tab: BrowserTab, year: Int, span: F64) -> Bool {
+  wait(500ms)
+  palms = List.filled_by(span.to_int_clamped() / 2, step => {
+    Wedge { span }.point(2.0 * F64(step), -0.26 + 0.07 * F64(year % 3))
+  })
+
+  palms.any(palm => figure_two.color_at(tab, palm).b > 200)
+}
+
+test "a handprint that the rains took is seen again at its own stop, and at no other" {
+  set_time_limit(3m)
+  tab = open_plate(address: "/?town=21")
+  tab.click("south wall")
+  tab.click("Pause")
+  pass_decades(tab, 1)
+  _ = measure_of(tab, 13)
+  expect says(tab, "#visitor") != "" and not has_handprint(tab, 13, 180.0)
+  tab.click("See it new")
+  expect reads(tab) == [241, 142, 99, 8] and has_handprint(tab, 13, 120.0)
+  tab.click("Later stop")
+  expect reads(tab) == [241, 163, 78, 7] and not has_handprint(tab, 13, 100.0)
+  expect says(tab, "#visitor") != ""
+  slide_to(tab, 12, "after")
+  expect says(tab, "#visitor") == "" and not has_handprint(tab, 13, 100.0)
+}
+
+test "this year's coat can be seen new only once its rains have begun" {
+  set_time_limit(5m)
+  tab = open_plate(address: "/?town=21")
+  wait(12s)
+  expect tab.is_visible("See it new")
+  _ = measure_of(tab, 13)
+  expect becomes_true(80s, () => {
+    are_raining = says(tab, "#happening").starts_with("The rains")
+    expect tab.is_visible("See it new") == are_raining
+    are_raining
+  })
+
+  tab.click("See it new")
+  expect says(tab, "#year") == "Year 13, before the rains" and tab.is_disabled("Later stop")
+}
+
+test "seeing a coat new amid hurried years ends the hurry" {
+  set_time_limit(2m)
+  tab = open_plate(address: "/?town=21")
+  tab.click("Let ten years pass")
+  wait(1s)
+  tab.click("See it new")
+  expect says(tab, "#year") == "Year 2, before the rains"
+  tab.click("Back to today")
+  wait(2s)
+  expect (says(tab, "#year"), says(tab, "#paused")) == ("Year 16", "")
 }
