@@ -53,6 +53,7 @@ fn draw(sheet: Press) {
     season: shown.day,
     seed: visit.town.seed,
     crowd: shown.people,
+    traced: if visit.is_looking_back { visit.town.patches() } else { none },
   }
 
   scene.draw(sheet, visit.building, sight, @framing)
@@ -164,6 +165,9 @@ pub view FigureOne() {
       }
       <i class="slice-mark">"A"</i>
       ",\u{a0}the spot sliced in Fig.\u{a0}2."
+      if visit.is_looking_back {
+        <span id="tracing">" The thin blue line traces the mosque’s outline today."</span>
+      }
     </figcaption>
   </figure>
 }

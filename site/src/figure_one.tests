@@ -2,8 +2,10 @@ import test_tabs { BrowserTab, TestColor, css, wait }
 import vectors { vec2 }
 import ./drawing/flat { Point }
 import ./helpers { figure_one, open_plate, pass_decades, says }
+import ./mosque/mosque { Mosque }
 import ./rules/people
 import ./rules/season { Wall }
+import ./rules/town { Patch, Town }
 
 with test_tabs
 
@@ -218,4 +220,39 @@ test "a touch finds an old wall out to its last coat and no farther, in a window
   expect says(tab, "[aria-current=true]") == "middle tower"
   expect says(tab, "#whereabouts")
     == "A slice at A, on the middle tower, 15.6 m up and facing the sky."
+}
+
+fn highest_point(patches: [Patch], bearing: F64) -> Point {
+  points = patches.map(patch => Camera(bearing).project(mosque.surface(patch)))
+  points.min_by(point => point.y) else panic("the mosque has spots")
+}
+
+// A hairline may fall on either side of a pixel's edge.
+fn is_traced_near(tab: BrowserTab, point: Point) -> Bool {
+  [-1.0, 0.0, 1.0].any(down => {
+    color = figure_one.color_at(tab, point + vec2(0.0, down))
+    color.a > 100 and color.b > color.r + 30
+  })
+}
+
+test "today's outline is traced round the bare brick as it turns, and only while looking back" {
+  set_time_limit(5m)
+  var town = Town(21, Mosque().places)
+  town.advance(72 * season.year_length)
+  tab = open_plate(address: "/?town=21")
+  tab.click("Pause")
+  pass_decades(tab, 6)
+  tip = highest_point(town.patches(), 1.05)
+  expect not is_traced_near(tab, tip) and says(tab, "#tracing") == ""
+  expect figure_one.color_at(tab, tip + vec2(0.0, 4.0)).a == 255
+
+  tab.click("Look back")
+  tab.click("First stop")
+  expect says(tab, "#tracing") == "The thin blue line traces the mosque’s outline today."
+  for turns in 1..=6 {
+    drag_right(tab, 360.0)
+    turned_tip = highest_point(town.patches(), 1.05 - F64(turns) * 1.04)
+    expect is_traced_near(tab, turned_tip)
+    expect figure_one.color_at(tab, turned_tip + vec2(0.0, 3.0)).a == 0
+  }
 }

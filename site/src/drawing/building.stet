@@ -1,4 +1,5 @@
 // Paints the mosque, one part at a time.
+import browser
 import vectors { Vec3, vec3 }
 import ../mosque/mosque { Fixture, Part }
 import ../mosque/plan
@@ -89,15 +90,27 @@ fn draw_shade(sheet: Press, part: Part, seen: Outline, patches: [Patch], eye: Ca
 // A corner is inked for as long as it's sharp, and its line fades as the mud rounds it.
 fn draw_edges(sheet: Press, part: Part, seen: Outline, depth: Int, eye: Camera) {
   shows = seen.normals.map(normal => eye.faces(normal))
-  var contour = List<Shape>(), creases = List<Shape>()
+  var creases = List<Shape>()
   sharpness = 1.0 - F64(depth) / depth_that_hides_creases
+  for edge in part.edges {
+    if sharpness > 0.0
+        and shows[edge.left]
+        and shows[edge.right]
+        and seen.normals[edge.left].dot(seen.normals[edge.right]) < 0.85 {
+      creases.push([seen.points[edge.from], seen.points[edge.to]])
+    }
+  }
+
+  sheet.lines(creases, 0.6, ink: inks.black.thinned(sharpness))
+  sheet.lines(contour_of(part, seen, shows), 1.0)
+}
+
+// Returns the edges where a part turns away or meets the ground, given which facets show.
+fn contour_of(part: Part, seen: Outline, shows: [Bool]) -> List<Shape> {
+  var contour = List<Shape>()
   for edge in part.edges {
     if shows[edge.left] != shows[edge.right] {
       contour.push([seen.points[edge.from], seen.points[edge.to]])
-    } else if sharpness > 0.0
-        and shows[edge.left]
-        and seen.normals[edge.left].dot(seen.normals[edge.right]) < 0.85 {
-      creases.push([seen.points[edge.from], seen.points[edge.to]])
     }
   }
 
@@ -107,8 +120,26 @@ fn draw_edges(sheet: Press, part: Part, seen: Outline, depth: Int, eye: Camera) 
     }
   }
 
-  sheet.lines(creases, 0.6, ink: inks.black.thinned(sharpness))
-  sheet.lines(contour, 1.0)
+  contour
+}
+
+// Returns a thin line round the whole mosque, to be laid over the figure.
+pub fn trace(sheet: Press, parts: [Part], patches: [Patch], eye: Camera) -> CanvasPattern? {
+  var edges = List<Shape>(), solids: List<List<Shape>> = [[outline.roof(eye)]]
+  for part in parts {
+    seen = Outline(part, patches, eye)
+    shows = seen.normals.map(normal => eye.faces(normal))
+    edges += contour_of(part, seen, shows)
+
+    var facets = List<Shape>()
+    for index, facet in part.facets {
+      if shows[index] { facets.push(seen.shape_of(facet)) }
+    }
+
+    solids.push(facets)
+  }
+
+  sheet.cut_tracing(edges, solids, max(1.2, 0.8 / sheet.zoom), inks.indigo)
 }
 
 fn emerges_at(fixture: Fixture, patches: [Patch]) -> Vec3<F64> {

@@ -152,3 +152,17 @@ test "the arrow keys lead to any spot that a touch can find, even from a hidden 
     }
   }
 }
+
+test "the bare brick stands inside a plastered mosque's outline from every side" {
+  set_time_limit(3m)
+  building = Mosque()
+  (bare, today) = (patches_after(0, building), patches_after(72, building))
+  for step in 0..12 {
+    eye = Camera(0.1 + F64(step) * pi / 6.0)
+    picture = Picture(building.parts, today, eye)
+    for spot in step..bare.size by 12 {
+      point = eye.project(mosque.surface(bare[spot]))
+      expect flat.contains(roof(eye), point) or not picture.corners_at(point).is_empty()
+    }
+  }
+}

@@ -90,6 +90,37 @@ pub fn Press.outline(self, shape: Shape, width: F64, ink: Ink = inks.black) {
   @lines([shape + [shape[0]]], width, ink: ink)
 }
 
+// Returns the line round the outside of some overlapping solids, given their `edges` and the shapes
+// that fill each. It's cut out on the sheet, which has to be blank and is left so.
+pub fn Press.cut_tracing(
+  self,
+  edges: [Shape],
+  solids: [List<Shape>],
+  width: F64,
+  ink: Ink,
+) -> CanvasPattern? {
+  @lines(edges, 2.0 * width, ink: ink)
+  @pen.global_composite_operation = :destination_out
+  for shapes in solids { @solid(shapes, inks.black) }
+  @pen.global_composite_operation = :source_over
+
+  tracing = @pen.create_pattern(@pen.canvas, "no-repeat")
+  @in_pixels(() => @pen.clear_rect(0, 0, @pen.canvas.width, @pen.canvas.height))
+  tracing
+}
+
+pub fn Press.lay_tracing(self, tracing: CanvasPattern) {
+  @pen.fill_style = tracing
+  @in_pixels(() => @pen.fill_rect(0, 0, @pen.canvas.width, @pen.canvas.height))
+}
+
+fn Press.in_pixels(self, draw: fn()) {
+  @pen.save()
+  @pen.reset_transform()
+  draw()
+  @pen.restore()
+}
+
 pub fn Press.write(
   self,
   words: Str,

@@ -18,8 +18,14 @@ type Depth = behind | on_wall(Footing) | in_front
 
 pub data Framing { bearing: F64, sliced_spot: Int, is_hurried: Bool }
 
-// How the town looks on one day.
-pub data Sight { patches: [Patch], season: read Season, seed: Int, crowd: read Crowd }
+// How the town looks on one day. `traced` is another day's shape, to be outlined over it.
+pub data Sight {
+  patches: [Patch],
+  season: read Season,
+  seed: Int,
+  crowd: read Crowd,
+  traced: [Patch]?,
+}
 
 pub fn draw(sheet: Press, mosque: Mosque, sight: Sight, framing: Framing) {
   // While the years are hurried past, whatever comes and goes within one is left out, since it
@@ -27,6 +33,12 @@ pub fn draw(sheet: Press, mosque: Mosque, sight: Sight, framing: Framing) {
   now = if framing.is_hurried { Season() } else { sight.season }
   eye = Camera(framing.bearing)
   people = sight.crowd.villagers.sorted_by(villager => eye.nearness(villager.stance.position))
+  tracing = if sight.traced is some(patches) {
+    building.trace(sheet, mosque.parts, patches, eye)
+  } else {
+    none
+  }
+
   sky.draw_clouds(sheet, now, eye)
   ground.draw(sheet, eye)
   draw_yard(sheet, :behind, people, now, eye)
@@ -53,6 +65,7 @@ pub fn draw(sheet: Press, mosque: Mosque, sight: Sight, framing: Framing) {
   }
 
   draw_yard(sheet, :in_front, people, now, eye)
+  if tracing is some(line) { sheet.lay_tracing(line) }
   sky.draw_rain(sheet, now, sight.seed, eye)
   labels.draw_fixed(sheet, mosque.parts, eye)
   sheet.faded(1.0 - sky.wetness(now), () => labels.draw_on_people(sheet, sight.crowd, eye))
