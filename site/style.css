@@ -97,3 +97,12 @@ button.primary { background: linear-gradient(var(--ochre), var(--ochre)) 2px 2px
   .plate { grid-template-columns: minmax(0, 1fr); padding: 0.75rem 0.9rem 1.5rem }
   .margin { margin-top: 1rem; padding: 0.5rem 0 0; border-top: 1px solid var(--rule); border-left: 0 }
 }
+
+@media (max-width: 40rem) {
+  .plate { padding-top: 0.4rem }
+  .plate > header { row-gap: 0; margin-bottom: 0.4rem; padding-bottom: 0.1rem }
+  .plate > header p { font-size: 0.9rem }
+  .plate > footer { order: 2 }
+  .body { display: contents }
+  .margin { margin-top: 0; padding-top: 0; border-top: 0 }
+}

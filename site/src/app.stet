@@ -37,7 +37,7 @@ view Plate() {
     if visit.returning is some(kept) {
       <Homecoming year={kept.town.season.year}/>
     } else {
-      <div>
+      <div class="body">
         if visit.stop is some(stop) { <Timeline stop={stop}/> } else { <Calendar/> }
         <FigureOne/>
       </div>

@@ -1,4 +1,4 @@
-import test_tabs { BrowserTab, TestColor, becomes_true, css, wait }
+import test_tabs { BrowserTab, TestColor, becomes_true, css, open_blank_tab, wait }
 import vectors { vec2 }
 import ./helpers { figure_one, figure_two, open_plate, says }
 
@@ -112,6 +112,38 @@ test "the page fits a phone" {
   tab = open_plate()
   tab.resize(340, 700)
   expect not tab.overflows_horizontally(css("html"))
+  tab.click("Look back")
+  expect not tab.overflows_horizontally(css("html"))
+}
+
+fn is_on_first_screen(tab: BrowserTab, selector: Str) -> Bool {
+  box = tab.bounding_box(css(selector))
+  box.x >= 0.0 and box.y >= 0.0 and box.x + box.width <= 390.0 and box.y + box.height <= 800.0
+}
+
+test "on a phone, the mosque and the slice are on one screen, with the timeline when it's open" {
+  set_time_limit(2m)
+  tab = open_blank_tab()
+  tab.add_touch_screen()
+  tab.resize(390, 800)
+  tab.set_frame_rate(4)
+  tab.visit("/?town=21")
+  wait(20s)
+  tab.click("middle tower")
+  tab.click("Pause")
+  expect says(tab, "#promise") != ""
+  for part in ["h1", ".calendar", "#mosque", ".walls", "#promise", "#slice"] {
+    expect is_on_first_screen(tab, part)
+  }
+
+  tab.click("Look back")
+  for part in ["h1", ".timeline", "#mosque", ".walls", "#slice"] {
+    expect is_on_first_screen(tab, part)
+  }
+
+  // This link is far down the page.
+  tab.click("See it new")
+  for part in [".timeline", "#mosque", "#slice"] { expect is_on_first_screen(tab, part) }
 }
 
 test "nothing breaks when things are pressed at random" {
@@ -119,5 +151,6 @@ test "nothing breaks when things are pressed at random" {
   tab = open_plate()
   tab.set_frame_rate(1)
   tab.run_random_steps(30)
+  if tab.is_visible("Back to today") { tab.click("Back to today") }
   expect tab.is_visible("Let ten years pass")
 }

@@ -25,3 +25,10 @@ h2 { min-width: 5.2rem; font-size: 1.35rem; font-weight: 400; font-variant-caps:
   clip-path: polygon(50% 0, 100% 100%, 0 100%);
   translate: -50%;
 }
+
+@media (max-width: 40rem) {
+  .calendar { row-gap: 0.4rem }
+  .controls { flex: 1 1 100%; flex-wrap: wrap; gap: 0.3rem }
+  .controls button { flex: 1 1 auto; padding-inline: 0.3rem; font-size: 0.9rem }
+  .pause { min-width: 3.6rem }
+}

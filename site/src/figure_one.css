@@ -21,6 +21,7 @@ canvas.over-wall { cursor: pointer }
   pointer-events: none;
 }
 
+.looking-back .hint { max-width: 17rem }
 #keys { display: none }
 canvas:focus-visible + .hint #keys { display: block }
 
@@ -41,7 +42,7 @@ canvas:focus-visible + .hint #keys { display: block }
 }
 
 .walls button[aria-current="true"] { color: var(--madder) }
-.walls.at-rest progress { visibility: hidden }
+.looking-back progress { visibility: hidden }
 
 progress { display: block; flex: none; width: 100%; height: 6px; border: 0; box-shadow: 0 0 0 1px; border-radius: 0; appearance: none; background: none }
 progress::-webkit-progress-bar { height: 6px; background: none }
@@ -53,10 +54,16 @@ progress::-moz-progress-bar { border-radius: 0; background: #8a5a33 }
 figcaption i { font-weight: 700 }
 #promise { display: block; color: var(--madder) }
 
+/* On a phone the slice comes straight after the walls, and this figure's key waits below it. */
 @media (max-width: 40rem) {
-  .stage { display: flex; flex-direction: column-reverse }
-  .hint { position: static; max-width: none; margin: 0.3rem 0; text-align: center }
-  .turn { top: 2.5rem; bottom: auto }
-  .walls button { flex-grow: 0; font-size: 0.85rem }
-  .happening { min-height: 5.6em; font-size: 1rem }
+  figure { display: contents }
+  figcaption { order: 1; margin-top: 0.7rem; padding-top: 0.5rem; border-top: 1px solid var(--rule) }
+  .stage { margin-top: 0; padding-top: 0.6rem }
+  .looking-back .stage { padding-top: 1.6rem }
+  .hint, .looking-back .hint { inset: 0.3rem 2.5rem auto; max-width: none; font-size: 0.8rem; line-height: 1.2; text-align: center }
+  .turn { top: 0.4rem; bottom: auto }
+  .walls { flex-wrap: nowrap; gap: 0 }
+  .walls button { flex: 0 1 3.4rem; min-width: 0; padding: 0.1rem 0.2rem 0.3rem; font-size: 0.85rem; line-height: 1.1; white-space: normal; word-spacing: 3rem }
+  .happening { min-height: 4.8em; margin: 0.2rem 0 0; font-size: 0.9rem; line-height: 1.2 }
+  .looking-back .happening { min-height: 0 }
 }

@@ -116,7 +116,7 @@ fn choose(wall: Wall) {
 }
 
 pub view FigureOne() {
-  <figure>
+  <figure class.looking-back={visit.is_looking_back}>
     <div class="stage">
       <canvas
         id="mosque"
@@ -173,7 +173,7 @@ pub view FigureOne() {
 }
 
 view Walls() {
-  <div class="walls" class.at-rest={visit.is_looking_back} role="group" aria-label="Walls">
+  <div class="walls" role="group" aria-label="Walls">
     for wall in Wall.all {
       <button
         aria-current={if shown.busy_wall == wall { "true" } else { "false" }}

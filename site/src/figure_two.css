@@ -6,3 +6,9 @@ canvas { max-width: 24rem; aspect-ratio: 320 / 340; margin: 0 auto 0.4rem; curso
   figure { display: contents }
   figcaption { order: 1; margin-top: 0.5rem }
 }
+
+/* On a phone the slice takes what the mosque leaves of the first screen. */
+@media (max-width: 40rem) {
+  figure { display: contents }
+  canvas { order: -1; max-width: clamp(17.5rem, (100svh - 17rem - 60vw) * 320 / 340, 24rem) }
+}
