@@ -54,6 +54,42 @@ proof fn inner_coats_match(
   }
 }
 
+// A coat survives just as long as the wall has stayed thicker than it was beneath that coat.
+pub proof fn a_coat_lasts_until_its_base_is_bared(
+  plaster: Plaster,
+  seed: Int,
+  place: Place,
+  storms: Int,
+  year: Int,
+) {
+  require agrees(plaster, seed, place, storms) and 1 <= year <= plaster.years
+
+  spec base = depth_before(seed, place, year)
+  spec is_covered = base < plaster.depth()
+    and every later in year + 1..=plaster.years { base < depth_before(seed, place, later) }
+  claim plaster.coats.any(coat => coat.year == year) == is_covered
+
+  if 0 <= base < plaster.depth() { some_coat_lies_at(plaster, base, plaster.coats.size) }
+}
+
+proof fn some_coat_lies_at(plaster: Plaster, depth: Int, count: Int) {
+  require 1 <= count <= plaster.coats.size and 0 <= depth < plaster.coats[count - 1].top
+  claim any coat in plaster.coats { coat.base <= depth < coat.top }
+
+  if depth < plaster.coats[count - 1].base { some_coat_lies_at(plaster, depth, count - 1) }
+}
+
+pub proof fn a_year_adds_and_then_takes(seed: Int, place: Place, year: Size, storms: Int) {
+  require year >= 1 and 0 <= storms <= weather.storms_per_year
+
+  spec depth = depth_during(seed, place, year, storms)
+  claim depth >= depth_before(seed, place, year + 1)
+  claim if storms == weather.storms_per_year { depth == depth_before(seed, place, year + 1) }
+  claim if storms == 0 and fits(seed) and fits(depth) { depth > depth_before(seed, place, year) }
+
+  prove loss_in(seed, place, year) >= 0 and coat_in(seed, place, year) >= 0
+}
+
 pub spec fn depth_during(seed: Int, place: Place, year: Int, storms: Int) -> Int {
   if year < 1 { return 0 }
   coated = depth_before(seed, place, year) + coat_in(seed, place, year)

@@ -48,15 +48,32 @@ pub fn plaster_at(seed: Int, place: Place, stop: Stop) -> Plaster {
 
   var plaster = Plaster()
   for ended in 0..stop.years_ended() {
-    plaster.spread(spreading.coat_thickness(seed, ended + 1, place, plaster.depth()))
-    plaster.wash(loss_in(seed, place, ended + 1))
+    invariant plaster.years == ended
+    invariant history.agrees(plaster, seed, place, weather.storms_per_year)
+
+    spread_next_coat(edit plaster, seed, place)
+    wash_for_a_year(edit plaster, seed, place)
   }
 
-  if stop.is_before_rains() {
-    plaster.spread(spreading.coat_thickness(seed, stop.year(), place, plaster.depth()))
-  }
-
+  if stop.is_before_rains() { spread_next_coat(edit plaster, seed, place) }
   plaster
+}
+
+fn spread_next_coat(edit plaster: Plaster, seed: Int, place: Place) {
+  proved require history.agrees(plaster, seed, place, weather.storms_per_year)
+  claim plaster.years == old plaster.years + 1 and history.agrees(plaster, seed, place, 0)
+
+  amount = spreading.coat_thickness(seed, plaster.years + 1, place, plaster.depth())
+  plaster.spread(amount)
+  prove amount == history.coat_in(seed, place, plaster.years)
+}
+
+fn wash_for_a_year(edit plaster: Plaster, seed: Int, place: Place) {
+  proved require plaster.years >= 1 and history.agrees(plaster, seed, place, 0)
+  claim plaster.years == old plaster.years
+  claim history.agrees(plaster, seed, place, weather.storms_per_year)
+
+  plaster.wash(loss_in(seed, place, plaster.years))
 }
 
 // The rains of `by_year` leave the wall no thicker than it was before `year`'s coat.
@@ -89,4 +106,45 @@ pub fn loss_of(seed: Int, place: Place, year: Size, by_year: Size) -> Loss? {
   }
 
   none
+}
+
+// The loss that's told is the one that any true record shows. The coat is there, as thick as it's
+// said to have gone on, until that year's rains begin, and is gone once they're over.
+pub proof fn a_loss_is_what_the_record_shows(
+  record: Plaster,
+  seed: Int,
+  place: Place,
+  storms: Int,
+  year: Size,
+  by_year: Size,
+) {
+  require history.agrees(record, seed, place, storms) and 0 <= storms <= weather.storms_per_year
+  require 1 <= year <= record.years
+  claim if loss_of(seed, place, year, by_year) returns some(loss) {
+    if (record.years, storms) <= (loss.last_year, 0) {
+      record.coats.any(coat => coat.year == year and coat.spread == loss.spread)
+    } else if (record.years, storms) >= (loss.last_year, weather.storms_per_year) {
+      every coat in record.coats { coat.year != year }
+    } else {
+      true
+    }
+  }
+
+  history.a_year_adds_and_then_takes(seed, place, record.years, storms)
+  history.a_coat_lasts_until_its_base_is_bared(record, seed, place, storms, year)
+}
+
+pub proof fn a_missing_coat_has_a_loss(
+  record: Plaster,
+  seed: Int,
+  place: Place,
+  storms: Int,
+  year: Size,
+) {
+  require history.agrees(record, seed, place, storms) and 0 <= storms <= weather.storms_per_year
+  require 1 <= year <= record.years and every coat in record.coats { coat.year != year }
+  claim if loss_of(seed, place, year, record.years) returns found { found is not none }
+
+  history.a_year_adds_and_then_takes(seed, place, record.years, storms)
+  history.a_coat_lasts_until_its_base_is_bared(record, seed, place, storms, year)
 }

@@ -55,8 +55,18 @@ pub fn Plaster.seams(self) -> List<Seam> {
       == (1 <= year <= @years and not @coats.any(coat => coat.year == year))
   }
 
+  prove every later in 0..@coats.size {
+    every earlier in 0..later { @coats[earlier].year < @coats[later].year }
+  }
+
   var seams = List<Seam>(), first_year = 1
-  for coat in @coats {
+  for at, coat in @coats {
+    invariant first_year == (if at == 0 { 1 } else { @coats[at - 1].year + 1 })
+    invariant every year: Int {
+      seams.any(seam => seam.holds(year))
+        == (1 <= year < first_year and not @coats.any(it => it.year == year))
+    }
+
     if coat.year > first_year {
       seams.push(Seam { depth: coat.base, first_year, last_year: coat.year - 1 })
     }

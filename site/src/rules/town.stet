@@ -65,6 +65,13 @@ spec fn have_same_places(spots: [Spot], others: [Spot]) -> Bool {
     and every i in 0..spots.size { identical(spots[i].place, others[i].place) }
 }
 
+// Once a year has a stop, its credits are settled, so today's will do for any stop.
+spec fn keeps_past_credits(was: Town, now: Town) -> Bool {
+  every credit: (Wall, Int) {
+    credit.1 > stops.latest(was.season).year() or now.helped.has(credit) == was.helped.has(credit)
+  }
+}
+
 fn coats_due(now: Season, place: Place) -> Int {
   if now.work_done(place.wall) >= place.turn { now.year } else { now.year - 1 }
 }
@@ -122,6 +129,7 @@ pub fn Town.call_to(edit self, wall: Wall) {
     @helped.has(credit) == ((old @helped).has(credit) or is_earned)
   }
 
+  claim keeps_past_credits(old self, self)
   claim @season.date() == old @season.date() and @season.work_left == old @season.work_left
   claim identical(@spots, old @spots) and @seed == old @seed
 
@@ -147,6 +155,7 @@ pub fn Town.advance(edit self, ticks: Int) {
   claim @season.date() == old @season.date() + max(ticks, 0)
   claim season.sees_the_wall_through(old @season, @season)
   claim season.keeps_its_promise(old @season, @season)
+  claim keeps_past_credits(old self, self)
   claim have_same_places(@spots, old @spots) and @seed == old @seed
 
   // The promise that stands when the year ends earns that wall's next coat. Watching earns nothing.
@@ -164,13 +173,12 @@ pub fn Town.advance(edit self, ticks: Int) {
     invariant season.sees_the_wall_through(old @season, @season)
     invariant have_same_places(@spots, old @spots)
     invariant every spot in @spots { can_catch_up(spot, @season, @seed) }
+    invariant are_true_surveys(@surveys, @spots, @season, @seed)
 
     spec was = @season
     @season.step()
     meet_the_weather(edit @spots, proof_only(was), @season, @seed)
-    if @season.tick == 0 and (@season.year - 1) % years_between_surveys == 0 {
-      @surveys.push(@spots.map(spot => spot.plaster.depth()))
-    }
+    survey_if_due(edit @surveys, @spots, proof_only(was), @season, @seed)
   }
 
   spread_due_coats(edit @spots, @season, @seed)
@@ -232,6 +240,38 @@ fn meet_the_weather(edit spots: [Spot], was: ProofOnly<Season>, now: Season, see
   } else if weather.storm_at(now.tick) is some(storm) {
     rain(edit spots, storm, now, seed)
   }
+}
+
+fn survey_if_due(
+  edit surveys: List<List<Int>>,
+  spots: [Spot],
+  was: ProofOnly<Season>,
+  now: Season,
+  seed: Int,
+) {
+  proved require now.date() == was.date() + 1 and are_true_surveys(surveys, spots, was, seed)
+  proved require every spot in spots { can_catch_up(spot, now, seed) }
+  claim are_true_surveys(surveys, spots, now, seed)
+
+  if now.tick == 0 and (now.year - 1) % years_between_surveys == 0 {
+    prove every spot in spots {
+      spot.plaster.depth() == history.depth_before(seed, spot.place, now.year)
+    } by {
+      a_year_begins_with_its_depth(spot, now, seed)
+    }
+
+    depths = spots.map(spot => spot.plaster.depth())
+    prove is_true_survey(depths, spots, now.year, seed)
+    prove now.year == surveys.size * years_between_surveys + 1
+    surveys.push(depths)
+  }
+}
+
+proof fn a_year_begins_with_its_depth(spot: Spot, now: Season, seed: Int) {
+  require can_catch_up(spot, now, seed) and now.tick == 0
+  claim spot.plaster.depth() == history.depth_before(seed, spot.place, now.year)
+
+  prove spot.plaster.years == now.year - 1
 }
 
 fn spread_due_coats(edit spots: [Spot], now: Season, seed: Int) {
@@ -302,6 +342,22 @@ pub proof fn the_season_decides_every_coat(kept: Town, back: Town, spot: Int) {
     one.place,
     storms_since_coat(one, kept.season),
   )
+}
+
+// `then` is the town on a stop's own day, however it had been called until then.
+pub proof fn a_stop_shows_what_the_town_had(then: Town, today: Town, stop: Stop, spot: Int) {
+  require are_one_town(then, today) and then.season.date() == stop.date() <= today.season.date()
+  require 0 <= spot < then.spots.size
+
+  spec had = then.spots[spot]
+  claim if today.spot_at(stop, spot) returns shown { shown.plaster == had.plaster }
+  claim if today.patches_at(stop) returns shown { shown[spot].depth == had.plaster.depth() }
+
+  spec storms = past.storms_at(stop)
+  prove had.plaster.years == stop.year() and storms_since_coat(had, then.season) == storms
+  if today.spot_at(stop, spot) returns shown {
+    history.only_one_record_agrees(shown.plaster, had.plaster, then.seed, had.place, storms)
+  }
 }
 
 pub proof fn helping_never_changes_the_amount_of_mud(helped: Town, watched: Town, spot: Int) {
