@@ -67,3 +67,13 @@ pub fn years_credited(tab: BrowserTab) -> List<Text> {
     tab.press_in(css("#slice"), "up")
   }
 }
+
+pub fn slide_to(tab: BrowserTab, year: Int, side: Str) {
+  tab.type(css("#stops"), "{2 * year - (if side == "before" { 1 } else { 0 })}")
+  expect says(tab, "#year") == "Year {year}, {side} the rains"
+}
+
+// Returns the millimeters that were spread, taken and left, and the number of coats.
+pub fn reads(tab: BrowserTab) -> List<Int> {
+  says(tab, "#account").replace(",", "").words().list().filter_map(word => word.to_int())
+}

@@ -1,6 +1,8 @@
 import test_tabs { BrowserTab, becomes_true, css, open_blank_tab, wait }
 import vectors { vec2 }
-import ./helpers { figure_one, open_plate, pass_decades, reload, says, years_credited }
+import ./helpers {
+  figure_one, open_plate, pass_decades, reads, reload, says, slide_to, years_credited,
+}
 
 with test_tabs
 
@@ -210,6 +212,37 @@ test "a town in year 2,000 comes back, even if the page is reloaded while it's o
   expect (says(tab, "#year"), says(tab, "#returning"), says(tab, "#lost")) == ("Year 2000", "", "")
   expect tab.is_visible("Next year") and tab.is_visible("west wall")
   expect says(tab, "#whereabouts").contains("north wall") and tab.is_visible("Go on")
+
+  today = says(tab, "#account")
+  tab.click("Look back")
+  expect (says(tab, "#year"), says(tab, "#account")) == ("Year 1999, after the rains", today)
+  slide_to(tab, 13, "before")
+  expect says(tab, "#visitor") != ""
+}
+
+test "a town that was kept for two hundred years can be looked back on, and is left as it was" {
+  set_time_limit(5m)
+  tab = open_plate(address: "/")
+  tab.click("Pause")
+  seed = kept_bookmark(tab).town.seed
+  text = kept_text(tab).replace(`"year":13`, `"year":213`).replace("\"seed\":{seed}", `"seed":21`)
+  tab.store(:local, "town", text)
+  reload(tab)
+  (before, kept) = (showing(tab), kept_bookmark(tab))
+
+  tab.click("Look back")
+  tab.click("First stop")
+  expect says(tab, "#account") == "The brick is waiting for its first coat."
+  slide_to(tab, 100, "before")
+  expect reads(tab) == [919, 409, 510, 89]
+  tab.click("Latest stop")
+  expect says(tab, "#year") == "Year 212, after the rains" and reads(tab) == [1417, 901, 516, 93]
+  tab.click("west wall")
+  tab.click("south tower")
+  wait(3s)
+  expect kept_bookmark(tab) == kept
+  tab.click("Back to today")
+  expect (showing(tab), kept_bookmark(tab)) == (before, kept)
 }
 
 test "one can begin again while an old town is on its way, and then it never arrives" {

@@ -2,7 +2,8 @@ import test_tabs { BrowserTab, becomes_true, css, wait }
 import vectors { vec2 }
 import ./drawing/rings { Wedge }
 import ./helpers {
-  figure_one, figure_two, measure_of, open_plate, pass_decades, reload, says, years_credited,
+  figure_one, figure_two, measure_of, open_plate, pass_decades, reads, reload, says, slide_to,
+  years_credited,
 }
 
 with test_tabs
@@ -14,14 +15,11 @@ fn open_paused(decades: Int) -> BrowserTab {
   tab
 }
 
-fn slide_to(tab: BrowserTab, year: Int, side: Str) {
-  tab.type(css("#stops"), "{2 * year - (if side == "before" { 1 } else { 0 })}")
-  expect says(tab, "#year") == "Year {year}, {side} the rains"
-}
-
-// Returns the millimeters that were spread, taken and left, and the number of coats.
-fn reads(tab: BrowserTab) -> List<Int> {
-  says(tab, "#account").replace(",", "").words().list().filter_map(word => word.to_int())
+// The arrow from the oldest coat crosses this row, to the left of the wedge.
+fn has_arrow(tab: BrowserTab) -> Bool {
+  wait(500ms)
+  row = List.filled_by(25, step => figure_two.color_at(tab, vec2(70.0 + F64(step), 265.0)))
+  row.any(color => color.r > color.b + 80)
 }
 
 test "the timeline opens at the latest stop, and each stop has its own day's slice" {
@@ -46,9 +44,11 @@ test "the timeline opens at the latest stop, and each stop has its own day's sli
   expect reads(tab) == [24, 14, 10, 1] and says(tab, "#coat") == "The coat of year 2"
   expect says(tab, "#child").ends_with("Salif is 7 now, and takes over as mason here in year 17.")
   expect tab.count(css("#child button")) == 0 and tab.is_disabled("Newer coat")
+  expect not has_arrow(tab)
   tab.click("Back to today")
   expect (says(tab, "#year"), says(tab, "#paused")) == ("Year 73", "(Paused.)")
   expect says(tab, "#child").ends_with("Salif grew up to spread the coat of year 17.")
+  expect has_arrow(tab)
 
   // Nor does it know that its coat will be lost.
   tab.click("south wall")
