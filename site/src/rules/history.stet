@@ -86,8 +86,6 @@ pub proof fn a_year_adds_and_then_takes(seed: Int, place: Place, year: Size, sto
   claim depth >= depth_before(seed, place, year + 1)
   claim if storms == weather.storms_per_year { depth == depth_before(seed, place, year + 1) }
   claim if storms == 0 and fits(seed) and fits(depth) { depth > depth_before(seed, place, year) }
-
-  prove loss_in(seed, place, year) >= 0 and coat_in(seed, place, year) >= 0
 }
 
 pub spec fn depth_during(seed: Int, place: Place, year: Int, storms: Int) -> Int {

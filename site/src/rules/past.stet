@@ -48,6 +48,7 @@ pub fn plaster_at(seed: Int, place: Place, stop: Stop) -> Plaster {
 
   var plaster = Plaster()
   for ended in 0..stop.years_ended() {
+    // Each year leaves the record as a town's would be at that year's end.
     invariant plaster.years == ended
     invariant history.agrees(plaster, seed, place, weather.storms_per_year)
 
@@ -145,6 +146,5 @@ pub proof fn a_missing_coat_has_a_loss(
   require 1 <= year <= record.years and every coat in record.coats { coat.year != year }
   claim if loss_of(seed, place, year, record.years) returns found { found is not none }
 
-  history.a_year_adds_and_then_takes(seed, place, record.years, storms)
   history.a_coat_lasts_until_its_base_is_bared(record, seed, place, storms, year)
 }

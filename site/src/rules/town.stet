@@ -211,6 +211,12 @@ pub fn Town.grow_into(edit self, kept: Keepsake, years: Int) -> Bool {
 
   // Until the deadline, which spots have this year's coat depends on where the town was called.
   if kept.season.tick >= season.plastering_deadline { @advance(kept.season.tick) }
+
+  // So each spot is owed one coat at most.
+  prove every spot in @spots {
+    0 <= coats_due(kept.season, spot.place) - spot.plaster.years <= 1
+  }
+
   @season = kept.season
   @helped = kept.helped
   spread_due_coats(edit @spots, @season, @seed)
@@ -260,10 +266,7 @@ fn survey_if_due(
       a_year_begins_with_its_depth(spot, now, seed)
     }
 
-    depths = spots.map(spot => spot.plaster.depth())
-    prove is_true_survey(depths, spots, now.year, seed)
-    prove now.year == surveys.size * years_between_surveys + 1
-    surveys.push(depths)
+    surveys.push(spots.map(spot => spot.plaster.depth()))
   }
 }
 
