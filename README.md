@@ -38,6 +38,8 @@ it, or use its buttons, the arrow keys, Home and End.
 - "Back to today" resumes the town, running or paused as it was, with the slice where it was moved. A coat
   that was kept today comes back too. A reload opens on today, and beginning again ends the look.
 - A note's "See it new" leads to its year before the rains, unless that stop hasn't come or is showing.
+- A stop took under a fifth of a second to show, in a town of 200 years or of 2,000. Figure 1 goes on from
+  a survey that the town takes every ten years, so a stop shows in the next frame, and is never on its way.
 
 ## Lost years
 
@@ -45,8 +47,8 @@ A blue seam reads as the earliest year that was lost there, and is marked while 
 read. A lost year's note says how thick its coat went on and which year's rains took the last of it. It names
 its people, and you if you earned it, but has no handprint. Links through a life lead only to surviving coats.
 
-- Each seam has a pin beside the wedge, where no coat is. Inside the wedge a seam answers only on its own
-  blue ink, and not even there if that's over a thin coat.
+- Each seam has a pin beside the wedge, where no coat is. Among the coats a seam answers only on its own
+  blue ink, and not even there if that's over a coat that's drawn under about 8 pixels thick.
 - With nothing chosen today, the note opens at the oldest surviving coat, or at year 1 if none survives.
 
 ## The kept town
@@ -102,6 +104,26 @@ decoration, and is zero down the wedge's middle.
   thickness, that a coat dries from the moment that it's spread, and that the rings, seams, brackets,
   pointing and captions show the record.
 
+**Every stop shows just the coats and handprints that the town really had then, at every spot.**
+
+- Proved: at any stop that has come and any spot, the coats that are worked out for the slice, and the depth
+  that Figure 1 is built from, are those that the town had on that day, however it had been called. The stops
+  up to the latest are just those that have come. Once a year has a stop, no call or passing of time changes
+  what you're credited with in it.
+- Only tested: that the page offers those stops, asks for the one that its heading names, and draws it dry and
+  with its handprints. Also today's outline, and that the caption and note know nothing of later years.
+
+**Looking back changes nothing of the town, kept or not.** What works out a stop can only read the town. That
+the page holds back time and touches meanwhile, and that what's kept stays the same, is only tested.
+
+**What's said of a lost coat is what was really spread and washed away.**
+
+- Proved: for each past year whose coat is missing from a spot, a thickness and a year of loss are found. That
+  coat was there, and had gone on just that thick, until that year's rains began, and it was gone from when
+  they ended. The seams stand for just the years that are missing.
+- Only tested: the sentence itself, the depth at which a seam is drawn, that pointing reads its earliest year,
+  and that a seam takes no more from a coat than its ink hides.
+
 **The town finishes every wall before the rains, whether you help or only watch.** Walking between
 walls stops the work only while there's time to spare.
 
@@ -134,13 +156,15 @@ or the town is called away first. A promise that was replaced earns nothing.
   that stands at a year's end with that wall's coat of the next. No other call or passing of time credits
   you, or takes a credit away. A new town starts with no credits. The coats that are listed as yours at a
   spot are just its surviving ones that you were credited with.
-- Only tested: that the handprints and the note show that list.
+- Only tested: that the handprints show that list, and that the note names you for each year that you were
+  credited with, even a lost one.
 
 **A town that comes back has just the coats and handprints that it had, and goes on as it would have.**
 
 - Proved: a town that's grown again from what was kept has the same number, date, work, whereabouts, promise
-  and credits, and at every spot the very same coats. A town holds nothing else. Every real town passes
-  the checks on its season and credits that a kept one has to pass.
+  and credits, and at every spot the very same coats. A town holds nothing else but a survey of its depths
+  in each decade, which is true to the same account. Every real town passes the checks on its season and credits
+  that a kept one has to pass.
 - Only tested: writing that to the browser and reading it back, refusing what makes no sense, the sliced
   spot and the pause, when a town is saved and from which tab, and what the page says about it.
 
@@ -166,14 +190,16 @@ That the corners round with the decades is only tested, too. How the plate looks
 ## Where things are
 
 In site/src, rules/ has the plaster, the calendar, the weather and the people, with nearly all of the
-claims. Its history.stet is the year-by-year account, which only the proofs use. mosque/ has the
-building's plan and mesh, and drawing/ paints both figures. visit.stet and reading.stet hold the state,
-keeping.stet stores it in the browser, and app.stet puts the views together.
+claims. Its history.stet is the year-by-year account, which only the proofs use, and its past.stet works out
+stops and lost coats. mosque/ has the building's plan and mesh, and drawing/ paints both figures. visit.stet
+and reading.stet hold the state, shown.stet chooses between today and a stop, keeping.stet stores the town in
+the browser, and app.stet puts the views together.
 
 A kept town has no plaster in it. So a change to the mosque's plan, or to the formulas for coats or weather,
 would change the past of every town that's already kept.
 
 The page uses Stet's look, icons, dialog and extra/gestures. It leaves out extra/zoomable, since a drag
 has to turn the mosque and not pan it; tooltips, since a layer is no element, and its note has links
-that must stay put; and shortcuts, since the only keys are the arrows on a focused figure. It uses
-`Storage` and not `storage.slot`, since a slot makes every tab follow the latest save.
+that must stay put; shortcuts, since the only keys are those of a focused figure or the timeline; and
+range_slider, which has two thumbs where the timeline has one. It uses `Storage` and not `storage.slot`, since
+a slot makes every tab follow the latest save.
