@@ -5,9 +5,9 @@ the mosque, and Figure 2 is a slice through its wall, where the coats lie like t
 is imagined, after the yearly replastering at Djenné, in Mali.
 
 - **Turn it** by dragging, or with the round buttons or the arrow keys. Left alone, it follows the work.
-- **Touch a wall,** or press its name. The town goes to work there, the slice moves to that spot, and
-  the coat shows your handprint. If the wall is done for the year, they promise to begin there next
-  year, and that coat shows it.
+- **Touch a wall,** or press its name. The town goes to work there and takes its time, the slice moves to
+  that spot, and the coat shows your handprint. If the wall is done for the year, they promise to begin
+  there next year, and that coat shows it.
 - **Move the slice** with Shift and the arrow keys, which doesn't call the town. Its mark, A, is faint
   while its spot is out of sight.
 - **Point at a layer** to learn who spread it and which child carried the baskets. Click to keep it,
@@ -24,6 +24,22 @@ It's written in Stet, whose pages are experimental, and it has been tried only i
     stet prove
     stet test           # needs Node 22.15 or later, and Chromium
 
+## Taking its time
+
+A wall is yours until the year ends if you called the town to it while it had work left, or were promised it
+for this year. The town works there at half its usual pace, so a whole wall takes twelve seconds in place of
+six. That begins with the call, and holds when the town comes back from elsewhere. Calling again changes nothing.
+
+- The line under Figure 1 says that the masons take their time just while the work is slow. The masons, the
+  wet edge and the wall's bar follow the work. The calendar and the drying keep their pace.
+- **It slows only while there's time to spare,** since every wall still has to be done and dry before the rains.
+  A year has 19 spare seconds, for slow work and for the walks between walls. Once they're gone, the town works
+  at its usual pace, even partway through a wall of yours, and that coat still has your handprint.
+- Your walls come before the walks. A walk to one doesn't stop the work if that wall needs the time, and a walk
+  to any other doesn't if the ones that are waiting need it. The wall's own masons then begin at once.
+- A town that was kept before walls could be slow comes back at the usual pace, which is the one that it had.
+  Its promise, and any new call, slow it like any other town.
+
 ## Looking back
 
 "Look back" opens a timeline of stops: bare brick, and then each year before the rains (just as they begin)
@@ -33,7 +49,7 @@ it, or use its buttons, the arrow keys, Home and End.
 - Both figures show the mosque as it stood then, dry and with the town at rest, and a thin line traces
   today's outline over it. The slice's caption and note know nothing of later years.
 - Each stop opens the note at that year's coat, wherever the slice is moved. Bare brick has no note.
-- Time stands still. Touching a wall moves the slice, but calls nobody and promises nothing.
+- Time stands still. Touching a wall moves the slice, but calls nobody, promises nothing and slows nothing.
 - Looking back amid hurried years first ends the hurry, and answers any waiting touch.
 - "Back to today" resumes the town, running or paused as it was, with the slice where it was moved. A coat
   that was kept today comes back too. A reload opens on today, and beginning again ends the look.
@@ -54,8 +70,8 @@ its people, and you if you earned it, but has no handprint. Links through a life
 ## The kept town
 
 The browser keeps one town, and the plain address opens it again: its people, its year and day, the work
-on each wall, where the town is, its promise, every coat and handprint, the sliced spot, and whether it was
-paused. No time passes while the page is closed. The foot of the page says whether this town is being kept.
+on each wall and its pace, where the town is, its promise, every coat and handprint, the sliced spot, and whether
+it was paused. No time passes while the page is closed. The foot of the page says whether this town is being kept.
 
 - A running town may come back up to five seconds behind, but with every call that it had answered. A
   paused one comes back exactly, and a hurrying one somewhere in those years, no longer hurrying. A touch
