@@ -16,7 +16,7 @@ test "nobody walks through the mosque or off the edge of the yard, wherever they
 test "only the masons of the wall that's being plastered are up on the beams" {
   var now = Season()
   now.call_to(:west)
-  for _ in 0..200 { now.step() }
+  while now.work_done(:west) < 110 { now.step() }
   aloft = Crowd(now).villagers.filter(villager => villager.stance.position.y > 1.0)
   expect aloft.map(villager => villager.role) == [:mason(10), :mason(11), :mason(12)]
 }

@@ -37,7 +37,7 @@ test "touching a wall sends the town to work there" {
   expect says(tab, "#happening") == "The town takes its baskets to the north tower."
   wait(4s)
   expect says(tab, "#happening") == "The masons climb the north tower and spread the mud by hand."
-  wait(5s)
+  wait(11s)
   expect figure_one.color_at(tab, north_tower_cone).r < 130
   expect figure_one.color_at(tab, south_tower_cone).r > 190
 }
@@ -69,7 +69,7 @@ test "a wall that's touched after its coat comes first next year" {
   set_time_limit(2m)
   tab = open_plate()
   tab.click("west wall")
-  wait(10s)
+  wait(16s)
   tab.click("west wall")
   expect says(tab, "#promise")
     == "The west wall is done for this year. Next year they will begin there."

@@ -131,7 +131,7 @@ test "beginning again replaces the kept town, but only once it's confirmed" {
   set_time_limit(3m)
   tab = open_plate(address: "/")
   tab.click("south tower")
-  wait(9s)
+  wait(15s)
   tab.click("south tower")
   tab.click("Begin again from bare brick")
   tab.click("Cancel")

@@ -21,14 +21,15 @@ pub const plastering_starts = 90
 pub const plastering_deadline = 1920
 pub const rains_start = 2340
 pub const year_length = 2700
-pub const work_per_wall = 180
+pub const work_per_wall = 180  // These are strokes, which take a tick each at the usual pace.
 pub const drying_time = 390
 const walk_length = 70
 
 pub type Phase = treading | plastering | drying | rains
 type Work = Int where 0 <= it <= work_per_wall
 
-// The fields have no defaults, so that a kept season that has lost one can't be read.
+// Only the fields that older kept seasons lack have defaults, so that a season that has lost any
+// other can't be read.
 pub type Season {
   pub readonly year: Int,
   pub readonly tick: Int,
@@ -37,6 +38,8 @@ pub type Season {
   pub readonly work_left: [Work; wall_count],
   walk_left: Int,
   worked_at: [[Int; work_per_wall]; wall_count],
+  is_visitors: [Bool; wall_count] = [false; wall_count],    // It was called for or promised.
+  is_mid_stroke: [Bool; wall_count] = [false; wall_count],  // A slow stroke is half made there.
 }
   claim @year >= 1 and 0 <= @tick < year_length and 0 <= @walk_left <= walk_length
   // The work that's left always fits in the time that's left.
@@ -50,6 +53,9 @@ pub type Season {
   claim every times in @worked_at {
     every time in times { 0 <= time <= min(@tick, plastering_deadline) }
   }
+  claim every i in 0..wall_count {
+    if @is_mid_stroke[i] { @is_visitors[i] and @work_left[i] > 0 }
+  }
 
 pub Season is Json
 
@@ -57,19 +63,23 @@ fn working_time_after(tick: Int) -> Int {
   plastering_deadline - tick.clamp(plastering_starts, plastering_deadline)
 }
 
-pub fn Season.new() -> Season { start_of(1, :south_tower) }
+pub fn Season.new() -> Season { start_of(1, none) }
 
-fn start_of(year: Int, at: Wall) -> Season {
+fn start_of(year: Int, promised: Wall?) -> Season {
   proved require year >= 1
 
+  var is_visitors = [false; wall_count]
+  if promised is some(wall) { is_visitors[Int(wall)] = true }
   Season {
     year,
     tick: 0,
-    at,
+    at: promised else :south_tower,
     promised: none,
     work_left: [work_per_wall; wall_count],
     walk_left: 0,
     worked_at: [[0; work_per_wall]; wall_count],
+    is_visitors,
+    is_mid_stroke: [false; wall_count],
   }
 }
 
@@ -94,15 +104,20 @@ pub fn Season.phase(self) -> Phase {
   if @is_finished(@at) { :drying } else { :plastering }
 }
 
+fn Season.time_to_spare(self) -> Int { working_time_after(@tick) - @work_left.sum() }
+
 // The work stops for a walk only while there's time to spare. After that, a wall's own masons
 // begin without waiting for the others to arrive.
-pub fn Season.is_walking(self) -> Bool {
-  @walk_left > 0 and @work_left.sum() < working_time_after(@tick)
-}
+pub fn Season.is_walking(self) -> Bool { @walk_left > 0 and @time_to_spare() > 0 }
 
 // Returns the wall that the next tick's work will go to.
 pub fn Season.working_on(self) -> Wall? {
   if @phase() == :plastering and not @is_walking() { @at } else { none }
+}
+
+// A stroke on the visitor's wall takes two ticks, for as long as the second can be spared.
+pub fn Season.is_taking_its_time(self) -> Bool {
+  @is_visitors[Int(@at)] and @working_on() is not none and @time_to_spare() > 0
 }
 
 // Sends the town to a wall. If that has had its coat, they promise to begin there next year.
@@ -113,7 +128,11 @@ pub fn Season.call_to(edit self, wall: Wall) {
 
   if @is_finished(wall) {
     @promised = wall
-  } else if wall != @at {
+    return
+  }
+
+  @is_visitors[Int(wall)] = true
+  if wall != @at {
     @at = wall
     @walk_left = walk_length
   }
@@ -124,14 +143,17 @@ pub fn Season.step(edit self) {
   claim @date() == old @date() + 1
 
   if @tick + 1 == year_length {
-    self = start_of(@year + 1, @promised else :south_tower)
+    self = start_of(@year + 1, @promised)
     return
   }
 
-  is_working = @working_on() is not none
+  (is_working, is_slow) = (@working_on() is not none, @is_taking_its_time())
   if @walk_left > 0 { @walk_left -= 1 }
   @tick += 1
   if not is_working { return }
+
+  @is_mid_stroke[Int(@at)] = is_slow and not @is_mid_stroke[Int(@at)]
+  if @is_mid_stroke[Int(@at)] { return }
 
   @worked_at[Int(@at)][work_per_wall - @work_left[Int(@at)]] = @tick
   @work_left[Int(@at)] -= 1

@@ -19,7 +19,7 @@ test "the town leaves a wall when it's called, and comes back to finish it" {
   var season = Season()
   season.run(90 + 50)
   season.call_to(:south)
-  season.run(70 + 180)
+  season.run(70 + 2 * 180)
   expect season.is_finished(:south)
   expect season.at == :south_tower and season.work_done(:south_tower) == 50
 }
@@ -60,4 +60,67 @@ test "no call changes the date" (calls: List<(Wall, Pause)>) {
   }
 
   expect (season.year, season.tick) == (1 + ticks / 2700, ticks % 2700)
+}
+
+// Runs until the wall is done, and returns the day on which it was.
+fn Season.finish(edit self, wall: Wall) -> Int {
+  while not @is_finished(wall) { @step() }
+  @tick
+}
+
+test "a wall that's called for takes twelve seconds, and the next one six" {
+  var season = Season()
+  season.call_to(:west)
+  season.run(90 + 180)
+  expect season.work_done(:west) == 90 and season.is_taking_its_time()
+  expect [season.finish(:west), season.finish(:south)] == [450, 700]
+}
+
+test "the work slows from where it stands, and no further however often it's called" {
+  var season = Season()
+  season.run(180)
+  while not season.is_finished(:south_tower) {
+    season.call_to(:south_tower)
+    season.step()
+  }
+
+  expect [season.tick, season.finish(:middle_tower)] == [360, 610]
+}
+
+test "a wall is still the visitor's when the town comes back, even if it left in mid stroke" {
+  var season = Season()
+  season.call_to(:west)
+  season.run(each(269, 270, 271))
+  left_at = season.tick
+  season.call_to(:north)
+  expect [season.finish(:north), season.finish(:west)] == [left_at + 430, 950]
+}
+
+test "a promise slows its wall in the next year alone, and one that was replaced slows nothing" {
+  var season = Season()
+  season.run(540)
+  season.call_to(:south_tower)
+  season.call_to(:middle_tower)
+  expect season.finish(:north_tower) == 770
+  season.run(year_length - season.tick)
+  expect season.finish(:middle_tower) == 450
+  expect Wall.all.filter(wall => season.is_visitors[Int(wall)]) == [:middle_tower]
+  season.run(year_length - season.tick)
+  expect [season.finish(:south_tower), season.finish(:middle_tower)] == [270, 520]
+}
+
+test "the last wall is slow for the time that can be spared, and then goes at the usual pace" {
+  var season = Season()
+  season.run(1590)
+  season.call_to(:south)
+  while season.is_taking_its_time() { season.step() }
+  expect (season.tick, season.work_done(:south)) == (1590 + 299, 149)
+  expect season.finish(:south) == plastering_deadline
+}
+
+test "a visitor who calls for every wall can't make the town late" {
+  var season = Season()
+  for wall in Wall.all { season.call_to(wall) }
+  season.run(plastering_deadline)
+  expect Wall.all.all(wall => season.is_finished(wall))
 }

@@ -25,6 +25,16 @@ test "a spot is coated on the very tick that its mason gets to it" {
   expect town.season.time_since(:south_tower, 40) == 0
 }
 
+test "on the visitor's wall, a spot gets the same coat, when the slower work gets to it" {
+  var called = small_town(1), watched = small_town(1)
+  called.call_to(:south_tower)
+  called.advance(90 + 79)
+  expect called.spots[2].plaster.coats.is_empty()
+  called.advance(1)
+  watched.advance(90 + 40)
+  expect called.spots[2] == watched.spots[2] and called.season.time_since(:south_tower, 40) == 0
+}
+
 test "the windward side loses more, and ends up thinner" (seed: u16) {
   var town = small_town(seed)
   town.advance(10 * season.year_length)
@@ -185,24 +195,47 @@ test "a town comes back as it was on every day of the year" {
   }
 }
 
+// This is what the page stored before walls could be slow, three ticks into a call to the west
+// wall.
+fn older_keepsake() -> Keepsake {
+  (bare, begun) = ("[0{",0".repeat(179)}]", "[91,92,93{",0".repeat(177)}]")
+  json.decode<Keepsake>(
+    `{"seed":21,"season":{"year":13,"tick":93,"at":"west","work_left":[180,180,180,180,180,177,180],`
+      + `"walk_left":0,"worked_at":[`
+      + [bare, bare, bare, bare, bare, begun, bare].join(",")
+      + `]},"helped":[["west",13]]}`
+  )
+}
+
+test "a town that was kept before walls could be slow comes back at its pace, until it's called" {
+  var town = small_town(21)
+  expect town.grow_into(older_keepsake(), 12) and town.was_helped(:west, 13)
+  town.advance(10)
+  expect town.season.work_done(:west) == 13
+  town.call_to(:west)
+  town.advance(10)
+  expect town.season.work_done(:west) == 18
+}
+
 test "a keepsake that makes no sense can't be read" {
   var town = small_town(21)
   town.advance(season.year_length)
   town.call_to(:south_tower)
-  town.advance(100)
+  town.advance(110)
   text = json.encode(town.keepsake())
   expect json.try_decode<Keepsake>(text) == town.keepsake()
 
   (sound, damaged) = each(
     (`"year":2`, `"year":-5`),
     (`"year":2,`, ""),
-    (`"tick":100`, `"tick":2700`),
-    (`"tick":100`, `"tick":2400`),  // The rains would find bare walls.
+    (`"tick":110`, `"tick":2700`),
+    (`"tick":110`, `"tick":2400`),  // The rains would find bare walls.
     (`"at":"south_tower"`, `"at":"roof"`),
     (`"at":"south_tower"`, `"at":"south_tower","promised":"west"`),
     ("[170,180,", "[170,0,"),
     ("[170,180,", "[170,181,"),
-    ("[[91,", "[[101,"),
+    ("[[92,", "[[111,"),
+    (`"is_mid_stroke":[false,false,`, `"is_mid_stroke":[false,true,`),
     (`"south_tower",2]`, `"south_tower",3]`),
     (`"south_tower",2]`, `"south_tower",0]`),
   )
