@@ -106,9 +106,21 @@ pub fn Season.phase(self) -> Phase {
 
 fn Season.time_to_spare(self) -> Int { working_time_after(@tick) - @work_left.sum() }
 
-// The work stops for a walk only while there's time to spare. After that, a wall's own masons
-// begin without waiting for the others to arrive.
-pub fn Season.is_walking(self) -> Bool { @walk_left > 0 and @time_to_spare() > 0 }
+// Slow work wants a spare tick for each stroke that hasn't been begun.
+fn Season.time_wanted(self, wall: Wall) -> Int {
+  if not @is_visitors[Int(wall)] { return 0 }
+  @work_left[Int(wall)] - (if @is_mid_stroke[Int(wall)] { 1 } else { 0 })
+}
+
+// On the way to one of the visitor's walls only that one counts, so that the others don't cost the
+// visitor the time to find it.
+fn Season.time_set_aside(self) -> Int {
+  if @is_visitors[Int(@at)] { @time_wanted(@at) } else { Wall.all.sum(wall => @time_wanted(wall)) }
+}
+
+// The work stops for a walk only while there's time to spare that isn't set aside. After that, a
+// wall's own masons begin without waiting for the others to arrive.
+pub fn Season.is_walking(self) -> Bool { @walk_left > 0 and @time_to_spare() > @time_set_aside() }
 
 // Returns the wall that the next tick's work will go to.
 pub fn Season.working_on(self) -> Wall? {

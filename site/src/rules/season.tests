@@ -118,9 +118,56 @@ test "the last wall is slow for the time that can be spared, and then goes at th
   expect season.finish(:south) == plastering_deadline
 }
 
+test "a walk to the visitor's wall is cut short, so that all of that wall can be slow" {
+  var season = Season()
+  season.run(1340)
+  season.call_to(:south)
+  while season.is_walking() { season.step() }
+  expect [season.tick, season.finish(:south)] == [1340 + 40, 1340 + 40 + 360]
+}
+
+test "the walks round the other walls leave time for the visitor's, when that comes last" {
+  var season = Season()
+  season.call_to(:west)
+  season.run(120)
+  season.call_to(:south)
+  while season.working_on() != :west { season.step() }
+  expect season.work_left.sum() == 165 and season.is_taking_its_time()
+  expect season.tick == plastering_deadline - 2 * 165
+  expect season.finish(:west) == plastering_deadline
+}
+
+test "a visitor who has called for many walls still sees the town walk to the next" {
+  var season = Season()
+  for wall in Wall.all { season.call_to(wall) }
+  season.run(200)
+  season.call_to(:east)
+  expect season.is_walking() and season.finish(:east) == 200 + 70 + 360
+}
+
 test "a visitor who calls for every wall can't make the town late" {
   var season = Season()
   for wall in Wall.all { season.call_to(wall) }
   season.run(plastering_deadline)
   expect Wall.all.all(wall => season.is_finished(wall))
+}
+
+// Says what the town does next, and leaves out whatever only repeats the thing before.
+fn Season.doings_until_done(edit self, wall: Wall) -> List<Str> {
+  var doings = List<Str>()
+  while not @is_finished(wall) {
+    doing = if @is_walking() { "walk" } else if @is_taking_its_time() { "slow" } else { "usual" }
+    if @at == wall and doings.last() != doing { doings.push(doing) }
+    @step()
+  }
+
+  doings
+}
+
+test "the town doesn't waver when it comes back late to a stroke that it left half made" {
+  var season = Season()
+  season.call_to(:west)
+  season.run(121)
+  season.call_to(:south)
+  expect season.doings_until_done(:west) == ["slow", "usual"]
 }
