@@ -146,6 +146,17 @@ test "on a phone, the mosque and the slice are on one screen, with the timeline 
   for part in [".timeline", "#mosque", "#slice"] { expect is_on_first_screen(tab, part) }
 }
 
+test "on a phone, the longest line under Figure 1 doesn't push the slice down" {
+  set_time_limit(2m)
+  tab = open_plate(address: "/?town=21")
+  tab.resize(390, 800)
+  top = tab.bounding_box(css("#slice")).y.round()
+  wait(12s)
+  for control in ["middle tower", "south tower", "Pause"] { tab.click(control) }
+  expect says(tab, "#happening").contains("take their time") and says(tab, "#promise") != ""
+  expect tab.bounding_box(css("#slice")).y.round() == top and is_on_first_screen(tab, "#slice")
+}
+
 test "nothing breaks when things are pressed at random" {
   set_time_limit(5m)
   tab = open_plate()

@@ -14,6 +14,8 @@ pub fn happening(now: Season, seed: Int) -> Text {
   match now.phase() {
     :treading => "The children tread the mud until it is ready for the {now.at.title}."
     :plastering if now.is_walking() => "The town takes its baskets to the {now.at.title}."
+    :plastering if now.is_taking_its_time() =>
+      "The masons take their time over the {now.at.title}, and smooth the mud by hand."
     :plastering => "The masons climb the {now.at.title} and spread the mud by hand."
     :drying => "Every wall has its new coat, and the town rests while it dries."
     :rains if weather.is_heavy(weather.strength(seed, now.year)) =>

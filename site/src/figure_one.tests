@@ -36,7 +36,8 @@ test "touching a wall sends the town to work there" {
   figure_one.click(tab, north_tower_face)
   expect says(tab, "#happening") == "The town takes its baskets to the north tower."
   wait(4s)
-  expect says(tab, "#happening") == "The masons climb the north tower and spread the mud by hand."
+  expect says(tab, "#happening")
+    == "The masons take their time over the north tower, and smooth the mud by hand."
   wait(11s)
   expect figure_one.color_at(tab, north_tower_cone).r < 130
   expect figure_one.color_at(tab, south_tower_cone).r > 190
