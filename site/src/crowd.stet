@@ -82,7 +82,7 @@ fn masons_errand(climb: plan.Climb, now: Season) -> Stance {
     return Stance { position: climb.foot, looks_at: climb.foot + outward, pose: :sitting }
   }
 
-  done = F64(now.work_done(climb.wall)) / F64(season.work_per_wall)
+  done = now.progress(climb.wall) / F64(season.work_per_wall)
   height = done * (climb.top.y + 4.0) - 2.0
   position = climb.foot.mix(climb.top, (height / climb.top.y).clamp(0.0, 1.0))
   Stance { position, looks_at: position - outward, pose: :plastering }

@@ -61,3 +61,19 @@ test "the masons, the children and the line of baskets all follow a call to any 
   end = line[line.size - 1]
   expect plan.climbs.any(climb => climb.wall == wall and (end - climb.foot).length() < 5.0)
 }
+
+test "a mason who takes their time climbs at every tick, half as far as usual" {
+  var usual = Season(), slow = Season()
+  slow.call_to(:south_tower)
+  while usual.work_done(:south_tower) < 60 { usual.step() }
+  while slow.work_done(:south_tower) < 60 { slow.step() }
+  rise = rise_in_a_tick(edit usual)
+  expect rise > 0.0
+  for _ in 0..10 { expect rise_in_a_tick(edit slow).is_near(rise / 2.0, 1e-9) }
+}
+
+fn rise_in_a_tick(edit now: Season) -> F64 {
+  from = errand(:mason(0), now).position.y
+  now.step()
+  errand(:mason(0), now).position.y - from
+}

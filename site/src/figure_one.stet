@@ -183,7 +183,7 @@ view Walls() {
         <progress
           aria-hidden="true"
           max={season.work_per_wall}
-          value={if visit.is_hurrying { 0 } else { visit.town.season.work_done(wall) }}
+          value={if visit.is_hurrying { 0.0 } else { visit.town.season.progress(wall) }}
         ></progress>
       </button>
     }

@@ -132,6 +132,21 @@ test "a touch while looking back slows nothing, and a slow coat is as thick as a
   expect reads(tab) == [310, 122, 188, 21]
 }
 
+test "the bar of a slow wall moves at every tick" {
+  set_time_limit(2m)
+  tab = open_plate(address: "/?town=21")
+  tab.click("west wall")
+  wait_until(tab, 4.0)
+  tab.set_frame_rate(50)
+  var seen = Set<Text>()
+  for _ in 0..25 {
+    wait(20ms)
+    seen.add(bar(tab, :west).to_fixed(4))
+  }
+
+  expect seen.size >= 15
+}
+
 test "a kept town comes back taking its time" {
   set_time_limit(3m)
   tab = open_plate(address: "/")

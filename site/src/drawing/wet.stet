@@ -2,7 +2,7 @@
 import ../mosque/mosque { Part }
 import ../rules/chance
 import ../rules/place { Place }
-import ../rules/season { Season }
+import ../rules/season { Season, Wall }
 import ../rules/town { Patch, Spot }
 import ../rules/weather
 import ./camera { Camera }
@@ -16,17 +16,13 @@ const shade_count = 6
 const drying_time = F64(season.drying_time)
 const ticks_per_shade = drying_time / F64(shade_count)
 
-// Returns the ticks since this year's coat was spread here. Until then it's negative, and counts
-// the work that comes first, so the coat's edge can move smoothly from one spot to the next.
-fn coat_age(place: Place, now: Season) -> F64 {
-  (wall, turn) = (place.wall, place.turn)
-  F64(now.time_since(wall, turn) else (now.work_done(wall) - turn))
-}
+// Returns the ticks since this year's coat was spread here, or none if it hasn't been yet.
+fn coat_age(place: Place, now: Season) -> Int? { now.time_since(place.wall, place.turn) }
 
 // This falls from 1, when the spot gets its coat, to 0.
 pub fn wetness(spot: Spot, now: Season) -> F64 {
-  age = coat_age(spot.place, now)
-  if age < 0.0 { 0.0 } else { max(1.0 - age / drying_time, 0.0) }
+  age = coat_age(spot.place, now) else return 0.0
+  max(1.0 - F64(age) / drying_time, 0.0)
 }
 
 pub fn draw_coat(
@@ -39,13 +35,15 @@ pub fn draw_coat(
 ) {
   own = patches[part.first_spot..part.first_spot + part.spot_count]
   ages = own.map(patch => coat_age(patch.place, now))
-  if ages.all(age => age < 0.0) or ages.all(age => age >= drying_time) { return }
+  is_dry = ages.all(age => age is some(ticks) and ticks >= season.drying_time)
+  if is_dry or ages.all(age => age is none) { return }
 
   var by_shade = List.filled_by(shade_count, _ => List<Shape>())
   for index, facet in part.facets {
     if not eye.faces(seen.normals[index]) { continue }
-    corners = facet.corners.map(corner => (seen.points[corner], ages[corner]))
-    for (shade, shape) in shades_of(corners) { by_shade[shade].push(shape) }
+    corners = facet.corners.map(corner => (seen.points[corner], F64(own[corner].place.turn)))
+    coated = coated_piece(corners, own[0].place.wall, now)
+    for (shade, shape) in shades_of(coated) { by_shade[shade].push(shape) }
   }
 
   for shade, shapes in by_shade {
@@ -83,17 +81,26 @@ fn runnel(facet: Shape, across: F64, tick: Int) -> Shape {
   [top.mix(bottom, max(run - 0.6, 0.0)), top.mix(bottom, min(run, 1.0))]
 }
 
-// Cuts a facet into its wet pieces, given the age at each corner.
+// Given each corner's turn, returns the piece of a facet that the work has reached, with the age at
+// each of its corners. The edge goes by the work and not by the ages, so that it crosses the facet
+// evenly at any pace.
+fn coated_piece(corners: [(Point, F64)], wall: Wall, now: Season) -> List<(Point, F64)> {
+  cut(corners, now.progress(wall), -1.0).map(((point, turn)) => {
+    age = now.time_since(wall, turn.floor().to_int_clamped()) else panic("the work has got here")
+    (point, F64(age))
+  })
+}
+
+// Cuts a coated piece into its shades, given the age at each corner.
 fn shades_of(corners: [(Point, F64)]) -> List<(Int, Shape)> {
-  ages = corners.map(corner => corner.1).filter(age => age >= 0.0)
+  ages = corners.map(corner => corner.1)
   freshest = shade_at(ages.min() else return [])
   driest = min(shade_at(ages.max() else return []), shade_count - 1)
 
-  // Where work was broken off, the coat's edge is no wetter than the last spot that it reached.
   var pieces = List<(Int, Shape)>()
   for shade in freshest..=driest {
-    from = if shade == freshest { 0.0 } else { F64(shade) * ticks_per_shade }
-    piece = cut(cut(corners, from, 1.0), F64(shade + 1) * ticks_per_shade, -1.0)
+    from = F64(shade) * ticks_per_shade
+    piece = cut(cut(corners, from, 1.0), from + ticks_per_shade, -1.0)
     pieces.push((shade, piece.map(corner => corner.0)))
   }
 
@@ -102,15 +109,15 @@ fn shades_of(corners: [(Point, F64)]) -> List<(Int, Shape)> {
 
 fn shade_at(age: F64) -> Int { (age / ticks_per_shade).floor().to_int_clamped() }
 
-// Keeps what's older than `limit` if `sign` is 1, and what's younger if it's -1.
+// Keeps where the corners' measure is over `limit` if `sign` is 1, and under it if it's -1.
 fn cut(corners: [(Point, F64)], limit: F64, sign: F64) -> List<(Point, F64)> {
   var kept = List<(Point, F64)>()
-  for index, (point, age) in corners {
-    (next_point, next_age) = corners[(index + 1) % corners.size]
-    is_kept = (age - limit) * sign >= 0.0
-    if is_kept { kept.push((point, age)) }
-    if is_kept != ((next_age - limit) * sign >= 0.0) {
-      kept.push((point.mix(next_point, (limit - age) / (next_age - age)), limit))
+  for index, (point, measure) in corners {
+    (next_point, next_measure) = corners[(index + 1) % corners.size]
+    is_kept = (measure - limit) * sign >= 0.0
+    if is_kept { kept.push((point, measure)) }
+    if is_kept != ((next_measure - limit) * sign >= 0.0) {
+      kept.push((point.mix(next_point, (limit - measure) / (next_measure - measure)), limit))
     }
   }
 

@@ -87,6 +87,11 @@ pub spec fn Season.date(self) -> Int { @year * year_length + @tick }
 
 pub fn Season.work_done(self, wall: Wall) -> Int { work_per_wall - @work_left[Int(wall)] }
 
+// The page draws this, so that slow work is seen to move at every tick.
+pub fn Season.progress(self, wall: Wall) -> F64 {
+  F64(@work_done(wall)) + (if @is_mid_stroke[Int(wall)] { 0.5 } else { 0.0 })
+}
+
 // Returns how many ticks ago this much work had been done on a wall, or none if it hasn't yet.
 pub fn Season.time_since(self, wall: Wall, work: Int) -> Int? {
   if @work_done(wall) < work { none } else { @tick - @worked_at[Int(wall)][work - 1] }
