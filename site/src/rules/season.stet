@@ -63,7 +63,11 @@ fn working_time_after(tick: Int) -> Int {
   plastering_deadline - tick.clamp(plastering_starts, plastering_deadline)
 }
 
-pub fn Season.new() -> Season { start_of(1, none) }
+pub fn Season.new() -> Season {
+  claim result.is_on_the_usual_timetable()
+
+  start_of(1, none)
+}
 
 fn start_of(year: Int, promised: Wall?) -> Season {
   proved require year >= 1
@@ -86,6 +90,12 @@ fn start_of(year: Int, promised: Wall?) -> Season {
 pub spec fn Season.date(self) -> Int { @year * year_length + @tick }
 
 pub fn Season.work_done(self, wall: Wall) -> Int { work_per_wall - @work_left[Int(wall)] }
+
+spec fn Season.half_strokes(self, wall: Wall) -> Int {
+  2 * @work_done(wall) + (if @is_mid_stroke[Int(wall)] { 1 } else { 0 })
+}
+
+pub spec fn Season.slows_for(self, wall: Wall) -> Bool { @is_visitors[Int(wall)] }
 
 // The page draws this, so that slow work is seen to move at every tick.
 pub fn Season.progress(self, wall: Wall) -> F64 {
@@ -139,6 +149,12 @@ pub fn Season.is_taking_its_time(self) -> Bool {
 
 // Sends the town to a wall. If that has had its coat, they promise to begin there next year.
 pub fn Season.call_to(edit self, wall: Wall) {
+  // The call makes this wall the visitor's, unless it's done. It changes nothing else of the pace.
+  claim every other: Wall {
+    @slows_for(other) == (old @slows_for(other) or (other == wall and not @is_finished(wall)))
+      and @half_strokes(other) == old @half_strokes(other)
+  }
+
   claim if @is_finished(wall) { @promised == wall } else { @at == wall }
   claim if @is_finished(wall) { @at == old @at } else { @promised == old @promised }
   claim @year == old @year and @tick == old @tick and @work_left == old @work_left
@@ -158,6 +174,20 @@ pub fn Season.call_to(edit self, wall: Wall) {
 pub fn Season.step(edit self) {
   // The date moves on whatever the state of the work, so the rains are never held back for it.
   claim @date() == old @date() + 1
+
+  // The work goes by half strokes while the town is said to take its time, and otherwise doesn't.
+  claim if old @working_on() is some(wall) {
+    if old @is_taking_its_time() {
+      @half_strokes(wall) == old @half_strokes(wall) + 1 and @slows_for(wall)
+    } else {
+      @work_done(wall) == old @work_done(wall) + 1
+    }
+  }
+
+  // Going round the other walls never uses up the time for the visitor's.
+  claim if @year == old @year and not @slows_for(old @at) and old @has_time_for_every_wall() {
+    @has_time_for_every_wall()
+  }
 
   if @tick + 1 == year_length {
     self = start_of(@year + 1, @promised)
@@ -185,16 +215,28 @@ fn next_unfinished(work_left: [Work; wall_count], from: Wall) -> Wall? {
   if ahead is none { Wall.all.first_where(wall => work_left[Int(wall)] > 0) } else { ahead }
 }
 
+pub spec fn is_only_slowed(was: Season, now: Season) -> Bool {
+  identical(now, Season { ..was, is_visitors: now.is_visitors })
+}
+
+spec fn time_for_work(was: Season, now: Season) -> Int {
+  max(now.tick, plastering_starts) - max(was.tick, plastering_starts)
+}
+
 // Between calls, the town stays at a wall until it's finished, and touches no other. Once the mud
-// is ready, every tick goes to that wall, apart from what's left of the walk there.
+// is ready, every tick goes to that wall, apart from what's left of the walk there. It works at no
+// less than half pace on the visitor's wall, and at full pace on any other.
 pub spec fn sees_the_wall_through(was: Season, now: Season) -> Bool {
   if now.year != was.year or now.is_finished(was.at) { return true }
 
-  time = max(now.tick, plastering_starts) - max(was.tick, plastering_starts)
-  work = now.work_done(was.at) - was.work_done(was.at)
+  time = time_for_work(was, now) - (was.walk_left - now.walk_left)
+  work = now.half_strokes(was.at) - was.half_strokes(was.at)
   now.at == was.at
-    and work >= time - (was.walk_left - now.walk_left)
-    and every wall: Wall { wall == was.at or now.work_done(wall) == was.work_done(wall) }
+    and now.slows_for(was.at) == was.slows_for(was.at)
+    and work >= (if was.slows_for(was.at) { time } else { 2 * time })
+    and every wall: Wall {
+      wall == was.at or now.half_strokes(wall) == was.half_strokes(wall)
+    }
 }
 
 // The page moves time a frame at a time, so what's true of each frame has to be true of them all.
@@ -202,6 +244,70 @@ pub proof fn many_frames_lose_only_one_walk(called: Season, then: Season, now: S
   require called.year == then.year == now.year and not then.is_finished(called.at)
   require sees_the_wall_through(called, then) and sees_the_wall_through(then, now)
   claim sees_the_wall_through(called, now)
+}
+
+// This is how much longer a wall will take at half pace than at full pace.
+spec fn Season.delay_at(self, wall: Wall) -> Int {
+  if @slows_for(wall) { (2 * work_per_wall - @half_strokes(wall)) / 2 } else { 0 }
+}
+
+spec fn Season.can_afford(self, delay: Int) -> Bool {
+  @work_left.sum() + delay <= working_time_after(@tick)
+}
+
+spec fn Season.has_time_for_every_wall(self) -> Bool {
+  @can_afford(Wall.all.sum(wall => @delay_at(wall)))
+}
+
+// If the town is at the visitor's wall or on its way, and could do the rest of it at half pace and
+// still be done in time, then it goes no faster there.
+pub spec fn takes_its_time(was: Season, now: Season) -> Bool {
+  wall = was.at
+  if now.year != was.year or not was.slows_for(wall) { return true }
+  if not was.can_afford(was.delay_at(wall)) { return true }
+
+  now.half_strokes(wall) - was.half_strokes(wall) <= time_for_work(was, now)
+    and now.can_afford(now.delay_at(wall))
+}
+
+pub proof fn many_frames_are_as_slow_as_one(called: Season, then: Season, now: Season) {
+  require called.year == then.year == now.year and not then.is_finished(called.at)
+  require sees_the_wall_through(called, then)
+  require takes_its_time(called, then) and takes_its_time(then, now)
+  claim takes_its_time(called, now)
+}
+
+// A wall stays the visitor's until the year ends. In the next year only the promised one is.
+pub spec fn remembers_the_visitors_walls(was: Season, now: Season) -> Bool {
+  every wall: Wall {
+    is_promised = now.year == was.year + 1 and was.promised == wall
+    now.slows_for(wall) == (if now.year == was.year { was.slows_for(wall) } else { is_promised })
+  }
+}
+
+// The first wall is begun at 3 s. Each takes 6 s, and the next is begun 2⅓ s later.
+pub spec fn Season.is_on_the_usual_timetable(self) -> Bool {
+  Int(@at) == ((@tick - 20) / 250).clamp(0, 6)
+    and @walk_left == (if @at == :south_tower { 0 } else { max(90 + 250 * Int(@at) - @tick, 0) })
+    and every wall: Wall {
+      begun = 90 + 250 * Int(wall)
+      not @slows_for(wall)
+        and @work_done(wall) == (@tick - begun).clamp(0, 180)
+        and every stroke in 0..@work_done(wall) {
+          @worked_at[Int(wall)][stroke] == begun + stroke + 1
+        }
+    }
+}
+
+// A year that begins with no promise keeps to the timetable for as long as nobody calls.
+pub spec fn is_as_usual_if_left_alone(was: Season, now: Season) -> Bool {
+  is_left_alone = if now.year == was.year {
+    was.is_on_the_usual_timetable()
+  } else {
+    was.promised is none or now.year > was.year + 1
+  }
+
+  if is_left_alone { now.is_on_the_usual_timetable() } else { true }
 }
 
 // A promise stands for the rest of its year. In the next, no wall is begun until that one is done.

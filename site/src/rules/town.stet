@@ -72,12 +72,17 @@ spec fn keeps_past_credits(was: Town, now: Town) -> Bool {
   }
 }
 
+// A town that was kept before walls could be slow may lack this until its year ends.
+spec fn Town.slows_just_for_handprints(self) -> Bool {
+  every wall: Wall { @season.slows_for(wall) == @helped.has((wall, @season.year)) }
+}
+
 fn coats_due(now: Season, place: Place) -> Int {
   if now.work_done(place.wall) >= place.turn { now.year } else { now.year - 1 }
 }
 
 pub fn Town.new(seed: Int, places: [Place]) -> Town {
-  claim result.helped.is_empty()
+  claim result.helped.is_empty() and result.slows_just_for_handprints()
   claim result.seed == seed and result.season == Season() and result.spots.size == places.size
   claim every i in 0..places.size { identical(result.spots[i].place, places[i]) }
 
@@ -118,10 +123,13 @@ pub fn Town.call_to(edit self, wall: Wall) {
     @season.at == wall and @season.promised == old @season.promised
   }
 
-  // Calling the town to where it's already working doesn't hold it up.
+  // Calling the town to where it's already working doesn't hold it up, and slows it only once.
   claim if wall == old @season.at and not old @season.is_finished(wall) {
-    identical(@season, old @season)
+    season.is_only_slowed(old @season, @season)
+      and (not old @season.slows_for(wall) or identical(@season, old @season))
   }
+
+  claim if old @slows_just_for_handprints() { @slows_just_for_handprints() }
 
   // The visitor is credited with this wall's coat if there's work left on it, and with no other.
   claim every credit: (Wall, Int) {
@@ -155,6 +163,13 @@ pub fn Town.advance(edit self, ticks: Int) {
   claim @season.date() == old @season.date() + max(ticks, 0)
   claim season.sees_the_wall_through(old @season, @season)
   claim season.keeps_its_promise(old @season, @season)
+  claim season.takes_its_time(old @season, @season)
+  claim season.remembers_the_visitors_walls(old @season, @season)
+  claim season.is_as_usual_if_left_alone(old @season, @season)
+  claim if old @slows_just_for_handprints() or @season.year > old @season.year {
+    @slows_just_for_handprints()
+  }
+
   claim keeps_past_credits(old self, self)
   claim have_same_places(@spots, old @spots) and @seed == old @seed
 
@@ -171,6 +186,10 @@ pub fn Town.advance(edit self, ticks: Int) {
     invariant @season.date() == old @season.date() + passed
     invariant season.keeps_its_promise(old @season, @season)
     invariant season.sees_the_wall_through(old @season, @season)
+    invariant season.takes_its_time(old @season, @season)
+    invariant season.remembers_the_visitors_walls(old @season, @season)
+    invariant season.is_as_usual_if_left_alone(old @season, @season)
+    invariant @season.year == first_year or @season.promised is none
     invariant have_same_places(@spots, old @spots)
     invariant every spot in @spots { can_catch_up(spot, @season, @seed) }
     invariant are_true_surveys(@surveys, @spots, @season, @seed)
