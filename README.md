@@ -28,13 +28,16 @@ It's written in Stet, whose pages are experimental, and it has been tried only i
 
 A wall is yours until the year ends if you called the town to it while it had work left, or were promised it
 for this year. The town works there at half its usual pace, so a whole wall takes twelve seconds in place of
-six. That begins with the call, and holds when the town comes back from elsewhere. Calling again changes nothing.
+six. That begins with the call, and holds when the town comes back from elsewhere. Calling again slows it
+no further.
 
 - The line under Figure 1 says that the masons take their time just while the work is slow. The masons, the
-  wet edge and the wall's bar follow the work. The calendar and the drying keep their pace.
+  wet edge and the wall's bar follow the work, and the edge stays put while the town is away. The calendar and
+  the drying keep their pace.
 - **It slows only while there's time to spare,** since every wall still has to be done and dry before the rains.
-  A year has 19 spare seconds, for slow work and for the walks between walls. Once they're gone, the town works
-  at its usual pace, even partway through a wall of yours, and that coat still has your handprint.
+  The work ends by 64 seconds, which leaves 19 for slow work and for the walks between walls. Once they're gone,
+  the town works at its usual pace, even partway through a wall of yours, and that coat still has your handprint.
+  So at most three whole walls are slow in a year. If you only call as the last wall begins, it takes eleven seconds.
 - Your walls come before the walks. A walk to one doesn't stop the work if that wall needs the time, and a walk
   to any other doesn't if the ones that are waiting need it. The wall's own masons then begin at once.
 - A town that was kept before walls could be slow comes back at the usual pace, which is the one that it had.
@@ -141,19 +144,39 @@ the page holds back time and touches meanwhile, and that what's kept stays the s
   and that a seam takes no more from a coat than its ink hides.
 
 **The town finishes every wall before the rains, whether you help or only watch.** Walking between
-walls stops the work only while there's time to spare.
+walls stops the work, and taking its time slows it, only while there's time to spare.
 
 - Proved: wherever and however often the town is called, every wall is finished before the rains. The
   calendar moves by just the time that it's given, and a call doesn't move it. No storm finds a spot
   without that year's coat, and no spot gets two in a year. Helping never changes the amount of mud.
 - Proved: every call to an unfinished wall sends the town there. Until that wall is done or the town is
-  called to another, it works there alone, losing no more time than one walk. A call to a finished wall
-  is a promise, which replaces any earlier one, and unless the town is called away it finishes that wall
-  first in the next year.
+  called to another, it works there alone, at half pace or more, and stops for no longer than one walk.
+  A call to a finished wall is a promise, which replaces any earlier one, and unless the town is called
+  away it finishes that wall first in the next year.
 - Only tested: that a touch finds a spot that shows, on the same wall and within 1.5 m on the page, that
   the keys can reach such spots too, and that a wall's button chooses one in plain view. Also that the
   last touch while the years hurry by is answered when they stop, the pace of the clock, and that the
   people are where the work is.
+
+**The town takes its time over your walls, and over no others.**
+
+- Proved: a wall becomes yours by a call while it has work left, or by the promise that stood as the year
+  began, and in no other way. It stays yours until the year ends. Yours are just the walls that you're
+  credited with this year, except in the year in which an older kept town comes back.
+- Proved: if the town is at your wall or on its way, and could do the rest of it at half pace and still finish
+  every wall by 64 seconds, it goes no faster there. If there's time to do that for all of your walls, going
+  round those that aren't yours never uses it up. It never works slower than half pace, nor slower than usual on
+  any other wall. Calling it again to where it's working changes nothing.
+- Only tested: the line under Figure 1, and that the masons, the wet edge and the bar move at every tick. Also
+  that a wall with too little time gets what there is, and that an older kept town opens.
+
+**A year in which you call nobody, and were promised nothing, goes as it always has.**
+
+- Proved: in such a year, the town's walks and every stroke of its work keep to a fixed timetable. It begins at
+  3 seconds, with 6 for each wall and 2⅓ between them.
+
+**Taking its time changes when a coat goes on, and never how thick it is.** That's part of the proved
+year-by-year account above, which knows nothing of calls or pace.
 
 **Every coat is dry before the rains,** however the town was called about. A fresh one looks wet for at
 least eight seconds.
@@ -177,8 +200,8 @@ or the town is called away first. A promise that was replaced earns nothing.
 
 **A town that comes back has just the coats and handprints that it had, and goes on as it would have.**
 
-- Proved: a town that's grown again from what was kept has the same number, date, work, whereabouts, promise
-  and credits, and at every spot the very same coats. A town holds nothing else but a survey of its depths
+- Proved: a town that's grown again from what was kept has the same number, date, work, pace, whereabouts,
+  promise and credits, and at every spot the very same coats. A town holds nothing else but a survey of its depths
   in each decade, which is true to the same account. Every real town passes the checks on its season and credits
   that a kept one has to pass.
 - Only tested: writing that to the browser and reading it back, refusing what makes no sense, the sliced
