@@ -38,8 +38,8 @@ no further.
   The work ends by 64 seconds, which leaves 19 for slow work and for the walks between walls. Once they're gone,
   the town works at its usual pace, even partway through a wall of yours, and that coat still has your handprint.
   So at most three whole walls are slow in a year. If you only call as the last wall begins, it takes eleven seconds.
-- Your walls come before the walks. A walk to one doesn't stop the work if that wall needs the time, and a walk
-  to any other doesn't if the ones that are waiting need it. The wall's own masons then begin at once.
+- A walk to one of your walls doesn't stop the work if that wall needs the time, and a walk to a wall that isn't
+  yours doesn't if any of yours need it. The wall's own masons then begin at once.
 - A town that was kept before walls could be slow comes back at the usual pace, which is the one that it had.
   Its promise, and any new call, slow it like any other town.
 
@@ -101,138 +101,129 @@ The town is saved every second and at each use, but a browser that crashes can l
 
 ## The rules that it keeps
 
-The proofs reach as far as `Town.call_to`, `Town.advance` and `Town.grow_into`, which are the only ways
-in which the page can change a town. That the page calls them with the right wall, time and kept town, and
-all that it draws, is only tested. The proofs are about calls that return: an overflow or a bad index that
-isn't ruled out is checked at run time.
+The proofs are about the town itself: how it's called, how its time passes, and how a kept one is rebuilt. Three
+things are outside them, for every rule below:
+
+- **What the page draws and says is only tested.** So is its passing the right wall, the right time and the right
+  save to the town.
+- **The formulas are only tested:** how thick a mason spreads a coat, how strong a year's rains are, and how exposed
+  each spot is. The proofs take their answers as given.
+- **Errors aren't all ruled out.** The proofs hold for code that runs to its end. An overflow or a bad index would
+  stop it with an error.
 
 **The slice agrees with what was spread and washed away.** Each of the mosque's 5,600 or so spots has
 one record of its coats, and both figures are drawn from it, to scale. The waver in the rings is
 decoration, and is zero down the wedge's middle.
 
 - Proved: a spot's depth is the sum of its coats, and is all that was spread less all that was washed
-  away. Its coats lie in the order of their years with no gaps, and none is thicker than it went on.
+  away. Its coats lie one on another, oldest first, and none is thicker than it went on.
   Spreading adds one coat and changes no other. Washing takes just its amount from the outside, stops
-  at the brick, and leaves what's beneath as it was. Calling the town changes no plaster.
-- Proved: at every moment, however the town was called and time was hurried, a spot's depth, its total
-  and where each surviving coat began and how thick it went on are what a plain year-by-year account
-  gives. The thickness that Figure 1 is built from is what was spread less what was washed away, over
-  a fixed 3 cm.
-- Only tested: the formulas for a mason's coat and for the strength of a year's rains, which that
-  account shares with the code. Also that Figure 1's walls, beams and red mark are drawn at that
-  thickness, that a coat dries from the moment that it's spread, and that the rings, seams, brackets,
-  pointing and captions show the record.
+  at the brick, and leaves what's beneath as it was.
+- Proved: at every moment, a spot has just the coats that you'd get by adding each coat that has been spread and
+  taking away the rain that has fallen, a year at a time. Figure 1 is given that same depth, plus a fixed 3 cm.
+
+**Neither helping nor taking its time changes how thick a coat is.**
+
+- Proved: a spot's coats depend only on the town's number, the date, and whether the masons have reached it yet
+  this year. Calls, slow work and hurried years change nothing else about them.
 
 **Every stop shows just the coats and handprints that the town really had then, at every spot.**
 
-- Proved: at any stop that has come and any spot, the coats that are worked out for the slice, and the depth
-  that Figure 1 is built from, are those that the town had on that day, however it had been called. The stops
-  up to the latest are just those that have come. Once a year has a stop, no call or passing of time changes
-  what you're credited with in it.
-- Only tested: that the page offers those stops, asks for the one that its heading names, and draws it dry and
-  with its handprints. Also today's outline, and that the caption and note know nothing of later years.
+- Proved: at any stop that has come, every spot has the coats and the depth that it had on that day, however the
+  town had been called. The latest stop and those before it are just the ones that have come. Once a year has a
+  stop, nothing changes which of its coats earned your handprint.
+- Only tested: that the caption and note know nothing of later years.
 
-**Looking back changes nothing of the town, kept or not.** What works out a stop can only read the town. That
-the page holds back time and touches meanwhile, and that what's kept stays the same, is only tested.
+**Looking back changes nothing of the town, kept or not.** The code that works out a stop can only read the town.
+
+- Only tested: that time and touches are held back meanwhile, and that what's kept stays the same.
 
 **What's said of a lost coat is what was really spread and washed away.**
 
-- Proved: for each past year whose coat is missing from a spot, a thickness and a year of loss are found. That
-  coat was there, and had gone on just that thick, until that year's rains began, and it was gone from when
-  they ended. The seams stand for just the years that are missing.
-- Only tested: the sentence itself, the depth at which a seam is drawn, that pointing reads its earliest year,
-  and that a seam takes no more from a coat than its ink hides.
+- Proved: every coat that's missing from a spot is given the thickness at which it really went on, and the year
+  whose rains really took the last of it. The seams stand for just the years that are missing.
+- Only tested: the depth at which a seam lies, that pointing reads its earliest year, and that a seam takes no more
+  from a coat than its ink hides.
 
-**The town finishes every wall before the rains, whether you help or only watch.** Walking between
-walls stops the work, and taking its time slows it, only while there's time to spare.
+**The town finishes every wall before the rains, whether you help or only watch.**
 
-- Proved: wherever and however often the town is called, every wall is finished before the rains. The
-  calendar moves by just the time that it's given, and a call doesn't move it. No storm finds a spot
-  without that year's coat, and no spot gets two in a year. Helping never changes the amount of mud.
-- Proved: every call to an unfinished wall sends the town there. Until that wall is done or the town is
-  called to another, it works there alone, at half pace or more, and stops for no longer than one walk.
-  A call to a finished wall is a promise, which replaces any earlier one, and unless the town is called
-  away it finishes that wall first in the next year.
-- Only tested: that a touch finds a spot that shows, on the same wall and within 1.5 m on the page, that
-  the keys can reach such spots too, and that a wall's button chooses one in plain view. Also that the
-  last touch while the years hurry by is answered when they stop, the pace of the clock, and that the
-  people are where the work is.
+- Proved: wherever and however often the town is called, every wall is finished before the rains, and the calendar
+  never waits for the work. No storm finds a spot without that year's coat, and no spot gets two in a year.
 
-**The town takes its time over your walls, and over no others.**
+**The town answers your call.** Amid hurried years, only your last touch is a call, and it's made when they stop.
+
+- Proved: a call to an unfinished wall sends the town there. Once the mud is ready, it works on that wall alone until
+  it's done or you call it to another, and stops for no longer than one walk.
+- Proved: a call to a finished wall is a promise, which replaces any earlier one. Unless you call the town away, it
+  finishes that wall first in the next year.
+- Only tested: that a touch finds a spot that shows, on the same wall and within 1.5 m on the page, that the keys
+  can reach such spots too, and that a wall's button chooses one in plain view.
+
+**The town takes its time over your walls while it has time to spare, and over no others.**
 
 - Proved: a wall becomes yours by a call while it has work left, or by the promise that stood as the year
-  began, and in no other way. It stays yours until the year ends. Yours are just the walls that you're
-  credited with this year, except in the year in which an older kept town comes back.
-- Proved: if the town is at your wall or on its way, and could do the rest of it at half pace and still finish
-  every wall by 64 seconds, it goes no faster there. If there's time to do that for all of your walls, going
-  round those that aren't yours never uses it up. It never works slower than half pace, nor slower than usual on
-  any other wall. Calling it again to where it's working changes nothing.
-- Only tested: the line under Figure 1, and that the masons, the wet edge and the bar move at every tick. Also
-  that a wall with too little time gets what there is, and that an older kept town opens.
+  began, and in no other way. It stays yours until the year ends. Yours are just the walls that earn your handprint
+  this year, except in the year in which an older kept town comes back.
+- Proved: the town works at half pace on your wall if it can do the rest of that wall so, and still finish every wall
+  by 64 seconds. It never works slower than half pace, nor slower than usual on any other wall. Calling it again to
+  where it's working changes nothing.
+- Proved: if there's time for all the walls that are yours so far, going round the others never uses it up. But a
+  walk to one of yours can use up another's time, and none is saved for a wall that you've yet to call. So even your
+  second wall may be slow for only part of its coat.
+- Only tested: that a wall with too little time gets what there is.
 
 **A year in which you call nobody, and were promised nothing, goes as it always has.**
 
 - Proved: in such a year, the town's walks and every stroke of its work keep to a fixed timetable. It begins at
   3 seconds, with 6 for each wall and 2⅓ between them.
 
-**Taking its time changes when a coat goes on, and never how thick it is.** That's part of the proved
-year-by-year account above, which knows nothing of calls or pace.
-
 **Every coat is dry before the rains,** however the town was called about. A fresh one looks wet for at
 least eight seconds.
 
-- Proved: when the rains begin, the town's record of every spot's coat is at least as old as a coat takes
-  to dry. That time is at least eight seconds, and a year is at most 90.
-- Only tested: that the record has the moment at which the mud went on, and that both figures go by it,
-  with a coat that's still dark after eight seconds and fully pale at the rains.
+- Proved: by the times that the town has noted, every spot's coat has had its drying time when the rains begin.
+  That time is at least eight seconds, and a year is at most 90.
+- Only tested: that the noted time is the moment at which the mud went on.
 
 **Your handprint is in every surviving coat that you called the town for or were promised, and in no
-other.** A coat here is a whole wall's for one year, so a call to a half-done wall counts for all of that
-wall. The promise that stands when a year ends earns that wall's next coat, even if the year is hurried
-or the town is called away first. A promise that was replaced earns nothing.
+other.** A coat here is a whole wall's for one year, so a call to a half-done wall counts for all of that wall.
 
-- Proved: a call to an unfinished wall credits you with that wall's coat of that year, and the promise
-  that stands at a year's end with that wall's coat of the next. No other call or passing of time credits
-  you, or takes a credit away. A new town starts with no credits. The coats that are listed as yours at a
-  spot are just its surviving ones that you were credited with.
-- Only tested: that the handprints show that list, and that the note names you for each year that you were
-  credited with, even a lost one.
+- Proved: a call to an unfinished wall earns a handprint in its coat of that year. The promise that stands when a
+  year ends earns one in that wall's next coat, even if the year is hurried or the town is called away first.
+  Nothing else earns one, not even a promise that was replaced. A new town has none, and none is ever canceled. The
+  coats that are listed as yours at a spot are just those that you've earned and that survive there.
+- Only tested: that the note names you for each year that you earned, even a lost one.
 
 **A town that comes back has just the coats and handprints that it had, and goes on as it would have.**
 
-- Proved: a town that's grown again from what was kept has the same number, date, work, pace, whereabouts,
-  promise and credits, and at every spot the very same coats. A town holds nothing else but a survey of its depths
-  in each decade, which is true to the same account. Every real town passes the checks on its season and credits
-  that a kept one has to pass.
-- Only tested: writing that to the browser and reading it back, refusing what makes no sense, the sliced
-  spot and the pause, when a town is saved and from which tab, and what the page says about it.
+- Proved: a town that's rebuilt from what was kept has the same number, date, work, pace, whereabouts, promise and
+  handprints, and at every spot the very same coats. That holds only while the mosque's plan and the formulas stay
+  as they were. No real town fails the checks on a kept town's date, work and handprints.
+- Only tested: writing it to the browser and reading it back, refusing what makes no sense, opening an older kept
+  town, the sliced spot and the pause, and when a town is saved and from which tab.
 
 **The rains take most from the windward side,** which is the south.
 
-- Proved, of the town's own records: from the start of a year's rains to any moment in them, a more
-  exposed spot loses no less than a more sheltered one. By their end every spot has lost something, and
-  a fully exposed one at least twice as much as a fully sheltered one. A spot that's washed down to the
-  brick may lose less.
-- Only tested: how exposed each direction is, which way the mosque's spots face, and that the windward
-  side ends up thinner.
+- Proved: at any moment in a year's rains, a more exposed spot has lost no less to them than a more sheltered one.
+  By their end every spot has lost something, and a fully exposed one at least twice as much as a fully sheltered
+  one. A spot that's washed down to the brick may lose less.
+- Only tested: that the south is the most exposed, and that it ends up thinner.
 
 **The child who carried baskets becomes the mason.**
 
 - Proved: each child becomes the mason of the same stretch of wall within twenty years. Children are 6
   to 15, and masons 22 to 35. A search of a spot's coats for someone's work finds the earliest of theirs
   that survives, and never someone else's.
-- Only tested: that the page asks about the right people, that its links and its arrow lead to the coat
-  that was found, and its names and sentences.
+- Only tested: that a note is about the right people, and that its links and its arrow lead to the coat that was found.
 
 That the corners round with the decades is only tested, too. How the plate looks was checked by eye.
 
 ## Where things are
 
 In site/src, rules/ has the plaster, the calendar, the weather and the people, with nearly all of the
-claims. Its history.stet is the year-by-year account, which only the proofs use, and its past.stet works out
-stops and lost coats. mosque/ has the building's plan and mesh, and drawing/ paints both figures. visit.stet
-and reading.stet hold the state, shown.stet chooses between today and a stop, keeping.stet stores the town in
-the browser, and app.stet puts the views together.
+claims. Its history.stet is a plain year-by-year account of a spot, which only the proofs use, and its
+past.stet works out stops and lost coats. mosque/ has the building's plan and mesh, and drawing/ paints both
+figures. visit.stet and reading.stet hold the state, shown.stet chooses between today and a stop, keeping.stet
+stores the town in the browser, and app.stet puts the views together.
 
 A kept town has no plaster in it. So a change to the mosque's plan, or to the formulas for coats or weather,
 would change the past of every town that's already kept.
