@@ -34,3 +34,41 @@ README.md allows each of the first six, but a visitor could be sorry to meet the
    which is a week of being left on a screen.
 7. **A double click on "Back to today" can let ten years pass,** which can't be undone. In a window 1,280 wide, that
    button's left 13 pixels lie where "Let ten years pass" then appears.
+
+## 2027-01-08, at 9c92b63, a second review
+
+**One bug was found.** The built page was tried in Chromium, where the first review hadn't looked:
+
+- The browser's Back button, in one tab.
+- 540 slices at 339 spots of four towns, today and at stops, and 2,004 of their notes. Every amount and year matched
+  a separate model of the mosque, which was written in Python from the same formulas.
+- Ten towns that were kept by real builds of two earlier versions, 5c5d755 and 303370d. Each came back as it was.
+- The keyboard alone, a touch screen, windows from 320 to 2,560 wide, high contrast, and a slowed processor.
+- Pictures of years 73 and 213, and memory over 300,000 frames and 120 looks back, which showed no leak.
+
+### Bug: the Back button brings up an old copy of the town, and one click then destroys the kept one
+
+**Input.** All of this is in one tab, with nothing kept at first.
+
+1. Open the plain address, which shows year 13. Go to any other site.
+2. Open the plain address again. Press "west wall", and let fifty years pass. The foot says that the town is kept.
+3. Press the browser's Back button twice, which leads to the plain address.
+4. Press "Pause", and reload.
+
+**The right answer** is year 63 after steps 3 and 4, with the call to the west wall. README.md says "The browser keeps
+one town, and the plain address opens it again". It lets a town give way only to another tab's, or to beginning again.
+With Chromium's back/forward cache turned off, the same steps do give year 63.
+
+**What the page did.** After step 3 it showed year 13, running. After step 4 the kept town was in year 13 too, and the
+fifty years and the call were gone for good. The only sign was the sentence at the foot, which is out of sight in a
+window of 1,366 by 768. One press of Back is enough if the first visit was by a link such as `/?ref=mail`, and the
+second came straight after it. This is the harm of question 1 above, but with no second tab.
+
+### For the owner to decide
+
+8. **Scrolling with an arrow key can replace the kept town.** Open the plain address, and press "Pause". Let ten years
+   pass in a second tab, and close it. In the first, press Down once, as if to read the foot. The page scrolls, and
+   the kept town goes from year 23 to year 13. README.md says both that an arrow key is a use and that scrolling
+   isn't. Should a key that only scrolls count?
+9. **In high contrast with a dark theme, some controls are hard to see.** The paper stays pale, so the turning buttons
+   and the note's arrow are white on cream, and the empty bars vanish, except the current wall's. Should it follow the theme?
