@@ -1,8 +1,9 @@
-import test_tabs { BrowserTab, becomes_true, css, open_blank_tab, wait }
+import test_tabs { BrowserTab, becomes_true, css, open_blank_tab, open_tab, wait }
 import vectors { vec2 }
 import ./helpers {
   figure_one, open_plate, pass_decades, reads, reload, says, slide_to, years_credited,
 }
+import ./rules/season
 
 with test_tabs
 
@@ -11,6 +12,7 @@ const is_kept = "This browser is keeping this town for your next visit."
 const is_displaced =
   "This town isn’t being kept now, since the browser keeps only the one last used."
 
+const has_gone_on = "This town has gone on in another tab."
 const was_lost = "The earlier town couldn’t be brought back, so this is a new one."
 
 fn kept_text(tab: BrowserTab) -> Text { tab.stored(:local, "town") else panic("nothing is kept") }
@@ -300,4 +302,123 @@ test "an idle tab's save that lands just after another tab has taken over is put
   wait(3s)
   expect kept_bookmark(used).town.season.year == 1
   expect (says(used, "#keeping"), says(idle, "#keeping")) == (is_kept, is_displaced)
+}
+
+fn is_overtaken(tab: BrowserTab) -> Bool {
+  tab.is_visible(has_gone_on)
+    and tab.texts(css("button")) == ["Bring it here", "Begin again from bare brick"]
+    and tab.count(css("canvas")) == 0
+    and says(tab, "#keeping") != is_kept
+}
+
+fn bring_it_here(tab: BrowserTab) {
+  tab.click("Bring it here")
+  expect becomes_true(1s, () => says(tab, "#year") != "")
+}
+
+test "a forgotten tab can't lose the town that went on without it, and can bring it back" {
+  set_time_limit(5m)
+  (first, second) = (open_plate(address: "/"), open_plate(address: "/"))
+  pass_decades(second, 5)
+  second.close()
+  first.click(css("h1"))
+  first.press("down")
+  wait(3s)
+  expect kept_bookmark(first).town.season.year == 63 and is_overtaken(first)
+
+  if each(false, true) { reload(first) } else { bring_it_here(first) }
+  expect (says(first, "#year"), says(first, "#keeping")) == ("Year 63", is_kept)
+}
+
+test "an overtaken tab says so in sight, even if it had been scrolled to its foot" {
+  set_time_limit(2m)
+  (width, height) = each((1366, 768), (390, 800), (700, 300))
+  first = open_plate(address: "/")
+  first.resize(width, height)
+  first.focus("Begin again from bare brick")
+  first.hide()
+  open_plate(address: "/").close()
+  first.show()
+  expect becomes_true(2s, () => is_overtaken(first))
+  for part in [css("p", text: has_gone_on), "Bring it here"] {
+    box = first.bounding_box(part)
+    expect box.x >= 0.0 and box.x + box.width <= F64(width)
+    expect box.y >= 0.0 and box.y + box.height <= F64(height)
+  }
+}
+
+test "an overtaken tab writes nothing, however soon it's used" {
+  set_time_limit(3m)
+  (first, second) = (open_plate(address: "/"), open_blank_tab())
+  second.set_frame_rate(4)
+  second.visit("/")
+  if first.is_visible("west wall") { first.click("west wall") }
+  wait(2s)
+  expect (says(second, "#keeping"), says(second, "[aria-current=true]")) == (is_kept, "south tower")
+
+  begin_again(second)
+  begun = kept_bookmark(second).town
+  first.click(css("h1"))
+  third = open_plate(address: "/")
+  expect (says(third, "#year"), kept_bookmark(third).town.seed) == ("Year 1", begun.seed)
+  expect kept_text(third).contains(`"helped":[]`)
+}
+
+test "a tab that hasn't heard that it was overtaken writes nothing either" {
+  set_time_limit(2m)
+  other = open_tab("/", browser: "another")
+  begin_again(other)
+  others = kept_text(other)
+  other.close()
+
+  tab = open_plate(address: "/")
+  tab.store(:local, "town", others, is_heard: false)
+  if each(false, true) { tab.click("west wall") }
+  wait(2s)
+  expect kept_text(tab) == others and is_overtaken(tab)
+}
+
+test "two tabs that are left alone never trade the town, until it's brought back" {
+  set_time_limit(3m)
+  (first, second) = (open_plate(address: "/"), open_plate(address: "/"))
+  for _ in 0..10 {
+    wait(2s)
+    expect is_overtaken(first) and says(second, "#keeping") == is_kept
+  }
+
+  bring_it_here(first)
+  tick = kept_bookmark(first).town.season.tick
+  expect 16 * season.ticks_per_second <= tick <= 22 * season.ticks_per_second
+  wait(2s)
+  expect is_overtaken(second) and says(first, "#keeping") == is_kept
+}
+
+test "beginning again in an overtaken tab replaces the kept town, but only once it's confirmed" {
+  set_time_limit(3m)
+  (first, second) = (open_plate(address: "/"), open_plate(address: "/"))
+  first.click("Begin again from bare brick")
+  first.click("Cancel")
+  wait(2s)
+  expect is_overtaken(first) and says(second, "#keeping") == is_kept
+
+  begin_again(first)
+  wait(2s)
+  expect (says(first, "#year"), says(first, "#keeping")) == ("Year 1", is_kept)
+  expect kept_bookmark(first).town.season.year == 1 and is_overtaken(second)
+}
+
+test "a tab goes on when the storage is emptied, and its next use keeps its town" {
+  set_time_limit(3m)
+  tab = open_plate(address: "/")
+  pass_decades(tab, 1)
+  seed = kept_bookmark(tab).town.seed
+  tab.store(:local, "town", none, is_heard: each(false, true))
+  wait(3s)
+  expect says(tab, "#year") == "Year 23" and tab.stored(:local, "town") is none
+  expect says(tab, "#keeping") != is_kept
+
+  tab.click("Pause")
+  expect says(tab, "#keeping") == is_kept
+  reload(tab)
+  expect (says(tab, "#year"), kept_bookmark(tab).town.seed) == ("Year 23", seed)
 }
