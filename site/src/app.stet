@@ -1,11 +1,16 @@
+import widgets/dialog
 import ./calendar { Calendar }
 import ./coat_card { CoatCard }
 import ./colophon { Colophon }
 import ./figure_one { FigureOne }
 import ./figure_two { FigureTwo }
 import ./homecoming { Homecoming }
+import ./keeping
 import ./timeline { Timeline }
 import ./visit
+
+// No town takes the kept one's place unless the visitor has said that it may.
+claim before keeping.take_over(_) { dialog.confirm returned true }
 
 view Page() {
   // These hear each use of the plate after its own handler has, and so keep whatever that did.

@@ -1,3 +1,4 @@
+import random
 import test_tabs { BrowserTab, becomes_true, css, open_blank_tab, open_tab, wait }
 import vectors { vec2 }
 import ./helpers {
@@ -421,4 +422,52 @@ test "a tab goes on when the storage is emptied, and its next use keeps its town
   expect says(tab, "#keeping") == is_kept
   reload(tab)
   expect (says(tab, "#year"), kept_bookmark(tab).town.seed) == ("Year 23", seed)
+}
+
+type Deed = open | reopen | close | call | hurry | use | idle | hide | begin_again | empty
+
+// A town goes on from another if it has the same people, a date that's no earlier, and every one of
+// its handprints.
+fn goes_on_from(earlier: Text, later: Text) -> Bool {
+  was = json.decode<Entry>(earlier).bookmark.town
+  now = json.decode<Entry>(later).bookmark.town
+  prints = earlier.cut_text(`"helped":[`).1?.cut('}').0.split_text("],") else panic("no prints")
+  now.seed == was.seed
+    and (now.season.year, now.season.tick) >= (was.season.year, was.season.tick)
+    and prints.all(print => later.contains(print.replace("]", "")))
+}
+
+test "whatever is done in several tabs, the kept town goes on until one begins again" {
+  set_time_limit(10m)
+  var dice = random.new(each(1..=4))
+  var tabs: List<BrowserTab> = [open_plate(address: "/"), open_plate(address: "/")]
+  var kept = kept_text(tabs[0]), was_empty = false
+  for _ in 0..20 {
+    at = dice.below(tabs.size)
+    (tab, deed) = (tabs[at], Deed.all[dice.below(Deed.all.size)])
+    tab.show()
+    has_figures = tab.is_visible("Next year")
+    match deed {
+      :open if tabs.size < 3 => tabs.push(open_plate(address: "/"))
+      :close if tabs.size > 1 => tabs.remove(at).close()
+      :reopen => if has_figures { reload(tab) } else { bring_it_here(tab) }
+      :call if has_figures => tab.click(season.Wall.all[dice.below(season.wall_count)].title)
+      :hurry if has_figures => tab.click("Next year")
+      :idle => wait(2s)
+      :hide => tab.hide()
+      :begin_again => begin_again(tab)
+      :empty => tab.store(:local, "town", none)
+      else => tab.click(css("h1"))
+    }
+
+    wait(250ms * dice.below(3))
+    now = tabs[0].stored(:local, "town")
+
+    // Only a page that opens with nothing kept has a new town without being asked.
+    is_new = deed == :begin_again or (deed is :open | :reopen and was_empty)
+    was_empty = now is none
+    later = now else continue
+    expect is_new or goes_on_from(kept, later)
+    kept = later
+  }
 }
