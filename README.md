@@ -87,8 +87,11 @@ it was paused. No time passes while the page is closed. The foot of the page say
   years, and half a minute for 2,000.
 - An address such as `/?town=7` always opens that town afresh in year 13, and never reads or changes the
   kept one. Nor does an address whose `town` isn't a number, which opens a random town.
-- Of several tabs, the one that was last opened or used is kept. An idle tab never overwrites it. A
-  click, a tap, a drag or an arrow key is a use, and pointing or scrolling isn't.
+- Opening the plain address takes up the kept town, and overtakes any other tab that had it. That tab writes
+  nothing more. Within two seconds of being in view it puts away its figures, says "This town has gone on in
+  another tab." and offers "Bring it here", which reloads it. Beginning again works there too.
+- If the browser's storage is emptied, the tab that had the town goes on, and keeps it again at its next use. A
+  click, a tap, a drag or an arrow key is a use, and pointing or the wheel isn't. An overtaken tab stays overtaken.
 - If the browser refuses to keep the town, everything else still works.
 
 ## Known limits

@@ -2,6 +2,7 @@ import widgets/dialog
 import ./calendar { Calendar }
 import ./coat_card { CoatCard }
 import ./colophon { Colophon }
+import ./elsewhere { Elsewhere }
 import ./figure_one { FigureOne }
 import ./figure_two { FigureTwo }
 import ./homecoming { Homecoming }
@@ -10,16 +11,16 @@ import ./timeline { Timeline }
 import ./visit
 
 // No town takes the kept one's place unless the visitor has said that it may.
-claim before keeping.take_over(_) { dialog.confirm returned true }
+claim before keeping.Keeper.take_over(_, _) { dialog.confirm returned true }
 
 view Page() {
   // These hear each use of the plate after its own handler has, and so keep whatever that did.
   <div
     role="presentation"
     style.display="contents"
-    on.click={visit.keep_town()}
-    on.pointerup={if event.button == 0 { visit.keep_town() }}
-    on.keyup={if is_for_a_figure(event) { visit.keep_town() }}
+    on.click={visit.keep_after_use()}
+    on.pointerup={if event.button == 0 { visit.keep_after_use() }}
+    on.keyup={if is_for_a_figure(event) { visit.keep_after_use() }}
   >
     <Plate/>
   </div>
@@ -39,7 +40,9 @@ view Plate() {
     if visit.was_town_lost {
       <p id="lost">"The earlier town couldn’t be brought back, so this is a new one."</p>
     }
-    if visit.returning is some(kept) {
+    if visit.standing == :overtaken {
+      <Elsewhere/>
+    } else if visit.returning is some(kept) {
       <Homecoming year={kept.town.season.year}/>
     } else {
       <div class="body">

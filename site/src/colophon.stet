@@ -1,6 +1,5 @@
 // The note at the foot of the page, and the way to start another town.
 import widgets/dialog
-import ./keeping
 import ./reading
 import ./visit
 
@@ -20,7 +19,7 @@ pub view Colophon() {
     <p>
       "The town and its people are imagined. The custom is real: each year the people of Djenné, "
       "in Mali, replaster their Great Mosque together before the rains."
-      <span id="keeping">{keeping.standing.sentence}</span>
+      <span id="keeping">{visit.standing.sentence}</span>
     </p>
     <button on.click={begin_again()}>"Begin again from bare brick"</button>
     <dialog.ConfirmDialog/>

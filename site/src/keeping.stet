@@ -1,7 +1,6 @@
 // The one town that the browser keeps, and whether it's this tab's.
 import json { Json }
 import page
-import router
 import ./rules/town { Keepsake }
 
 const storage_key = "town"
@@ -9,7 +8,7 @@ const storage_key = "town"
 // Where a visit was left.
 pub data Bookmark { town: Keepsake, sliced_spot: Int, is_paused: Bool }
 
-// Each opening or use of a tab begins a new turn, so two tabs never write the same text.
+// A tab begins a new turn each time it takes the town, so two tabs never write the same text.
 data Entry { turn: Text, bookmark: Bookmark }
 Entry is Json { is_saved = true }
 
@@ -19,53 +18,99 @@ pub table Standing | sentence: Str {
   kept             | "This browser is keeping this town for your next visit."
   numbered         | "This town isn’t kept, since the address asks for a town by number."
   refused          | "This town isn’t being kept, since the browser won’t store it."
-  displaced        | "This town isn’t being kept now, since the browser keeps only the one last used."
+  dropped          | "This town isn’t being kept now, but will be when you next use the page."
+  overtaken        | "This town isn’t being kept here, since another tab has taken it up."
 }
 
-pub var standing: Standing = if router.query("town") is none { :kept } else { :numbered }
+// A bookmark makes sense only if its town and its spot are among these.
+pub data Bounds { town_count: Int, spot_count: Int }
 
-var turn = ""
-var displaced_turn: Text? = none
+// One tab's dealings with the kept town.
+pub type Keeper {
+  pub readonly standing: Standing,
+  pub readonly found: Finding = :nothing,  // This is what was kept as the tab opened.
+  bounds: Bounds,
+  turn: Text,
+  overtaken_turns: Set<Text> = Set(),
+  last_seen: Text? = none,  // This is what was stored as it opened, or last tried to write.
+}
 
-// This is what was stored just after this tab last tried to write.
-var last_seen: Text? = none
+// Takes up the kept town in one go, so that a tab that has it can't take it further meanwhile.
+pub fn Keeper.new(bounds: Bounds, is_numbered: Bool) -> Keeper {
+  var keeper = Keeper {
+    standing: if is_numbered { :numbered } else { :kept },
+    bounds,
+    turn: page.uuid(),
+  }
 
-pub fn find() -> Finding {
-  if @standing == :numbered { return :nothing }
-  text = Storage.get(:local, storage_key) else return :nothing
-  :bookmark(json.try_decode<Entry>(text)?.bookmark else return :unreadable)
+  if is_numbered { return keeper }
+
+  stored = Storage.get(:local, storage_key)
+  keeper.last_seen = stored
+  if keeper.entry_in(stored) is some(entry) {
+    keeper.write(entry.bookmark, stored)
+    keeper.found = :bookmark(entry.bookmark)
+  } else if stored is not none {
+    keeper.found = :unreadable
+  }
+
+  keeper
 }
 
 // Keeps this tab's town in place of any other.
-pub fn take_over(bookmark: Bookmark) {
+pub fn Keeper.take_over(edit self, bookmark: Bookmark) {
   if @standing == :numbered { return }
-  stored = Storage.get(:local, storage_key)
-  if stored != @last_seen { @displaced_turn = turn_of(stored) }
   @turn = page.uuid()
-  write(bookmark)
+  @write(bookmark, Storage.get(:local, storage_key))
 }
 
-// Brings the kept town up to date, but only if it's still this tab's.
-pub fn update(bookmark: Bookmark) {
-  if @standing is :numbered | :displaced { return }
+// Brings the kept town up to date, but only if it's still this tab's. If none is kept any more, it
+// waits for a use of the page.
+pub fn Keeper.update(edit self, bookmark: Bookmark, is_use: Bool = false) {
+  // Once a tab has been overtaken, it stays so, and writes nothing.
+  claim if old @standing == :overtaken { Storage.set never called and @standing == :overtaken }
+
+  // It never writes over a town that another tab has kept since this one took it.
+  claim before Storage.set(_, _, _) {
+    last Storage.get(:local, storage_key) returned text and (old self).may_replace(text)
+  }
+
+  if @standing is :numbered | :overtaken { return }
   stored = Storage.get(:local, storage_key)
-  if stored == @last_seen or is_late_write(stored) {
-    write(bookmark)
+  if stored == @last_seen or @is_late_write(stored) {
+    @write(bookmark, stored)
+  } else if @entry_in(stored) is not none {
+    @standing = :overtaken
+  } else if is_use {
+    @turn = page.uuid()
+    @write(bookmark, stored)
   } else {
-    @standing = :displaced
+    @standing = :dropped
   }
 }
 
-// Storage has no lock, so an idle tab's last update can land just after this one has taken over.
-fn is_late_write(stored: Text?) -> Bool {
-  @displaced_turn is not none and turn_of(stored) == @displaced_turn
+spec fn Keeper.may_replace(self, stored: Text?) -> Bool {
+  if @entry_in(stored) is some(entry) { stored == @last_seen or @overtaken_turns.has(entry.turn) }
 }
 
-fn turn_of(stored: Text?) -> Text? { json.try_decode<Entry>(try stored)?.turn }
+// Storage has no lock, so a tab's last update can land just after this one has overtaken it.
+fn Keeper.is_late_write(self, stored: Text?) -> Bool {
+  @entry_in(stored) is some(entry) and @overtaken_turns.has(entry.turn)
+}
 
-fn write(bookmark: Bookmark) {
+fn Keeper.entry_in(self, stored: Text?) -> Entry? {
+  entry = try json.try_decode<Entry>(try stored)
+  makes_sense = 0 <= entry.bookmark.town.seed < @bounds.town_count
+    and 0 <= entry.bookmark.sliced_spot < @bounds.spot_count
+  if makes_sense { entry } else { none }
+}
+
+fn Keeper.write(edit self, bookmark: Bookmark, stored: Text?) {
   text = json.encode(Entry { turn: @turn, bookmark })
   is_stored = Storage.set(:local, storage_key, text)
   @standing = if is_stored { :kept } else { :refused }
-  @last_seen = if is_stored { text } else { Storage.get(:local, storage_key) }
+  @last_seen = if is_stored { text } else { stored }
+  if is_stored and @entry_in(stored) is some(replaced) and replaced.turn != @turn {
+    @overtaken_turns.add(replaced.turn)
+  }
 }

@@ -9,10 +9,6 @@ import ./rules/season
 with test_tabs
 
 const is_kept = "This browser is keeping this town for your next visit."
-
-const is_displaced =
-  "This town isn’t being kept now, since the browser keeps only the one last used."
-
 const has_gone_on = "This town has gone on in another tab."
 const was_lost = "The earlier town couldn’t be brought back, so this is a new one."
 
@@ -265,32 +261,8 @@ test "an idle tab never overwrites the town of one that was used, even after tha
   pass_decades(second, 1)
   second.close()
   wait(20s)
-  expect (says(first, "#year"), says(first, "#keeping")) == ("Year 13", is_displaced)
+  expect is_overtaken(first)
   expect says(open_plate(address: "/"), "#year") == "Year 23"
-}
-
-test "of two running tabs, the one that was last opened or used is kept, whole" {
-  set_time_limit(3m)
-  (first, second) = (open_plate(address: "/"), open_plate(address: "/"))
-  wait(1s)
-  expect (says(first, "#keeping"), says(second, "#keeping")) == (is_displaced, is_kept)
-  first.click("west wall")
-  firsts = kept_bookmark(first)
-  begin_again(second)
-  second.click("north wall")
-
-  // The pointer may cross a tab, and the browser's own keys may reach it, without its being used.
-  first.hover(css("#slice"))
-  first.press("ctrl+alt+right")
-  wait(2s)
-  expect kept_bookmark(first).town.season.year == 1
-
-  first.click("Turn left")
-  wait(2s)
-  expect (says(first, "#keeping"), says(second, "#keeping")) == (is_kept, is_displaced)
-  reload(second)
-  expect kept_bookmark(second).town.seed == firsts.town.seed
-  expect (says(second, "#year"), says(second, "[aria-current=true]")) == ("Year 13", "west wall")
 }
 
 test "an idle tab's save that lands just after another tab has taken over is put right" {
@@ -302,7 +274,7 @@ test "an idle tab's save that lands just after another tab has taken over is put
   idle.store(:local, "town", late)
   wait(3s)
   expect kept_bookmark(used).town.season.year == 1
-  expect (says(used, "#keeping"), says(idle, "#keeping")) == (is_kept, is_displaced)
+  expect says(used, "#keeping") == is_kept and is_overtaken(idle)
 }
 
 fn is_overtaken(tab: BrowserTab) -> Bool {
@@ -338,7 +310,7 @@ test "an overtaken tab says so in sight, even if it had been scrolled to its foo
   first.resize(width, height)
   first.focus("Begin again from bare brick")
   first.hide()
-  open_plate(address: "/").close()
+  open_tab("/").close()
   first.show()
   expect becomes_true(2s, () => is_overtaken(first))
   for part in [css("p", text: has_gone_on), "Bring it here"] {

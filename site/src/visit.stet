@@ -1,7 +1,7 @@
 // The town that this visitor is watching, and the passing of its time.
 import router
 import ./crowd { Crowd }
-import ./keeping { Bookmark, Finding }
+import ./keeping { Bookmark, Bounds, Keeper }
 import ./mosque/mosque { Mosque }
 import ./rules/season { Wall, ticks_per_second, year_length }
 import ./rules/stops { Stop }
@@ -18,8 +18,13 @@ const years_brought_back_at_once = 12
 
 pub live building = Mosque()
 
+var keeper =
+  Keeper(Bounds { town_count, spot_count: @building.places.size }, router.query("town") is not none)
+
+pub live standing = @keeper.standing
+
 // This is what the browser had kept, until that has come back or been given up.
-var found = find_kept_town()
+var found = @keeper.found
 pub live was_town_lost = @found == :unreadable
 pub live returning: Bookmark? = if @found is :bookmark(kept) { kept } else { none }
 
@@ -42,14 +47,6 @@ pub live latest_stop = stops.latest(@town.season)
 
 // This is the part of a tick that has passed, and that the town hasn't been told of yet.
 var spare_time = 0.0
-
-fn find_kept_town() -> Finding {
-  match keeping.find() {
-    :bookmark(kept) if not (0 <= kept.town.seed < town_count) => :unreadable
-    :bookmark(kept) if not (0 <= kept.sliced_spot < @building.places.size) => :unreadable
-    finding => finding
-  }
-}
 
 // An address such as /?town=7 always gives the same people and the same weather.
 fn town_on_arrival() -> Town {
@@ -77,14 +74,20 @@ fn bookmark() -> Bookmark {
     else Bookmark { town: @town.keepsake(), sliced_spot: @sliced_spot, is_paused: @is_paused }
 }
 
-// Only opening or using the page calls this, since it takes the place of another tab's town.
-pub fn keep_town() { keeping.take_over(bookmark()) }
+pub fn keep_after_use() { @keeper.update(bookmark(), is_use: true) }
 
 task keep_up {
-  keep_town()
   loop {
+    @keeper.update(bookmark())
     await sleep(time_between_saves)
-    keeping.update(bookmark())
+  }
+}
+
+// A hidden tab's timers may be a minute apart, so it listens for the other tabs too.
+task heed_other_tabs {
+  loop {
+    await Window.wait_for(["storage"])
+    @keeper.update(bookmark())
   }
 }
 
@@ -110,15 +113,16 @@ pub fn begin_another_town() {
   @is_paused = false
   @stop = none
   @waiting_call = none
-  stop_hurrying()
-  keep_town()
+  @hurrying_to_year = none
+  @crowd = Crowd(@town.season)
+  @keeper.take_over(bookmark())
 }
 
 fn stop_hurrying() {
   @hurrying_to_year = none
   if @waiting_call.take() is some(wall) { @town.call_to(wall) }
   @crowd = Crowd(@town.season)
-  keeping.update(bookmark())
+  @keeper.update(bookmark())
 }
 
 pub fn look_at(stop: Stop) {
