@@ -90,6 +90,8 @@ it was paused. No time passes while the page is closed. The foot of the page say
 - Opening the plain address takes up the kept town, and overtakes any other tab that had it. That tab writes
   nothing more. Within two seconds of being in view it puts away its figures, says "This town has gone on in
   another tab." and offers "Bring it here", which reloads it. Beginning again works there too.
+- Coming to the plain address by Back or Forward opens the kept town, as a reload does. A page that comes back
+  with a town that the browser has refused or let go of goes on with that one.
 - If the browser's storage is emptied, the tab that had the town goes on, and keeps it again at its next use. A
   click, a tap, a drag or an arrow key is a use, and pointing or the wheel isn't. An overtaken tab stays overtaken.
 - If the browser refuses to keep the town, everything else still works.

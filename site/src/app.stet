@@ -5,7 +5,7 @@ import ./colophon { Colophon }
 import ./elsewhere { Elsewhere }
 import ./figure_one { FigureOne }
 import ./figure_two { FigureTwo }
-import ./homecoming { Homecoming }
+import ./homecoming { Homecoming, Reopening }
 import ./keeping
 import ./timeline { Timeline }
 import ./visit
@@ -42,6 +42,8 @@ view Plate() {
     }
     if visit.standing == :overtaken {
       <Elsewhere/>
+    } else if visit.standing == :reopening {
+      <Reopening/>
     } else if visit.returning is some(kept) {
       <Homecoming year={kept.town.season.year}/>
     } else {

@@ -20,6 +20,7 @@ pub table Standing | sentence: Str {
   refused          | "This town isn’t being kept, since the browser won’t store it."
   dropped          | "This town isn’t being kept now, but will be when you next use the page."
   overtaken        | "This town isn’t being kept here, since another tab has taken it up."
+  reopening        | "The kept town is being opened again."
 }
 
 // A bookmark makes sense only if its town and its spot are among these.
@@ -75,7 +76,7 @@ pub fn Keeper.update(edit self, bookmark: Bookmark, is_use: Bool = false) {
     last Storage.get(:local, storage_key) returned text and (old self).may_replace(text)
   }
 
-  if @standing is :numbered | :overtaken { return }
+  if @standing is :numbered | :overtaken | :reopening { return }
   stored = Storage.get(:local, storage_key)
   if stored == @last_seen or @is_late_write(stored) {
     @write(bookmark, stored)
@@ -87,6 +88,15 @@ pub fn Keeper.update(edit self, bookmark: Bookmark, is_use: Bool = false) {
   } else {
     @standing = :dropped
   }
+}
+
+// Back and Forward can bring up a page just as it was left. It then gives way to the kept town,
+// unless the browser hasn't got this one.
+pub fn Keeper.come_back(edit self) {
+  if @standing == :numbered { return }
+  stored = Storage.get(:local, storage_key)
+  has_only_copy = stored is none or (@standing == :refused and stored == @last_seen)
+  if @standing == :overtaken or not has_only_copy { @standing = :reopening }
 }
 
 spec fn Keeper.may_replace(self, stored: Text?) -> Bool {

@@ -1,4 +1,5 @@
 // The town that this visitor is watching, and the passing of its time.
+import browser
 import router
 import ./crowd { Crowd }
 import ./keeping { Bookmark, Bounds, Keeper }
@@ -89,6 +90,13 @@ task heed_other_tabs {
     await Window.wait_for(["storage"])
     @keeper.update(bookmark())
   }
+}
+
+task heed_back_and_forward {
+  window.on_pageshow(event => {
+    if event.persisted { @keeper.come_back() }
+    if @standing == :reopening { Nav.reload() }
+  })
 }
 
 // A figure needn't be drawn again until this changes. It includes the clock's `second`, so that a
