@@ -89,6 +89,10 @@ class Tab {
       const box = button.getBoundingClientRect()
       return { x: box.x + box.width / 2, y: box.y + box.height / 2 }
     }, label)
+    await this.clickAt(point)
+  }
+
+  async clickAt(point) {
     for (const type of ["mousePressed", "mouseReleased"]) {
       await this.send("Input.dispatchMouseEvent", { type, button: "left", clickCount: 1, ...point })
     }
