@@ -18,9 +18,9 @@ view Page() {
   <div
     role="presentation"
     style.display="contents"
-    on.click={visit.keep_after_use()}
-    on.pointerup={if event.button == 0 { visit.keep_after_use() }}
-    on.keyup={if is_for_a_figure(event) { visit.keep_after_use() }}
+    on.click={visit.keep_town(is_use: true)}
+    on.pointerup={if event.button == 0 { visit.keep_town(is_use: true) }}
+    on.keyup={if is_for_a_figure(event) { visit.keep_town(is_use: true) }}
   >
     <Plate/>
   </div>

@@ -23,6 +23,7 @@ var keeper =
   Keeper(Bounds { town_count, spot_count: @building.places.size }, router.query("town") is not none)
 
 pub live standing = @keeper.standing
+var timer_ran_at = Clock.monotonic()
 
 // This is what the browser had kept, until that has come back or been given up.
 var found = @keeper.found
@@ -75,11 +76,17 @@ fn bookmark() -> Bookmark {
     else Bookmark { town: @town.keepsake(), sliced_spot: @sliced_spot, is_paused: @is_paused }
 }
 
-pub fn keep_after_use() { @keeper.update(bookmark(), is_use: true) }
+// A tab that has hung gets its waiting clicks before it hears what the other tabs have stored. So
+// it keeps nothing until its timer has run, which is overdue by then.
+pub fn keep_town(is_use: Bool = false) {
+  has_hung = Clock.monotonic() - @timer_ran_at > 2 * time_between_saves
+  if not has_hung { @keeper.update(bookmark(), is_use: is_use) }
+}
 
 task keep_up {
   loop {
-    @keeper.update(bookmark())
+    @timer_ran_at = Clock.monotonic()
+    keep_town()
     await sleep(time_between_saves)
   }
 }
@@ -130,7 +137,7 @@ fn stop_hurrying() {
   @hurrying_to_year = none
   if @waiting_call.take() is some(wall) { @town.call_to(wall) }
   @crowd = Crowd(@town.season)
-  @keeper.update(bookmark())
+  keep_town()
 }
 
 pub fn look_at(stop: Stop) {
