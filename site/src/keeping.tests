@@ -443,3 +443,35 @@ test "whatever is done in several tabs, the kept town goes on until one begins a
     kept = later
   }
 }
+
+fn set_aside(tab: BrowserTab) -> Text? { tab.stored(:local, "town.unread") }
+
+// Opens the page in a browser that has kept this text, and no other tab.
+fn open_on(text: Str) -> BrowserTab {
+  tab = open_blank_tab()
+  tab.set_frame_rate(4)
+  tab.store(:local, "town", text)
+  tab.visit("/")
+  wait(500ms)
+  tab
+}
+
+test "a kept town that can't be read is set aside, and opens once it's mended and put back" {
+  set_time_limit(5m)
+  first = open_plate(address: "/")
+  pass_decades(first, 1)
+  (text, account) = (kept_text(first), says(first, "#account"))
+  cut = text.first_bytes(text.size - 1)
+  first.close()
+
+  second = open_on(cut)
+  expect (says(second, "#year"), says(second, "#lost")) == ("Year 13", was_lost)
+  pass_decades(second, 1)
+  reload(second)
+  begin_again(second)
+  expect set_aside(second) == cut
+  second.close()
+
+  third = open_on("{cut}}")
+  expect (says(third, "#year"), says(third, "#account")) == ("Year 23", account)
+}
