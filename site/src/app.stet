@@ -13,6 +13,9 @@ import ./visit
 // No town takes the kept one's place unless the visitor has said that it may.
 claim before keeping.Keeper.take_over(_, _) { dialog.confirm returned true }
 
+// So that its claim covers the whole page, one function does all the storing.
+claim never uses Storage.set except [keeping.Keeper.write]
+
 view Page() {
   // These hear each use of the plate after its own handler has, and so keep whatever that did.
   <div

@@ -4,6 +4,7 @@ import page
 import ./rules/town { Keepsake }
 
 const storage_key = "town"
+const aside_key = "town.unread"
 
 // Where a visit was left.
 pub data Bookmark { town: Keepsake, sliced_spot: Int, is_paused: Bool }
@@ -49,7 +50,7 @@ pub fn Keeper.new(bounds: Bounds, is_numbered: Bool) -> Keeper {
   stored = Storage.get(:local, storage_key)
   keeper.last_seen = stored
   if keeper.entry_in(stored) is some(entry) {
-    keeper.write(entry.bookmark, stored)
+    keeper.write(entry.bookmark)
     keeper.found = :bookmark(entry.bookmark)
   } else if stored is not none {
     keeper.found = :unreadable
@@ -62,7 +63,7 @@ pub fn Keeper.new(bounds: Bounds, is_numbered: Bool) -> Keeper {
 pub fn Keeper.take_over(edit self, bookmark: Bookmark) {
   if @standing == :numbered { return }
   @turn = page.uuid()
-  @write(bookmark, Storage.get(:local, storage_key))
+  @write(bookmark)
 }
 
 // Brings the kept town up to date, but only if it's still this tab's. If none is kept any more, it
@@ -72,19 +73,19 @@ pub fn Keeper.update(edit self, bookmark: Bookmark, is_use: Bool = false) {
   claim if old @standing == :overtaken { Storage.set never called and @standing == :overtaken }
 
   // It never writes over a town that another tab has kept since this one took it.
-  claim before Storage.set(_, _, _) {
+  claim before Keeper.write(_, _) {
     last Storage.get(:local, storage_key) returned text and (old self).may_replace(text)
   }
 
   if @standing is :numbered | :overtaken | :reopening { return }
   stored = Storage.get(:local, storage_key)
   if stored == @last_seen or @is_late_write(stored) {
-    @write(bookmark, stored)
+    @write(bookmark)
   } else if @entry_in(stored) is not none {
     @standing = :overtaken
   } else if is_use {
     @turn = page.uuid()
-    @write(bookmark, stored)
+    @write(bookmark)
   } else {
     @standing = :dropped
   }
@@ -115,7 +116,19 @@ fn Keeper.entry_in(self, stored: Text?) -> Entry? {
   if makes_sense { entry } else { none }
 }
 
-fn Keeper.write(edit self, bookmark: Bookmark, stored: Text?) {
+fn Keeper.write(edit self, bookmark: Bookmark) {
+  // What isn't a town is never written over until it has been set aside, and no town is ever
+  // set aside in its place.
+  claim before Storage.set(_, key, value) {
+    last Storage.get(:local, storage_key) returned there
+      and if there is none or (old self).entry_in(there) is not none {
+        key == storage_key
+      } else {
+        (key == aside_key and value == there) or Storage.set(:local, aside_key, there) returned true
+      }
+  }
+
+  stored = Storage.get(:local, storage_key)
   text = json.encode(Entry { turn: @turn, bookmark })
   is_stored = Storage.set(:local, storage_key, text)
   @standing = if is_stored { :kept } else { :refused }
