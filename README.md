@@ -82,6 +82,10 @@ it was paused. No time passes while the page is closed. The foot of the page say
   were heading.
 - With nothing kept, the page opens a random town in year 13, so that there's something to slice. It does
   the same, and says so, if what was kept can't be read or makes no sense.
+- The town is under the key `town` in the browser's local storage. Text there that can't be read or makes no
+  sense is first set aside, unchanged, under `town.unread`, which holds only the latest. To try a mended copy,
+  close the page and put it back under `town`. If it can't be set aside, it's left in place, and the foot says
+  that this town isn't being kept.
 - "Begin again from bare brick" replaces the kept town once it's confirmed, even while an old town is
   still coming back. The coats are worked out again at each opening, which took under 2 seconds for 200
   years, and half a minute for 2,000.
@@ -92,7 +96,7 @@ it was paused. No time passes while the page is closed. The foot of the page say
   another tab." and offers "Bring it here", which reloads it. Beginning again works there too.
 - Coming to the plain address by Back or Forward opens the kept town, as a reload does. A page that comes back
   with a town that the browser has refused or let go of goes on with that one.
-- If the browser's storage is emptied, the tab that had the town goes on, and keeps it again at its next use. A
+- If the storage is emptied or damaged, the tab that had the town goes on, and keeps it again at its next use. A
   click, a tap, a drag or an arrow key is a use, and pointing or the wheel isn't. An overtaken tab stays overtaken.
 - If the browser refuses to keep the town, everything else still works.
 

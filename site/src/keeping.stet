@@ -129,11 +129,13 @@ fn Keeper.write(edit self, bookmark: Bookmark) {
   }
 
   stored = Storage.get(:local, storage_key)
+  replaced = @entry_in(stored)
+  is_clear = stored is none or replaced is not none or Storage.set(:local, aside_key, stored)
   text = json.encode(Entry { turn: @turn, bookmark })
-  is_stored = Storage.set(:local, storage_key, text)
+  is_stored = is_clear and Storage.set(:local, storage_key, text)
   @standing = if is_stored { :kept } else { :refused }
   @last_seen = if is_stored { text } else { stored }
-  if is_stored and @entry_in(stored) is some(replaced) and replaced.turn != @turn {
-    @overtaken_turns.add(replaced.turn)
+  if is_stored and replaced is some(entry) and entry.turn != @turn {
+    @overtaken_turns.add(entry.turn)
   }
 }

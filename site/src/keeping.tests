@@ -163,6 +163,7 @@ test "if what's kept can't be read or makes no sense, a new town opens and the p
     reload(tab)
     expect (says(tab, "#year"), says(tab, "#lost"), says(tab, "#keeping"))
       == ("Year 13", was_lost, is_kept)
+    expect set_aside(tab) == damaged
   }
 
   mason = says(tab, "#mason")
@@ -474,4 +475,19 @@ test "a kept town that can't be read is set aside, and opens once it's mended an
 
   third = open_on("{cut}}")
   expect (says(third, "#year"), says(third, "#account")) == ("Year 23", account)
+}
+
+test "what's damaged under an open page is set aside at its next use, or by beginning again" {
+  set_time_limit(3m)
+  (first, second) = (open_plate(address: "/"), open_plate(address: "/"))
+  senseless = kept_text(second).replace(`"sliced_spot":`, `"sliced_spot":-`)
+  second.store(:local, "town", senseless)
+  wait(2s)
+  expect kept_text(second) == senseless and says(second, "#keeping") != is_kept
+  second.click("Pause")
+  expect set_aside(second) == senseless and kept_bookmark(second).is_paused
+
+  first.store(:local, "town", "mud")
+  begin_again(first)
+  expect set_aside(first) == "mud" and kept_bookmark(first).town.season.year == 1
 }
