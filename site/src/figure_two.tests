@@ -1,7 +1,9 @@
 import test_tabs { BrowserTab, css, wait }
 import vectors { vec2 }
 import ./drawing/flat { Point }
-import ./helpers { figure_two, measure_of, open_plate, pass_decades, says, years_credited }
+import ./helpers {
+  figure_two, measure_of, open_plate, pass_decades, reads, says, slide_to, years_credited,
+}
 import ./rules/plaster { Seam }
 
 with test_tabs
@@ -432,4 +434,30 @@ test "one seam stands for many years, and is read by its pin where the coats are
   }
 
   expect marked == List.filled_by(15, step => 50 + step)
+}
+
+fn speaks_of_seams(tab: BrowserTab) -> Bool {
+  caption = says(tab, ".margin figcaption")
+  rest = caption.replace("Blue seams mark lost years. Point at their pins.", "")
+  expect not rest.contains("seam") and not rest.contains("pin")
+  rest != caption
+}
+
+test "the caption speaks of seams and pins at the south wall, once it has lost a year" {
+  set_time_limit(3m)
+  tab = open_plate(address: "/?town=21")
+  tab.click("west wall")
+  expect reads(tab).last() == 12 and not speaks_of_seams(tab)
+  tab.click("south wall")
+  expect reads(tab).last() == 7 and speaks_of_seams(tab)
+
+  tab.click("Look back")
+  tab.click("First stop")
+  expect not speaks_of_seams(tab)
+  slide_to(tab, 1, "before")
+  expect not speaks_of_seams(tab)
+  slide_to(tab, 1, "after")
+  expect reads(tab) == [19, 19, 0, 0] and speaks_of_seams(tab)
+  slide_to(tab, 2, "before")
+  expect speaks_of_seams(tab)
 }
