@@ -68,6 +68,7 @@ its people, and you if you earned it, but has no handprint. Links through a life
 
 - Each seam has a pin beside the wedge, where no coat is. Among the coats a seam answers only on its own
   blue ink, and not even there if that's over a coat that's drawn under about 8 pixels thick.
+- The slice's caption speaks of seams and pins just while the slice has a seam.
 - With nothing chosen today, the note opens at the oldest surviving coat, or at year 1 if none survives.
 
 ## The kept town

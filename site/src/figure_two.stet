@@ -78,7 +78,9 @@ pub view FigureTwo() {
       <span id="whereabouts">{captions.whereabouts(shown.spot.place)}</span>
       " "
       <span id="account">{captions.account(shown.spot.plaster)}</span>
-      " Blue seams mark lost years. Point at their pins."
+      if not shown.spot.plaster.seams().is_empty() {
+        " Blue seams mark lost years. Point at their pins."
+      }
       if slice.dashed_depth(shown.spot.plaster, visit.is_hurrying) is not none {
         <span id="dashes">" The dashed line shows how far the outer coat reached when new."</span>
       }

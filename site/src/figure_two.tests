@@ -465,18 +465,22 @@ test "the caption speaks of seams and pins at the south wall, once it has lost a
 
 test "on any wall and at any stop, the caption speaks of seams just if a year has no coat" {
   set_time_limit(5m)
-  tab = open_plate(address: "/?town={each(7, 21)}")
-  tab.click("Look back")
   var seen = Set<Bool>()
-  for wall in Wall.all {
-    tab.click(wall.title)
-    for _ in 0..4 {
-      year = 1 + Random.below(12)
-      slide_to(tab, year, if Random.below(2) == 0 { "before" } else { "after" })
-      has_lost_a_year = reads(tab).last() != year
-      expect speaks_of_seams(tab) == has_lost_a_year
-      seen.add(has_lost_a_year)
+  for town in [7, 21] {
+    tab = open_plate(address: "/?town={town}")
+    tab.click("Look back")
+    for wall in Wall.all {
+      tab.click(wall.title)
+      for _ in 0..4 {
+        year = 1 + Random.below(12)
+        slide_to(tab, year, if Random.below(2) == 0 { "before" } else { "after" })
+        has_lost_a_year = reads(tab).last() != year
+        expect speaks_of_seams(tab) == has_lost_a_year
+        seen.add(has_lost_a_year)
+      }
     }
+
+    tab.close()
   }
 
   expect seen.size == 2
