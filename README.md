@@ -18,6 +18,10 @@ is imagined, after the yearly replastering at Djenné, in Mali.
 
 On a phone of 390 by 800, the mosque, the slice and the calendar or timeline fit on one screen.
 
+In high contrast, dark or light, the page takes the theme's colors, and all words, controls, bars and focus marks
+stand out by at least 3 to 1. Disabled controls may be fainter. Only the figures keep their paper, so Figure 1's
+hint and turning buttons go below it, and the wall that's being plastered is underlined.
+
 It's written in Stet, whose pages are experimental, and it has been tried only in Chromium.
 
     stet run --watch    # serves it at http://127.0.0.1:8080

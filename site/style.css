@@ -106,3 +106,10 @@ button.primary { background: linear-gradient(var(--ochre), var(--ochre)) 2px 2px
   .body { display: contents }
   .margin { margin-top: 0; padding-top: 0; border-top: 0 }
 }
+
+/* In high contrast the page takes the theme's colors, and only the figures keep their paper. */
+@media (forced-colors: active) {
+  body, dialog { background: Canvas }
+  button svg { stroke-width: 3 }
+  canvas { background: url(/grain.png) var(--paper); forced-color-adjust: none; outline-color: Highlight }
+}

@@ -32,3 +32,10 @@ h2 { min-width: 5.2rem; font-size: 1.35rem; font-weight: 400; font-variant-caps:
   .controls button { flex: 1 1 auto; padding-inline: 0.3rem; font-size: 0.9rem }
   .pause { min-width: 3.6rem }
 }
+
+/* In high contrast the seasons and the mark are all one color, so they differ by shape. */
+@media (forced-colors: active) {
+  .seasons { margin-bottom: 0.4rem }
+  .seasons .rains { border-bottom-style: double }
+  .today { bottom: -10px; background: CanvasText }
+}

@@ -67,3 +67,17 @@ figcaption i { font-weight: 700 }
   .happening { min-height: 4.8em; margin: 0.2rem 0 0; font-size: 0.9rem; line-height: 1.2 }
   .looking-back .happening { min-height: 0 }
 }
+
+/* In high contrast the hint and the turning buttons go below the paper, onto the theme's ground. */
+@media (forced-colors: active) {
+  .stage, .looking-back .stage { display: grid; grid-template-columns: auto 1fr auto; align-items: center; gap: 0.4rem; padding-top: 0.4rem }
+  canvas { grid-column: 1 / -1; max-width: max(40rem, (100vh - 19rem) * 900 / 570) }
+  .hint, .looking-back .hint { position: static; max-width: none; text-align: center }
+  .turn { position: static }
+  .turn.left { grid-area: 2 / 1 }
+
+  .walls button[aria-current="true"] { text-decoration: underline 2px; forced-color-adjust: auto }
+  progress { height: 8px; border: 1px solid; box-shadow: none; color: ButtonText; forced-color-adjust: none }
+  progress::-webkit-progress-value { background: ButtonText }
+  progress::-moz-progress-bar { background: ButtonText }
+}

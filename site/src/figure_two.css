@@ -12,3 +12,8 @@ canvas { max-width: 24rem; aspect-ratio: 320 / 340; margin: 0 auto 0.4rem; curso
   figure { display: contents }
   canvas { order: -1; max-width: clamp(17.5rem, (100svh - 17rem - 60vw) * 320 / 340, 24rem) }
 }
+
+/* In high contrast the turning buttons have a row of their own, which leaves less. */
+@media (forced-colors: active) and (max-width: 40rem) {
+  canvas { max-width: clamp(15rem, (100svh - 20rem - 60vw) * 320 / 340, 24rem) }
+}

@@ -1,8 +1,7 @@
-#!/usr/bin/env node
 // A page test can't turn high contrast on. This does, and measures the window's own pixels: a thing
 // stands out where pictures with it and without it differ by 3 to 1.
 import assert from "node:assert/strict"
-import { test } from "./support/chromium.mjs"
+import { test } from "./chromium.mjs"
 
 // This runs in the page.
 function addInstruments() {
@@ -112,7 +111,7 @@ async function openInHighContrast(openTab, theme) {
   return tab
 }
 
-for (const theme of ["dark", "light"]) {
+export async function testHighContrast(theme) {
   await test(`the controls and bars stand out in ${theme} high contrast`, async openTab => {
     const tab = await openInHighContrast(openTab, theme)
     assert.deepEqual(await faint(tab, ".turn, .turn svg, section :enabled svg, .seasons, .today, progress"), [])
