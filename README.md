@@ -24,9 +24,9 @@ hint and turning buttons go below it, and the wall that's being plastered is und
 
 It's written in Stet, whose pages are experimental, and it has been tried only in Chromium.
 
-    stet run --watch    # serves it at http://127.0.0.1:8080
+    stet run --watch       # serves it at http://127.0.0.1:8080
     stet prove
-    stet test           # needs Node 22.15 or later, and Chromium
+    stet test --scripts    # needs Node 22.15 or later, and Chromium
 
 ## Taking its time
 
@@ -98,7 +98,8 @@ it was paused. No time passes while the page is closed. The foot of the page say
   kept one. Nor does an address whose `town` isn't a number, which opens a random town.
 - Opening the plain address takes up the kept town, and overtakes any other tab that had it. That tab writes
   nothing more. Within two seconds of being in view it puts away its figures, says "This town has gone on in
-  another tab." and offers "Bring it here", which reloads it. Beginning again works there too.
+  another tab." and offers "Bring it here", which reloads it. Beginning again works there too. A tab is
+  also overtaken when another begins again, or keeps a new town while nothing is kept.
 - Coming to the plain address by Back or Forward opens the kept town, as a reload does. A page that comes back
   with a town that the browser has refused or let go of goes on with that one.
 - If the storage is emptied or damaged, the tab that had the town goes on, and keeps it again at its next use. A
@@ -112,11 +113,16 @@ shows, and a touch follows it. That isn't the nearest on about 2% of the buildin
 year 73, and on under 1% it's another wall's.
 
 The town is saved every second and at each use, but a browser that crashes can lose its last minute of saves.
+A tab that has just hung for a second or more may save a use a moment late.
+
+The browser's storage has no lock, so a tab's last save can land just after another has taken up the town. The
+newer tab then puts that right at once. A tab that's frozen while it's overtaken, and finds the storage emptied when
+it wakes, can't tell that it was. Text that's set aside is unchanged unless it isn't valid Unicode.
 
 ## The rules that it keeps
 
-The proofs are about the town itself: how it's called, how its time passes, and how a kept one is rebuilt. Three
-things are outside them, for every rule below:
+The proofs are about the town itself: how it's called, how its time passes, when a kept one may be written over,
+and how it's rebuilt. Three things are outside them, for every rule below:
 
 - **What the page draws and says is only tested.** So is its passing the right wall, the right time and the right
   save to the town.
@@ -213,7 +219,18 @@ other.** A coat here is a whole wall's for one year, so a call to a half-done wa
   handprints, and at every spot the very same coats. That holds only while the mosque's plan and the formulas stay
   as they were. No real town fails the checks on a kept town's date, work and handprints.
 - Only tested: writing it to the browser and reading it back, refusing what makes no sense, opening an older kept
-  town, the sliced spot and the pause, and when a town is saved and from which tab.
+  town, the sliced spot and the pause, and when a town is saved.
+
+**The kept town never goes back to an older copy or gives way to another,** unless you confirm beginning again, it
+can't be read, or the browser crashes.
+
+- Proved: the save that begins again, which replaces whatever is kept, is made only after you've confirmed it. An
+  ordinary save writes over no readable town but the one that this tab last saw there, or a late save of a tab
+  that it overtook. Once a tab has found that it's overtaken, its ordinary saves write nothing.
+- Proved: nothing that the page fails to read as a town is written over until that same text has been set aside.
+- Only tested: that opening writes back the town that it found, that an ordinary save is of the same town and no
+  older, and that tabs are told apart. So are Back and Forward, emptied storage, and tabs that act at the same time
+  or hang. The proofs take what a tab reads from the storage as up to date.
 
 **The rains take most from the windward side,** which is the south.
 
@@ -229,7 +246,8 @@ other.** A coat here is a whole wall's for one year, so a call to a half-done wa
   that survives, and never someone else's.
 - Only tested: that a note is about the right people, and that its links and its arrow lead to the coat that was found.
 
-That the corners round with the decades is only tested, too. How the plate looks was checked by eye.
+That the corners round with the decades is only tested, too, and so is high contrast, in Chromium's two themes.
+How the plate looks otherwise was checked by eye.
 
 ## Where things are
 
@@ -237,7 +255,8 @@ In site/src, rules/ has the plaster, the calendar, the weather and the people, w
 claims. Its history.stet is a plain year-by-year account of a spot, which only the proofs use, and its
 past.stet works out stops and lost coats. mosque/ has the building's plan and mesh, and drawing/ paints both
 figures. visit.stet and reading.stet hold the state, shown.stet chooses between today and a stop, keeping.stet
-stores the town in the browser, and app.stet puts the views together.
+stores the town in the browser, and app.stet puts the views together. The scripts in test/ drive the built page in
+Chromium, for what a page test can't set up.
 
 A kept town has no plaster in it. So a change to the mosque's plan, or to the formulas for coats or weather,
 would change the past of every town that's already kept.

@@ -7,7 +7,7 @@ import { extname, join } from "node:path"
 import { setTimeout as sleep } from "node:timers/promises"
 
 const types = { ".html": "text/html", ".css": "text/css", ".js": "text/javascript", ".png": "image/png" }
-const patience = 60_000
+const patience = 120_000
 
 function serve(request, response) {
   const path = new URL(request.url, process.env.URL).pathname
