@@ -1,5 +1,6 @@
 // Drives the built site in a real Chromium, for what a page test can't set up.
 import { spawn } from "node:child_process"
+import { once } from "node:events"
 import { existsSync, mkdtempSync, readFileSync, rmSync } from "node:fs"
 import { createServer } from "node:http"
 import { tmpdir } from "node:os"
@@ -10,15 +11,19 @@ const types = { ".html": "text/html", ".css": "text/css", ".js": "text/javascrip
 const patience = 120_000
 
 function serve(request, response) {
-  const path = new URL(request.url, process.env.URL).pathname
+  const path = request.url.split("?")[0]
   const file = join(process.env.SITE, path === "/" ? "index.html" : path)
   if (path === "/elsewhere") response.writeHead(200, { "content-type": "text/html" }).end("<h1>Elsewhere</h1>")
   else if (existsSync(file)) response.writeHead(200, { "content-type": types[extname(file)] ?? "" }).end(readFileSync(file))
   else response.writeHead(404).end()
 }
 
+const server = createServer(serve).listen(0, "127.0.0.1").on("connection", socket => socket.unref())
+await once(server, "listening")
+const { port } = server.unref().address()
+
 // To the browser, this is another site.
-export const elsewhere = `http://localhost:${process.env.PORT}/elsewhere`
+export const elsewhere = `http://localhost:${port}/elsewhere`
 
 // Returns the function that sends a DevTools command, and waits for its result.
 function connect(chromium) {
@@ -64,7 +69,7 @@ class Tab {
   }
 
   async visit(address) {
-    await this.send("Page.navigate", { url: new URL(address, process.env.URL).href })
+    await this.send("Page.navigate", { url: new URL(address, `http://127.0.0.1:${port}`).href })
     await this.comesToSay("h1", address === elsewhere ? "Elsewhere" : "MUD")
   }
 
@@ -101,14 +106,13 @@ class Tab {
 
 // Runs a test in a browser with nothing kept, and gives it a function that opens a window.
 export async function test(title, steps) {
-  const server = createServer(serve).listen(process.env.PORT, "127.0.0.1")
   const profile = mkdtempSync(join(tmpdir(), "mud-"))
   const chromium = spawn(
     process.env.CHROME ?? process.env.CHROME_PATH ?? "chromium",
     ["--headless", "--no-sandbox", "--remote-debugging-pipe", "--window-size=1366,900", `--user-data-dir=${profile}`],
     { stdio: ["ignore", "ignore", "ignore", "pipe", "pipe"] },
   )
-  const exited = new Promise(resolve => chromium.on("exit", resolve))
+  const exited = once(chromium, "exit")
   const send = connect(chromium)
   try {
     await steps(async () => {
@@ -124,7 +128,5 @@ export async function test(title, steps) {
 
   send("Browser.close").catch(() => chromium.kill())
   await exited
-  server.closeAllConnections()
-  await new Promise(resolve => server.close(resolve))
   rmSync(profile, { recursive: true, force: true, maxRetries: 10 })
 }
