@@ -134,6 +134,29 @@ test "the buttons and the arrow keys turn the figure, even during a pause" {
   expect figure_one.color_at(tab, south_tower_cone).a == 255
 }
 
+// Both cones are in their places, and there's sky where "Turn left" would put the south one.
+fn stands_as_it_opened(tab: BrowserTab) -> Bool {
+  [south_tower_cone, north_tower_cone, vec2(296.0, 189.0)].map(
+    point => figure_one.color_at(tab, point).a
+  ) == [255, 255, 0]
+}
+
+test "left alone, the figure follows the work, unless reduced motion is asked for" {
+  set_time_limit(5m)
+  is_reduced = each(false, true)
+  tab = open_plate(address: "/?town=21")
+  tab.set_reduced_motion(is_reduced)
+  expect stands_as_it_opened(tab)
+  wait(44500ms)
+  expect says(tab, "[aria-current=true]") == "west wall"
+  expect stands_as_it_opened(tab) == is_reduced
+  if not is_reduced { return }
+
+  tab.click("Turn left")
+  wait(2s)
+  expect not stands_as_it_opened(tab)
+}
+
 test "with Shift, the arrow keys move the slice, and neither turn the figure nor call the town" {
   tab = open_plate()
   tab.press_in(css("#mosque"), "shift+up")

@@ -9,8 +9,13 @@ import ./rules/season
 with test_tabs
 
 const is_kept = "This browser is keeping this town for your next visit."
+const is_dropped = "This town isn’t being kept now, but will be when you next use the page."
+const is_numbered = "This town isn’t kept, since the address asks for a town by number."
 const has_gone_on = "This town has gone on in another tab."
 const was_lost = "The earlier town couldn’t be brought back, so this is a new one."
+
+const town_21_as_it_opens =
+  "Of 137 mm spread here, the rains have taken 73, leaving 64 in 10 coats."
 
 fn kept_text(tab: BrowserTab) -> Text { tab.stored(:local, "town") else panic("nothing is kept") }
 fn kept_bookmark(tab: BrowserTab) -> Bookmark { json.decode<Entry>(kept_text(tab)).bookmark }
@@ -112,10 +117,7 @@ test "a numbered town neither reads nor changes the kept one" {
 
   tab.visit("/?town=21")
   expect says(tab, "#year") == "Year 13"
-  expect says(tab, "#account")
-    == "Of 137 mm spread here, the rains have taken 73, leaving 64 in 10 coats."
-  expect says(tab, "#keeping")
-    == "This town isn’t kept, since the address asks for a town by number."
+  expect (says(tab, "#account"), says(tab, "#keeping")) == (town_21_as_it_opens, is_numbered)
   pass_decades(tab, 1)
   begin_again(tab)
   wait(2s)
@@ -490,4 +492,42 @@ test "what's damaged under an open page is set aside at its next use, or by begi
   first.store(:local, "town", "mud")
   begin_again(first)
   expect set_aside(first) == "mud" and kept_bookmark(first).town.season.year == 1
+}
+
+test "pointing, the wheel and the browser's own keys aren't a use, and an arrow key is" {
+  set_time_limit(3m)
+  tab = open_plate(address: "/")
+  tab.click("Pause")
+  paused = kept_bookmark(tab)
+  tab.store(:local, "town", none, is_heard: each(false, true))
+  expect becomes_true(2s, () => says(tab, "#keeping") == is_dropped)
+
+  tab.hover(css("#slice"))
+  tab.scroll_by(css("#slice"), 0.0, 100.0)
+  for key in ["ctrl+alt+right", "ctrl+right", "alt+down", "meta+down"] { tab.press(key) }
+  wait(2s)
+  expect tab.stored(:local, "town") is none and says(tab, "#keeping") == is_dropped
+
+  tab.press("down")
+  expect kept_bookmark(tab) == paused and paused.is_paused
+  expect says(tab, "#keeping") == is_kept
+}
+
+test "any address that asks for a town opens one in year 13, and leaves the kept one alone" {
+  set_time_limit(3m)
+  tab = open_plate(address: "/")
+  tab.click("Next year")
+  wait(1s)
+  text = kept_text(tab)
+  tab.close()
+
+  for asked in ["100021", "-99979", "mud", ""] {
+    other = open_plate(address: "/?town={asked}")
+    expect (says(other, "#year"), says(other, "#keeping")) == ("Year 13", is_numbered)
+    if asked.to_int() is not none { expect says(other, "#account") == town_21_as_it_opens }
+    other.click("Pause")
+    wait(2s)
+    expect kept_text(other) == text
+    other.close()
+  }
 }

@@ -95,6 +95,20 @@ test "the keys step and jump, from the slider or a button, and the slider can be
   expect tab.is_focused("Look back")
 }
 
+test "with Ctrl or Command, the timeline leaves its keys to the browser" {
+  set_time_limit(2m)
+  tab = open_plate(address: "/?town=21")
+  tab.click("Look back")
+  tab.focus("Earlier stop")
+  for key in ["ctrl+left", "ctrl+home", "meta+home"] {
+    tab.press(key)
+    expect says(tab, "#year") == "Year 12, after the rains"
+  }
+
+  tab.press("home")
+  expect says(tab, "#year") == "Bare brick"
+}
+
 test "time stands still, and a touch only moves the slice" {
   set_time_limit(5m)
   tab = open_plate(address: "/?town=21")

@@ -97,9 +97,9 @@ class Tab {
     await this.clickAt(point)
   }
 
-  async clickAt(point) {
+  async clickAt(point, button = "left") {
     for (const type of ["mousePressed", "mouseReleased"]) {
-      await this.send("Input.dispatchMouseEvent", { type, button: "left", clickCount: 1, ...point })
+      await this.send("Input.dispatchMouseEvent", { type, button, clickCount: 1, ...point })
     }
   }
 }
