@@ -1,141 +1,108 @@
-// The one town that the browser keeps, and whether it's this tab's.
-import json { Json }
-import page
-import ./rules/town { Keepsake }
+// Which town the page opens, and when it's saved. It's saved every second, at each use of the page,
+// as hurried years end, when another tab stores something, and on beginning again. Whether a save
+// may write over what's stored is for keeper.stet to say.
+import browser
+import router
+import ./keeper { Bookmark, Bounds, Keeper }
+import ./visit
 
-const storage_key = "town"
-const aside_key = "town.unread"
+const time_between_saves = 1s
 
-// Where a visit was left.
-pub data Bookmark { town: Keepsake, sliced_spot: Int, is_paused: Bool }
+var keeper = Keeper(
+  Bounds { town_count: visit.town_count, spot_count: visit.building.places.size },
+  router.query("town") is not none,
+)
 
-// A tab begins a new turn each time it takes the town, so two tabs never write the same text.
-data Entry { turn: Text, bookmark: Bookmark }
-Entry is Json { is_saved = true }
+var timer_ran_at = Clock.monotonic()
 
-pub type Finding = nothing | unreadable | bookmark(Bookmark)
+pub live standing = @keeper.standing
+pub live was_town_lost = @keeper.found == :unreadable
+pub live returning: Bookmark? = if @keeper.found is :bookmark(kept) { kept } else { none }
 
-pub table Standing | sentence: Str {
-  kept             | "This browser is keeping this town for your next visit."
-  numbered         | "This town isn’t kept, since the address asks for a town by number."
-  refused          | "This town isn’t being kept, since the browser won’t store it."
-  dropped          | "This town isn’t being kept now, but will be when you next use the page."
-  overtaken        | "This town isn’t being kept here, since another tab has taken it up."
-  reopening        | "The kept town is being opened again."
-}
+// This has to come before the tasks that save.
+task open_town {
+  kept = @returning
+    else return visit.arrive_in_town(router.query("town")?.to_int() else visit.random_seed())
 
-// A bookmark makes sense only if its town and its spot are among these.
-pub data Bounds { town_count: Int, spot_count: Int }
+  visit.begin_town(kept.town.seed, sliced_spot: kept.sliced_spot, is_paused: kept.is_paused)
 
-// One tab's dealings with the kept town.
-pub type Keeper {
-  pub readonly standing: Standing,
-  pub readonly found: Finding = :nothing,  // This is what was kept as the tab opened.
-  bounds: Bounds,
-  turn: Text,
-  overtaken_turns: Set<Text> = Set(),
-  last_seen: Text? = none,  // This is what was stored as it opened, or last tried to write.
-}
-
-// Takes up the kept town in one go, so that a tab that has it can't take it further meanwhile.
-pub fn Keeper.new(bounds: Bounds, is_numbered: Bool) -> Keeper {
-  var keeper = Keeper {
-    standing: if is_numbered { :numbered } else { :kept },
-    bounds,
-    turn: page.uuid(),
-  }
-
-  if is_numbered { return keeper }
-
-  stored = Storage.get(:local, storage_key)
-  keeper.last_seen = stored
-  if keeper.entry_in(stored) is some(entry) {
-    keeper.write(entry.bookmark)
-    keeper.found = :bookmark(entry.bookmark)
-  } else if stored is not none {
-    keeper.found = :unreadable
-  }
-
-  keeper
-}
-
-// Keeps this tab's town in place of any other.
-pub fn Keeper.take_over(edit self, bookmark: Bookmark) {
-  if @standing == :numbered { return }
-  @turn = page.uuid()
-  @write(bookmark)
-}
-
-// Brings the kept town up to date, but only if it's still this tab's. If none is kept any more, it
-// waits for a use of the page.
-pub fn Keeper.update(edit self, bookmark: Bookmark, is_use: Bool = false) {
-  // Once a tab has been overtaken, it stays so, and writes nothing.
-  claim if old @standing == :overtaken { Storage.set never called and @standing == :overtaken }
-
-  // It never writes over a town that another tab has kept since this one took it.
-  claim before Keeper.write(_, _) {
-    last Storage.get(:local, storage_key) returned text and (old self).may_replace(text)
-  }
-
-  if @standing is :numbered | :overtaken | :reopening { return }
-  stored = Storage.get(:local, storage_key)
-  if stored == @last_seen or @is_late_write(stored) {
-    @write(bookmark)
-  } else if @entry_in(stored) is not none {
-    @standing = :overtaken
-  } else if is_use {
-    @turn = page.uuid()
-    @write(bookmark)
-  } else {
-    @standing = :dropped
+  // Beginning again gives up a town that's still on its way.
+  while @returning is not none {
+    if visit.grow_into(kept.town) { @keeper.forget_found() } else { await sleep(1ms) }
   }
 }
 
-// Back and Forward can bring up a page just as it was left. It then gives way to the kept town,
-// unless the browser hasn't got this one.
-pub fn Keeper.come_back(edit self) {
-  if @standing == :numbered { return }
-  stored = Storage.get(:local, storage_key)
-  has_only_copy = stored is none or (@standing == :refused and stored == @last_seen)
-  if @standing == :overtaken or not has_only_copy { @standing = :reopening }
+pub fn begin_another_town() {
+  @keeper.forget_found()
+  visit.begin_town(visit.random_seed())
+  @keeper.take_over(bookmark())
 }
 
-spec fn Keeper.may_replace(self, stored: Text?) -> Bool {
-  if @entry_in(stored) is some(entry) { stored == @last_seen or @overtaken_turns.has(entry.turn) }
-}
-
-// Storage has no lock, so a tab's last update can land just after this one has overtaken it.
-fn Keeper.is_late_write(self, stored: Text?) -> Bool {
-  @entry_in(stored) is some(entry) and @overtaken_turns.has(entry.turn)
-}
-
-fn Keeper.entry_in(self, stored: Text?) -> Entry? {
-  entry = try json.try_decode<Entry>(try stored)
-  makes_sense = 0 <= entry.bookmark.town.seed < @bounds.town_count
-    and 0 <= entry.bookmark.sliced_spot < @bounds.spot_count
-  if makes_sense { entry } else { none }
-}
-
-fn Keeper.write(edit self, bookmark: Bookmark) {
-  // What isn't a town is never written over until it has been set aside, and no town is ever
-  // set aside in its place.
-  claim before Storage.set(_, key, value) {
-    last Storage.get(:local, storage_key) returned there
-      and if there is none or (old self).entry_in(there) is not none {
-        key == storage_key
-      } else {
-        (key == aside_key and value == there) or Storage.set(:local, aside_key, there) returned true
-      }
+// A town that's still on its way is saved as it was found.
+fn bookmark() -> Bookmark {
+  @returning else Bookmark {
+    town: visit.town.keepsake(),
+    sliced_spot: visit.sliced_spot,
+    is_paused: visit.is_paused,
   }
+}
 
-  stored = Storage.get(:local, storage_key)
-  replaced = @entry_in(stored)
-  is_clear = stored is none or replaced is not none or Storage.set(:local, aside_key, stored)
-  text = json.encode(Entry { turn: @turn, bookmark })
-  is_stored = is_clear and Storage.set(:local, storage_key, text)
-  @standing = if is_stored { :kept } else { :refused }
-  @last_seen = if is_stored { text } else { stored }
-  if is_stored and replaced is some(entry) and entry.turn != @turn {
-    @overtaken_turns.add(entry.turn)
+// If the storage has been emptied or damaged, only a use of the page puts the town back.
+fn save(is_use: Bool = false) { @keeper.update(bookmark(), may_restore: is_use) }
+
+// A tab that has hung gets its waiting clicks before it hears what the other tabs have stored. So
+// they save nothing until its timer has run, which is overdue by then.
+fn save_unless_hung(is_use: Bool = false) {
+  has_hung = Clock.monotonic() - @timer_ran_at > 2 * time_between_saves
+  if not has_hung { save(is_use: is_use) }
+}
+
+task save_every_second {
+  loop {
+    @timer_ran_at = Clock.monotonic()
+    save()
+    await sleep(time_between_saves)
   }
+}
+
+// A hidden tab's timers may be a minute apart, so it listens for the other tabs too. Such a tab
+// seems to have hung, but this is the very news that a hung one waits for, so it isn't held back.
+task heed_other_tabs {
+  loop {
+    await Window.wait_for(["storage"])
+    save()
+  }
+}
+
+// A call that waited for hurried years is answered as they end, long after the use that made it.
+task save_as_hurry_ends {
+  run while visit.is_hurrying
+
+  on_exit(() => save_unless_hung())
+  await sleep(forever)
+}
+
+task heed_back_and_forward {
+  window.on_pageshow(event => {
+    if event.persisted { @keeper.come_back() }
+    if @standing == :reopening { Nav.reload() }
+  })
+}
+
+// This hears each use of what's inside it after that has, and so saves whatever the use did.
+pub view SavedAtEachUse(children: view()) {
+  <div
+    role="presentation"
+    style.display="contents"
+    on.click={save_unless_hung(is_use: true)}
+    on.pointerup={if event.button == 0 { save_unless_hung(is_use: true) }}
+    on.keyup={if is_for_a_figure(event) { save_unless_hung(is_use: true) }}
+  >
+    children()
+  </div>
+}
+
+// With Alt, Ctrl or Command, an arrow is meant for the browser.
+fn is_for_a_figure(event: KeyEvent) -> Bool {
+  event.key.starts_with("Arrow") and not (event.alt or event.ctrl or event.meta)
 }
