@@ -1,11 +1,10 @@
 import widgets/dialog
+import ./absence { AbsenceNotice }
 import ./calendar { Calendar }
 import ./coat_card { CoatCard }
 import ./colophon { Colophon }
-import ./elsewhere { Elsewhere }
 import ./figure_one { FigureOne }
 import ./figure_two { FigureTwo }
-import ./homecoming { Homecoming, Reopening }
 import ./keeper
 import ./keeping { SavedAtEachUse }
 import ./timeline { Timeline }
@@ -30,12 +29,8 @@ view Plate() {
     if keeping.was_town_lost {
       <p id="lost">"The earlier town couldn’t be brought back, so this is a new one."</p>
     }
-    if keeping.standing == :overtaken {
-      <Elsewhere/>
-    } else if keeping.standing == :reopening {
-      <Reopening/>
-    } else if keeping.returning is some(kept) {
-      <Homecoming year={kept.town.season.year}/>
+    if keeping.absence is some(absence) {
+      <AbsenceNotice absence={absence}/>
     } else {
       <div class="body">
         if visit.stop is some(stop) { <Timeline stop={stop}/> } else { <Calendar/> }

@@ -17,7 +17,17 @@ var timer_ran_at = Clock.monotonic()
 
 pub live standing = @keeper.standing
 pub live was_town_lost = @keeper.found == :unreadable
-pub live returning: Bookmark? = if @keeper.found is :bookmark(kept) { kept } else { none }
+live returning: Bookmark? = if @keeper.found is :bookmark(kept) { kept } else { none }
+
+// Why there's no town to show: another tab has it, the page is about to reload, or the coats of a
+// town that was kept in that `year` are still being worked out.
+pub type Absence = elsewhere | reopening | returning(year: Int)
+
+pub live absence: Absence? = match @standing {
+  :overtaken => :elsewhere
+  :reopening => :reopening
+  else => @returning.map(kept => Absence.returning(kept.town.season.year))
+}
 
 // This has to come before the tasks that save.
 task open_town {
