@@ -13,14 +13,14 @@ pub view CoatCard() {
       <button
         aria-label="Older coat"
         disabled={reading.older is none}
-        on.click={reading.keep(reading.older)}
+        on.click={reading.choose(reading.older)}
       >
         <Icon name={icons.arrow_down}/>
       </button>
       <button
         aria-label="Newer coat"
         disabled={reading.newer is none}
-        on.click={reading.keep(reading.newer)}
+        on.click={reading.choose(reading.newer)}
       >
         <Icon name={icons.arrow_up}/>
       </button>
@@ -49,7 +49,7 @@ view CreditLine(credit: Credit) {
     " {thread.words}"
     if thread.year is some(year) {
       " "
-      <button class="link" on.click={reading.keep(year)}>"the coat of year {year}."</button>
+      <button class="link" on.click={reading.choose(year)}>"the coat of year {year}."</button>
     }
   }
 }

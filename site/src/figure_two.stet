@@ -12,7 +12,7 @@ import ./visit { Edition }
 var wedge = Wedge.fitting(shown.spot.plaster)
 
 // The browser cuts a click's position to whole pixels, which can move it to the next ring. So a
-// click keeps the coat that the pointer was lifted from.
+// click chooses the coat that the pointer was lifted from.
 var year_lifted_from: Int? = none
 
 fn animate(canvas: HTMLCanvasElement) {
@@ -69,9 +69,9 @@ pub view FigureTwo() {
       on.pointermove={reading.hover(year_under(event))}
       on.pointerleave={reading.hover(none)}
       on.pointerup={@year_lifted_from = year_under(event)}
-      on.click={reading.keep(@year_lifted_from.take())}
-      on.keydown.up.prevent={reading.keep(reading.newer)}
-      on.keydown.down.prevent={reading.keep(reading.older)}
+      on.click={reading.choose(@year_lifted_from.take())}
+      on.keydown.up.prevent={reading.choose(reading.newer)}
+      on.keydown.down.prevent={reading.choose(reading.older)}
     ></canvas>
     <figcaption>
       <b>"Fig. 2. "</b>

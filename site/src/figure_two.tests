@@ -280,7 +280,7 @@ test "the scale bar is as long as two centimeters of plaster" {
   expect figure_two.color_at(tab, vec2(8.0, 334.0 - 43.0)).a == 0
 }
 
-test "a click keeps the very coat that's pointed at, even when the rings are thin" {
+test "a click chooses the very coat that's pointed at, even when the rings are thin" {
   set_time_limit(3m)
   tab = open_plate()
   tab.click("Pause")
@@ -298,7 +298,7 @@ test "a click keeps the very coat that's pointed at, even when the rings are thi
   expect pointed_at.size >= 3
 }
 
-test "a tap keeps a coat, and a touch that the browser cancels doesn't" {
+test "a tap chooses a coat, and a touch that the browser cancels doesn't" {
   tab = open_plate()
   finger = figure_two.pixel(tab, at_depth(60.0))
   tab.finger_down(css("#slice"), finger.x, finger.y)
@@ -385,7 +385,7 @@ test "a lost year has its blue seam at once, before another coat is spread over 
 }
 
 // As town 21 opens, year 6 is lost from between the coats of years 5 and 7, 25 mm from the brick.
-test "a seam can be pointed at and kept, and is marked while it's being read" {
+test "a seam can be pointed at and chosen, and is marked while it's being read" {
   set_time_limit(2m)
   tab = open_plate(address: "/?town=21")
   tab.click("Pause")

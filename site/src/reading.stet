@@ -7,15 +7,15 @@ import ./visit
 // A choice holds only for the spot where it was made.
 data Choice { spot: Int, year: Int }
 
-var kept_today: Choice? = none
-var kept_at_stop: Choice? = none
+var chosen_today: Choice? = none
+var chosen_at_stop: Choice? = none
 var hovered: Choice? = none
 
-live kept = if visit.is_looking_back { @kept_at_stop } else { @kept_today }
+live chosen = if visit.is_looking_back { @chosen_at_stop } else { @chosen_today }
 
 // The pointer has to cross other coats to reach the text, so a coat that's been clicked comes back
 // when it leaves.
-live year: Int? = year_of(@hovered) else year_of(@kept) else @opening_year
+live year: Int? = year_of(@hovered) else year_of(@chosen) else @opening_year
 
 // Heavy rains can leave a young wall with only lost years to read about.
 live opening_year: Int? = if shown.spot.plaster.years == 0 {
@@ -51,24 +51,24 @@ pub live stop_when_new: Stop? = if @year.map(stops.before_rains) is some(stop)
   none
 }
 
-pub fn hover(chosen: Int?) {
-  @hovered = chosen.map(it => Choice { spot: visit.sliced_spot, year: it })
+pub fn hover(year: Int?) {
+  @hovered = year.map(it => Choice { spot: visit.sliced_spot, year: it })
 }
 
 pub fn forget() {
-  @kept_today = none
+  @chosen_today = none
   @hovered = none
 }
 
-pub fn keep(chosen: Int?) {
-  choice = Choice { spot: visit.sliced_spot, year: chosen else return }
-  if visit.is_looking_back { @kept_at_stop = choice } else { @kept_today = choice }
+pub fn choose(year: Int?) {
+  choice = Choice { spot: visit.sliced_spot, year: year else return }
+  if visit.is_looking_back { @chosen_at_stop = choice } else { @chosen_today = choice }
   @hovered = none
 }
 
 // Each stop opens at its own year's coat.
 pub fn turn_to(stop: Stop) {
-  @kept_at_stop = none
+  @chosen_at_stop = none
   @hovered = none
   visit.look_at(stop)
 }

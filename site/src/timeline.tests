@@ -184,7 +184,7 @@ test "looking back ends a hurry and answers its touch, and a reload or a new tow
   expect tab.is_disabled("Earlier stop") and tab.is_disabled("Later stop")
 }
 
-test "a lost coat can be seen new, and is still the one that's kept back in today" {
+test "a lost coat can be seen new, and is still the one that's chosen back in today" {
   set_time_limit(2m)
   tab = open_paused(0)
   figure_two.click(tab, vec2(134.0, 205.5))
