@@ -42,9 +42,9 @@ canvas:focus-visible + .hint #keys { display: block }
 }
 
 .walls button[aria-current="true"] { color: var(--madder) }
-.looking-back progress { visibility: hidden }
 
-progress { display: block; flex: none; width: 100%; height: 6px; border: 0; box-shadow: 0 0 0 1px; border-radius: 0; appearance: none; background: none }
+progress, .room-for-bar { display: block; flex: none; width: 100%; height: 6px }
+progress { border: 0; box-shadow: 0 0 0 1px; border-radius: 0; appearance: none; background: none }
 progress::-webkit-progress-bar { height: 6px; background: none }
 progress::-webkit-progress-value { height: 6px; border-radius: 0; background: #8a5a33; transition: none }
 progress::-moz-progress-bar { border-radius: 0; background: #8a5a33 }
@@ -77,7 +77,8 @@ figcaption i { font-weight: 700 }
   .turn.left { grid-area: 2 / 1 }
 
   .walls button[aria-current="true"] { text-decoration: underline 2px; forced-color-adjust: auto }
-  progress { height: 8px; border: 1px solid; box-shadow: none; color: ButtonText; forced-color-adjust: none }
+  progress, .room-for-bar { height: 8px }
+  progress { border: 1px solid; box-shadow: none; color: ButtonText; forced-color-adjust: none }
   progress::-webkit-progress-value { background: ButtonText }
   progress::-moz-progress-bar { background: ButtonText }
 }

@@ -3,7 +3,6 @@ import browser
 import icons { Icon }
 import vectors { vec2 }
 import extra/gestures
-import ./captions
 import ./drawing/camera { Camera }
 import ./drawing/labels { Label }
 import ./drawing/outline { Picture }
@@ -23,18 +22,14 @@ var table = Turntable()
 var pointers = gestures.Pointers.new()
 var is_over_wall = false
 
-live framing = scene.Framing {
-  bearing: @table.bearing,
-  sliced_spot: visit.sliced_spot,
-  is_hurried: visit.is_hurrying,
-}
+live framing = scene.Framing { bearing: @table.bearing, sliced_spot: visit.sliced_spot }
 
 fn animate(canvas: HTMLCanvasElement) {
   var sheet = press.for_canvas(canvas) else return
   var last_frame = await Window.next_frame()
-  var printed: (Edition, scene.Framing)? = none
+  var printed: (Edition, scene.Framing, shown.Viewing)? = none
   loop {
-    wanted = (visit.edition(last_frame), @framing)
+    wanted = (visit.edition(last_frame), @framing, shown.viewing)
     if printed != wanted {
       sheet.begin_sheet(camera.sheet)
       draw(sheet)
@@ -53,7 +48,7 @@ fn draw(sheet: Press) {
     season: shown.day,
     seed: visit.town.seed,
     crowd: shown.people,
-    traced: if visit.is_looking_back { visit.town.patches() } else { none },
+    traced: shown.traced,
   }
 
   scene.draw(sheet, visit.building, sight, @framing)
@@ -62,11 +57,10 @@ fn draw(sheet: Press) {
 fn pass_time(seconds: F64) {
   visit.pass_time(seconds)
   if @pointers.count() > 0 { @table.hold() }
-  keeps_still = visit.is_paused
-    or visit.is_hurrying
-    or visit.is_looking_back
-    or Window.matches_media("(prefers-reduced-motion: reduce)")
-  @table.pass_time(seconds, if keeps_still { none } else { visit.town.season.at })
+  follows_the_work = shown.viewing == :today
+    and not shown.is_paused
+    and not Window.matches_media("(prefers-reduced-motion: reduce)")
+  @table.pass_time(seconds, if follows_the_work { shown.day.at } else { none })
 }
 
 fn spot_under(event: PointerEvent) -> Int? {
@@ -165,7 +159,7 @@ pub view FigureOne() {
       }
       <i class="slice-mark">"A"</i>
       ",\u{a0}the spot sliced in Fig.\u{a0}2."
-      if visit.is_looking_back {
+      if shown.traced is not none {
         <span id="tracing">" The thin blue line traces the mosque’s outline today."</span>
       }
     </figcaption>
@@ -180,11 +174,11 @@ view Walls() {
         on.click={choose(wall)}
       >
         {wall.title}
-        <progress
-          aria-hidden="true"
-          max={season.work_per_wall}
-          value={if visit.is_hurrying { 0.0 } else { visit.town.season.progress(wall) }}
-        ></progress>
+        if shown.bar_of(wall) is some(work) {
+          <progress aria-hidden="true" max={season.work_per_wall} value={work}></progress>
+        } else {
+          <span class="room-for-bar"></span>
+        }
       </button>
     }
   </div>
@@ -192,16 +186,8 @@ view Walls() {
 
 view Happening() {
   <p class="happening">
-    if visit.is_looking_back {
-      <span id="happening">
-        "Time stands still while you look back. Today is in year {visit.town.season.year}."
-      </span>
-    } else if visit.is_hurrying {
-      <span id="happening">"The years go by, each with its coat and its rains."</span>
-    } else {
-      <span id="happening">{captions.happening(visit.town.season, visit.town.seed)}</span>
-    }
-    if visit.is_still and not visit.is_looking_back { <span id="paused">" (Paused.)"</span> }
-    <span id="promise" role="status">{captions.promise(shown.day) else ""}</span>
+    <span id="happening">{shown.happening}</span>
+    if shown.is_paused { <span id="paused">" (Paused.)"</span> }
+    <span id="promise" role="status">{shown.promise else ""}</span>
   </p>
 }

@@ -35,7 +35,7 @@ fn animate(canvas: HTMLCanvasElement) {
 }
 
 fn draw(sheet: Press) {
-  slice.draw(sheet, shown.spot, shown.day, visit.town.seed, @wedge, visit.is_hurrying)
+  slice.draw(sheet, shown.spot, shown.day, visit.town.seed, @wedge, shown.dashed_depth)
   if reading.told is some(told) {
     slice.mark_year(sheet, shown.spot, told.year, visit.town.seed, @wedge)
   }
@@ -81,7 +81,7 @@ pub view FigureTwo() {
       if not shown.spot.plaster.seams().is_empty() {
         " Blue seams mark lost years. Point at their pins."
       }
-      if slice.dashed_depth(shown.spot.plaster, visit.is_hurrying) is not none {
+      if shown.dashed_depth is not none {
         <span id="dashes">" The dashed line shows how far the outer coat reached when new."</span>
       }
     </figcaption>

@@ -6,6 +6,11 @@ import ./rules/town { Spot }
 
 with test_tabs
 
+test "on the day that hurried years are drawn, no wall is begun and no spot is wet" {
+  expect Wall.all.all(wall => day_before_work.progress(wall) == 0.0)
+  expect Mosque().places.all(place => wet.wetness(Spot { place }, day_before_work) == 0.0)
+}
+
 test "on the day that stops are drawn, the work is done and every wall is dry" {
   expect day_of_rest.phase() == :drying and day_of_rest.promised is none
   expect Mosque().places.all(place => wet.wetness(Spot { place }, day_of_rest) == 0.0)
@@ -39,11 +44,11 @@ test "hurried years show no work and no pause, and a paused town is paused again
 
 test "a stop shows neither the bars nor the promise, which stands until its year has ended" {
   set_time_limit(3m)
-  promise = "The south tower is done for this year. Next year they will begin there."
+  promised = "The south tower is done for this year. Next year they will begin there."
   tab = open_plate(address: "/?town=21")
   wait(10500ms)
   tab.click("south tower")
-  expect says(tab, "#promise") == promise and tab.is_visible(css("progress"))
+  expect says(tab, "#promise") == promised and tab.is_visible(css("progress"))
   buttons = tab.bounding_boxes(css(".walls button")).map(box => (box.width, box.height))
 
   tab.click("Look back")
@@ -52,7 +57,7 @@ test "a stop shows neither the bars nor the promise, which stands until its year
   expect tab.bounding_boxes(css(".walls button")).map(box => (box.width, box.height)) == buttons
 
   tab.click("Back to today")
-  expect says(tab, "#promise") == promise and tab.is_visible(css("progress"))
+  expect says(tab, "#promise") == promised and tab.is_visible(css("progress"))
   tab.click("Next year")
-  expect says(tab, "#promise") == promise
+  expect says(tab, "#promise") == promised
 }

@@ -108,7 +108,6 @@ pub fn toggle_pause() {
 // Asking again before the years have passed adds to them.
 pub fn let_years_pass(years: Int) {
   @hurrying_to_year = (@hurrying_to_year else @town.season.year) + years
-  @crowd = Crowd(season.Season())
 }
 
 pub fn pass_time(seconds: F64) {

@@ -23,16 +23,12 @@ pub fn draw_part(
   patches: [Patch],
   now: Season,
   eye: Camera,
-  shows_wet: Bool = true,
 ) {
   draw_beams(sheet, part.beams.filter(beam => not eye.faces(beam.outward)), patches, eye)
   draw_facets(sheet, part, seen, eye)
   draw_shade(sheet, part, seen, patches, eye)
-  if shows_wet {
-    wet.draw_coat(sheet, part, seen, patches, now, eye)
-    wet.draw_damp(sheet, part, seen, now, eye)
-  }
-
+  wet.draw_coat(sheet, part, seen, patches, now, eye)
+  wet.draw_damp(sheet, part, seen, now, eye)
   draw_edges(sheet, part, seen, patches[part.first_spot].depth, eye)
   if part.door is some(door) and eye.faces(door.outward) { draw_door(sheet, door, patches, eye) }
   draw_beams(sheet, part.beams.filter(beam => eye.faces(beam.outward)), patches, eye)

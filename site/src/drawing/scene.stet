@@ -16,7 +16,7 @@ import ./sky
 
 type Depth = behind | on_wall(Footing) | in_front
 
-pub data Framing { bearing: F64, sliced_spot: Int, is_hurried: Bool }
+pub data Framing { bearing: F64, sliced_spot: Int }
 
 // How the town looks on one day. `traced` is another day's shape, to be outlined over it.
 pub data Sight {
@@ -28,9 +28,7 @@ pub data Sight {
 }
 
 pub fn draw(sheet: Press, mosque: Mosque, sight: Sight, framing: Framing) {
-  // While the years are hurried past, whatever comes and goes within one is left out, since it
-  // would only flicker.
-  now = if framing.is_hurried { Season() } else { sight.season }
+  now = sight.season
   eye = Camera(framing.bearing)
   people = sight.crowd.villagers.sorted_by(villager => eye.nearness(villager.stance.position))
   tracing = if sight.traced is some(patches) {
@@ -50,15 +48,7 @@ pub fn draw(sheet: Press, mosque: Mosque, sight: Sight, framing: Framing) {
     part = mosque.parts[index]
     if position == behind_roof { building.draw_roof(sheet, eye) }
     seen = picture.outlines[index]
-    building.draw_part(
-      sheet,
-      part,
-      seen,
-      sight.patches,
-      now,
-      eye,
-      shows_wet: not framing.is_hurried,
-    )
+    building.draw_part(sheet, part, seen, sight.patches, now, eye)
     if order.get(position + 1).map(next => mosque.parts[next].footing) != part.footing {
       draw_people(sheet, people.filter(it => depth_of(it, eye) == :on_wall(part.footing)), now, eye)
     }

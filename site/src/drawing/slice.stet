@@ -16,20 +16,19 @@ import ./wet
 
 const frame_width = 2.0
 
-pub fn draw(sheet: Press, spot: Spot, now: Season, seed: Int, wedge: Wedge, is_hurried: Bool) {
+pub fn draw(sheet: Press, spot: Spot, now: Season, seed: Int, wedge: Wedge, dashed_depth: Int?) {
   coats = spot.plaster.coats
   draw_brick(sheet, wedge)
   for coat in coats {
-    is_new = coat.year == now.year and not is_hurried
-    wetness = if is_new { wet.wetness(spot, now) } else { 0.0 }
+    wetness = if coat.year == now.year { wet.wetness(spot, now) } else { 0.0 }
     sheet.solid([band_of(coat, wedge)], dry_ink(coat.year, seed).mixed(inks.wet_mud, wetness))
   }
 
   draw_seams(sheet, spot.plaster, wedge)
-  if dashed_depth(spot.plaster, is_hurried) is some(depth) { draw_dashes(sheet, depth, wedge) }
+  if dashed_depth is some(depth) { draw_dashes(sheet, depth, wedge) }
   draw_masons(sheet, coats, spot.place.bay, seed, wedge)
   draw_scale(sheet, wedge)
-  if not is_hurried { draw_rain(sheet, spot, now, wedge) }
+  draw_rain(sheet, spot, now, wedge)
 }
 
 fn band_of(coat: Coat, wedge: Wedge) -> Shape { wedge.band(F64(coat.base), F64(coat.top)) }
@@ -65,12 +64,6 @@ fn draw_seams(sheet: Press, plaster: Plaster, wedge: Wedge) {
   lines = seams.map(seam => [wedge.pin(seam)] + wedge.arc(F64(seam.depth)))
   sheet.lines(lines, wedge.seam_width(), ink: inks.indigo)
   sheet.solid(seams.map(seam => flat.oval(wedge.pin(seam), 2.4, 2.4)), inks.indigo)
-}
-
-// A dashed line shows how far out the outer coat reached when it was new.
-pub fn dashed_depth(plaster: Plaster, is_hurried: Bool) -> Int? {
-  outer = try plaster.coats.last()
-  if is_hurried or outer.washed() == 0 { none } else { outer.base + outer.spread }
 }
 
 fn draw_dashes(sheet: Press, depth: Int, wedge: Wedge) {

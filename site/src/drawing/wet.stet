@@ -34,6 +34,9 @@ pub fn draw_coat(
   eye: Camera,
 ) {
   own = patches[part.first_spot..part.first_spot + part.spot_count]
+  wall = own.first()?.place.wall else return
+  if now.work_done(wall) == 0 { return }
+
   ages = own.map(patch => coat_age(patch.place, now))
   is_dry = ages.all(age => age is some(ticks) and ticks >= season.drying_time)
   if is_dry or ages.all(age => age is none) { return }
@@ -42,7 +45,7 @@ pub fn draw_coat(
   for index, facet in part.facets {
     if not eye.faces(seen.normals[index]) { continue }
     corners = facet.corners.map(corner => (seen.points[corner], F64(own[corner].place.turn)))
-    coated = coated_piece(corners, own[0].place.wall, now)
+    coated = coated_piece(corners, wall, now)
     for (shade, shape) in shades_of(coated) { by_shade[shade].push(shape) }
   }
 
