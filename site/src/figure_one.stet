@@ -1,4 +1,4 @@
-// Figure 1: the mosque, which the visitor can turn and touch.
+// Figure 1: the mosque, which the visitor can turn and touch. Its frames are the town's only clock.
 import browser
 import icons { Icon }
 import vectors { vec2 }
@@ -8,13 +8,12 @@ import ./drawing/labels { Label }
 import ./drawing/outline { Picture }
 import ./drawing/press { Press }
 import ./drawing/scene
+import ./frames
 import ./rules/season { Wall }
 import ./shown
 import ./turntable { Turntable }
-import ./visit { Edition }
+import ./visit
 
-// A hidden tab gets no frames, so a long gap counts as a short one.
-const longest_frame_ms = 250.0
 const radians_across_figure = 2.6
 const radians_per_nudge = 0.45
 
@@ -22,24 +21,9 @@ var table = Turntable()
 var pointers = gestures.Pointers.new()
 var is_over_wall = false
 
-live framing = scene.Framing { bearing: @table.bearing, sliced_spot: visit.sliced_spot }
-
+// The people change places as a hurry begins or ends, even if no time has passed.
 fn animate(canvas: HTMLCanvasElement) {
-  var sheet = press.for_canvas(canvas) else return
-  var last_frame = await Window.next_frame()
-  var printed: (Edition, scene.Framing, shown.Viewing)? = none
-  loop {
-    wanted = (visit.edition(last_frame), @framing, shown.viewing)
-    if printed != wanted {
-      sheet.begin_sheet(camera.sheet)
-      draw(sheet)
-      printed = wanted
-    }
-
-    now = await Window.next_frame()
-    pass_time(min(now - last_frame, longest_frame_ms) / 1000.0)
-    last_frame = now
-  }
+  await frames.animate(canvas, camera.sheet, pass_time, () => (@table.bearing, shown.viewing), draw)
 }
 
 fn draw(sheet: Press) {
@@ -51,9 +35,11 @@ fn draw(sheet: Press) {
     traced: shown.traced,
   }
 
-  scene.draw(sheet, visit.building, sight, @framing)
+  framing = scene.Framing { bearing: @table.bearing, sliced_spot: visit.sliced_spot }
+  scene.draw(sheet, visit.building, sight, framing)
 }
 
+// This moves the whole town on, and then the turntable.
 fn pass_time(seconds: F64) {
   visit.pass_time(seconds)
   if @pointers.count() > 0 { @table.hold() }

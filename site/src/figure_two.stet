@@ -5,9 +5,10 @@ import ./captions
 import ./drawing/press { Press }
 import ./drawing/rings { Wedge }
 import ./drawing/slice
+import ./frames
 import ./reading
 import ./shown
-import ./visit { Edition }
+import ./visit
 
 var wedge = Wedge.fitting(shown.spot.plaster)
 
@@ -16,22 +17,8 @@ var wedge = Wedge.fitting(shown.spot.plaster)
 var year_lifted_from: Int? = none
 
 fn animate(canvas: HTMLCanvasElement) {
-  var sheet = press.for_canvas(canvas) else return
-  @wedge = Wedge.fitting(shown.spot.plaster)  // A kept town was bare when the page opened.
-  var last_frame = await Window.next_frame()
-  var printed: (Edition, Wedge, Int?)? = none
-  loop {
-    wanted = (visit.edition(last_frame), @wedge, reading.told?.year)
-    if printed != wanted {
-      sheet.begin_sheet(rings.sheet)
-      draw(sheet)
-      printed = wanted
-    }
-
-    now = await Window.next_frame()
-    ease_scale((now - last_frame) / 1000.0)
-    last_frame = now
-  }
+  @wedge = Wedge.fitting(shown.spot.plaster)  // The town was bare when the page opened.
+  await frames.animate(canvas, rings.sheet, ease_scale, () => (@wedge, reading.told?.year), draw)
 }
 
 fn draw(sheet: Press) {

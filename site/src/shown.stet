@@ -88,3 +88,13 @@ pub live promise: Text? = if @viewing is :stop(_) {
 } else {
   captions.promise(visit.town.season)
 }
+
+// Both figures have to be drawn again whenever this changes.
+pub data Edition { year: Int, tick: Int, stop: Stop?, sliced_spot: Int }
+
+pub live edition = Edition {
+  year: visit.town.season.year,
+  tick: visit.town.season.tick,
+  stop: visit.stop,
+  sliced_spot: visit.sliced_spot,
+}

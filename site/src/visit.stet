@@ -36,21 +36,6 @@ pub live latest_stop = stops.latest(@town.season)
 // This is the part of a tick that has passed, and that the town hasn't been told of yet.
 var spare_time = 0.0
 
-// A figure needn't be drawn again until this changes. It includes the clock's `second`, so that a
-// canvas that's resized or wiped during a pause is soon mended.
-pub data Edition { year: Int, tick: Int, stop: Stop?, sliced_spot: Int, second: F64 }
-
-pub fn edition(frame_ms: F64) -> Edition {
-  now = @town.season
-  Edition {
-    year: now.year,
-    tick: now.tick,
-    stop: @stop,
-    sliced_spot: @sliced_spot,
-    second: (frame_ms / 1000.0).floor(),
-  }
-}
-
 // Leaves the town that was being watched for another, which is bare brick.
 pub fn begin_town(seed: Int, sliced_spot: Int? = none, is_paused: Bool = false) {
   @town = Town(seed, @building.places)
@@ -110,6 +95,8 @@ pub fn let_years_pass(years: Int) {
   @hurrying_to_year = (@hurrying_to_year else @town.season.year) + years
 }
 
+// Figure 1's frames are the town's only clock. So no time passes while the tab is hidden, or the
+// figures are put away.
 pub fn pass_time(seconds: F64) {
   if @is_looking_back { return }
   if @hurrying_to_year is some(goal) {
