@@ -24,7 +24,7 @@ test "only the masons of the wall that's being plastered are up on the beams" {
 test "no pit is left untrodden while its children carry baskets" {
   var now = Season()
   now.call_to(each(Wall.west, Wall.east))
-  for _ in 0..200 { now.step() }
+  season.run(edit now, 200)
   treaders = Crowd(now).villagers.filter(villager => villager.stance.pose == :treading)
   for pit in yard.pits {
     expect treaders.any(child => (child.stance.position - pit).length() < yard.pit_radius)

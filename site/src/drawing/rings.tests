@@ -1,9 +1,7 @@
-type Amount = Int where 1 <= it <= 30
+import ../rules/plaster { Amount, worn_by }
 
 test "down the middle, each coat takes up just its own thickness" {
-  var plaster = Plaster()
-  plaster.spread(10)
-  plaster.spread(120)
+  plaster = worn_by([(10, 0), (120, 0)])
 
   // The brick ends at 293, and a millimeter takes 2 units.
   years = [294.0, 292.0, 274.0, 272.0, 34.0, 32.0].map(y => {
@@ -16,12 +14,7 @@ test "down the middle, each coat takes up just its own thickness" {
 test "every coat is on the sheet, and pointing finds the one that's drawn there" (
   years: List<(Amount, Amount)>,
 ) {
-  var plaster = Plaster()
-  for (spread, washed) in years {
-    plaster.spread(spread)
-    plaster.wash(washed / 2)
-  }
-
+  plaster = worn_by(years.map(((spread, rain)) => (Int(spread), rain / 2)))
   wedge = Wedge.fitting(plaster)
   for coat in plaster.coats {
     for angle in [-0.315, 0.0, 0.18] {
@@ -33,20 +26,10 @@ test "every coat is on the sheet, and pointing finds the one that's drawn there"
   }
 }
 
-fn worn_by(years: [(Amount, Amount)]) -> Plaster {
-  var plaster = Plaster()
-  for (spread, washed) in years {
-    plaster.spread(spread)
-    plaster.wash(washed * 2 / 3)
-  }
-
-  plaster
-}
-
 test "every seam's pin is on the sheet, and reads as the earliest year that was lost there" (
   years: List<(Amount, Amount)>,
 ) {
-  plaster = worn_by(years)
+  plaster = worn_by(years.map(((spread, rain)) => (Int(spread), rain * 2 / 3)))
   wedge = Wedge.fitting(plaster)
   for seam in plaster.seams() {
     pin = wedge.pin(seam)
@@ -59,7 +42,7 @@ test "every seam's pin is on the sheet, and reads as the earliest year that was 
 test "a seam takes nothing from a thin coat, and from a thick one only what its ink hides" (
   years: List<(Amount, Amount)>,
 ) {
-  plaster = worn_by(years)
+  plaster = worn_by(years.map(((spread, rain)) => (Int(spread), rain * 2 / 3)))
   wedge = Wedge.fitting(plaster)
   scale = wedge.units_per_millimeter()
   for coat in plaster.coats {
@@ -74,7 +57,7 @@ test "a seam takes nothing from a thin coat, and from a thick one only what its 
 }
 
 test "a seam at the brick or at the surface can be missed a little, but not by far" {
-  plaster = worn_by([(10, 15), (30, 1), (10, 15)])
+  plaster = worn_by([(10, 10), (30, 0), (10, 10)])
 
   // The brick ends at 293, and the one coat at 153.
   years = [310.0, 300.0, 293.0, 290.0, 156.0, 153.0, 143.0, 133.0].map(y => {

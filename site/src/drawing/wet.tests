@@ -1,13 +1,10 @@
 import vectors { vec2 }
 import ../mosque/mosque { Mosque }
+import ../rules/season { run }
 import ../rules/town { Town }
 
 fn square(left: F64, right: F64) -> List<(Point, F64)> {
   [(vec2(0.0, 0.0), left), (vec2(8.0, 0.0), right), (vec2(8.0, 8.0), right), (vec2(0.0, 8.0), left)]
-}
-
-fn run(edit now: Season, ticks: Int) {
-  for _ in 0..ticks { now.step() }
 }
 
 // This is a facet of the south tower, whose sides get their coats after so much work.

@@ -38,8 +38,10 @@ test "in forty years a sharp corner becomes a curve that's wider than a hand" {
 }
 
 test "a coat moves the surface out by its thickness, and rain moves it back as far as the brick" {
-  (position, normal) = (vec3(1.0, 2.0, 3.0), vec3(0.6, 0.0, 0.8))
-  var spot = Spot { place: Place { wall: :south, bay: 13, turn: 1, position, normal } }
+  var spot = Spot {
+    place: place.sample(position: vec3(1.0, 2.0, 3.0), normal: vec3(0.6, 0.0, 0.8)),
+  }
+
   spot.plaster.spread(470)
   expect (surface(spot.patch()) - vec3(1.3, 2.0, 3.4)).length() < 1e-9
   spot.plaster.wash(250)

@@ -1,20 +1,17 @@
 import vectors { vec3 }
+import ./place { sample }
 import ./season
 import ./town { Town }
 
 type Southward = Int where -10 <= it <= 10
-
-fn facing(southward: Southward) -> Place {
-  normal = vec3(0.0, 0.0, F64(southward) / 10.0)
-  Place { wall: :south, bay: 13, turn: 90, position: vec3(0.0, 2.0, 0.0), normal }
-}
 
 // This watches a real town, and notes each coat as it goes on and as it goes missing.
 test "what's said of a lost coat is what a watcher saw, even in the middle of the rains" (
   seed: u16,
   southward: Southward,
 ) {
-  place = facing(southward)
+  normal = vec3(0.0, 0.0, F64(southward) / 10.0)
+  place = sample(wall: :south, bay: 13, turn: 90, normal: normal)
   var town = Town(seed, [place]), spread = Map<Int, Int>(), seen_lost = Map<Int, Loss>()
   while town.season.year <= 40 {
     town.advance(if town.season.tick == 0 { season.rains_start } else { 72 })

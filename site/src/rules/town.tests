@@ -1,5 +1,4 @@
 import vectors { vec3 }
-import ./place { Turn }
 
 type Pause = Int where 0 <= it <= 1500
 type Calls = List<(Wall, Pause)> where it.size <= 20
@@ -7,12 +6,12 @@ type Calls = List<(Wall, Pause)> where it.size <= 20
 const windward = 0
 const leeward = 1
 
-fn facing(wall: Wall, south: F64, turn: Turn) -> Place {
-  Place { wall, bay: 0, turn, position: vec3(0.0, 2.0, 0.0), normal: vec3(0.0, 0.0, south) }
-}
-
 fn small_town(seed: Int) -> Town {
-  Town(seed, [facing(:south, 1.0, 180), facing(:north, -1.0, 1), facing(:south_tower, 0.0, 40)])
+  Town(seed, [
+    place.sample(wall: :south, turn: 180, normal: vec3(0.0, 0.0, 1.0)),
+    place.sample(wall: :north, turn: 1, normal: vec3(0.0, 0.0, -1.0)),
+    place.sample(wall: :south_tower, turn: 40, normal: vec3(1.0, 0.0, 0.0)),
+  ])
 }
 
 test "a spot is coated on the very tick that its mason gets to it" {
@@ -96,7 +95,8 @@ test "handprints are in the surviving coats that were called for or promised, an
   seed: u16,
   calls: Calls,
 ) {
-  var town = Town(seed, Wall.all.map(wall => facing(wall, 1.0, 90)))
+  places = Wall.all.map(wall => place.sample(wall: wall, turn: 90, normal: vec3(0.0, 0.0, 1.0)))
+  var town = Town(seed, places)
   var earned = Set<(Wall, Int)>(), promise_of_year = Map<Int, Wall>()
   for (wall, pause) in calls {
     year = town.season.year
