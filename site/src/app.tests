@@ -1,6 +1,6 @@
-import test_tabs { BrowserTab, TestColor, becomes_true, css, open_blank_tab, wait }
+import test_tabs { BrowserTab, TestColor, becomes_true, css, wait }
 import vectors { vec2 }
-import ./helpers { figure_one, figure_two, open_plate, says }
+import ./helpers { begin_again, blank_tab, figure_one, figure_two, open_plate, says }
 
 with test_tabs
 
@@ -24,8 +24,7 @@ test "beginning again asks first, and then leaves nothing of the old town" {
   expect says(tab, "#year") == "Year 13"
 
   tab.click("Let ten years pass")
-  tab.click("Begin again from bare brick")
-  tab.click("Begin")
+  begin_again(tab)
   wait(1s)
   expect (says(tab, "#year"), says(tab, "#coat")) == ("Year 1", "")
   expect says(tab, "#account") == "The brick is waiting for its first coat."
@@ -123,10 +122,9 @@ fn is_on_first_screen(tab: BrowserTab, selector: Str) -> Bool {
 
 test "on a phone, the mosque and the slice are on one screen, with the timeline when it's open" {
   set_time_limit(2m)
-  tab = open_blank_tab()
+  tab = blank_tab()
   tab.add_touch_screen()
   tab.resize(390, 800)
-  tab.set_frame_rate(4)
   tab.visit("/?town=21")
   wait(20s)
   tab.click("middle tower")

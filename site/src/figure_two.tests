@@ -2,7 +2,8 @@ import test_tabs { BrowserTab, css, wait }
 import vectors { vec2 }
 import ./drawing/flat { Point }
 import ./helpers {
-  figure_two, measure_of, open_plate, pass_decades, reads, says, slide_to, years_credited,
+  Account, account, begin_again, figure_two, measure_of, open_plate, pass_decades, says, slide_to,
+  years_credited,
 }
 import ./rules/plaster { Seam }
 import ./rules/season { Wall }
@@ -212,8 +213,7 @@ test "a visitor is remembered only on the wall that they called the town to, and
   // This call is still waiting when the town is left behind.
   tab.click("Let ten years pass")
   tab.click("south tower")
-  tab.click("Begin again from bare brick")
-  tab.click("Begin")
+  begin_again(tab)
   tab.click("Pause")
   pass_decades(tab, 2)
   expect years_credited(tab).is_empty()
@@ -448,9 +448,9 @@ test "the caption speaks of seams and pins at the south wall, once it has lost a
   set_time_limit(3m)
   tab = open_plate(address: "/?town=21")
   tab.click("west wall")
-  expect reads(tab).last() == 12 and not speaks_of_seams(tab)
+  expect account(tab).coats == 12 and not speaks_of_seams(tab)
   tab.click("south wall")
-  expect reads(tab).last() == 7 and speaks_of_seams(tab)
+  expect account(tab).coats == 7 and speaks_of_seams(tab)
 
   tab.click("Look back")
   tab.click("First stop")
@@ -458,7 +458,8 @@ test "the caption speaks of seams and pins at the south wall, once it has lost a
   slide_to(tab, 1, "before")
   expect not speaks_of_seams(tab)
   slide_to(tab, 1, "after")
-  expect reads(tab) == [19, 19, 0, 0] and speaks_of_seams(tab)
+  expect account(tab) == Account { spread: 19, taken: 19, left: 0, coats: 0 }
+  expect speaks_of_seams(tab)
   slide_to(tab, 2, "before")
   expect speaks_of_seams(tab)
 }
@@ -474,7 +475,7 @@ test "on any wall and at any stop, the caption speaks of seams just if a year ha
       for _ in 0..4 {
         year = 1 + Random.below(12)
         slide_to(tab, year, if Random.below(2) == 0 { "before" } else { "after" })
-        has_lost_a_year = reads(tab).last() != year
+        has_lost_a_year = account(tab).coats != year
         expect speaks_of_seams(tab) == has_lost_a_year
         seen.add(has_lost_a_year)
       }

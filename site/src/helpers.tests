@@ -1,18 +1,32 @@
 import test_tabs { BrowserTab, TestColor, becomes_true, css, open_blank_tab, wait }
 import ./drawing/flat { Point }
+import ./rules/season { Wall }
 
 pub data Figure { selector: Text, width: F64 }
 
 pub const figure_one = Figure { selector: "#mosque", width: 900.0 }
 pub const figure_two = Figure { selector: "#slice", width: 320.0 }
 
-pub fn open_plate(address: Str = "/?town=7") -> BrowserTab {
+// This is for a test that has to set something up before the page loads, or act as soon as it has.
+pub fn blank_tab() -> BrowserTab {
   tab = open_blank_tab()
   tab.resize(1280, 900)
   tab.set_frame_rate(4)
+  tab
+}
+
+// `kept` is a text to put in the browser's storage first.
+pub fn open_plate(address: Str = "/?town=7", kept: Text? = none) -> BrowserTab {
+  tab = blank_tab()
+  if kept is not none { tab.store(:local, "town", kept) }
   tab.visit(address)
   wait(500ms)
   tab
+}
+
+pub fn begin_again(tab: BrowserTab) {
+  tab.click("Begin again from bare brick")
+  tab.click("Begin")
 }
 
 pub fn pass_decades(tab: BrowserTab, count: Int) {
@@ -73,7 +87,17 @@ pub fn slide_to(tab: BrowserTab, year: Int, side: Str) {
   expect says(tab, "#year") == "Year {year}, {side} the rains"
 }
 
-// Returns the millimeters that were spread, taken and left, and the number of coats.
-pub fn reads(tab: BrowserTab) -> List<Int> {
-  says(tab, "#account").replace(",", "").words().list().filter_map(word => word.to_int())
+// The numbers in the slice's caption, of which the first three are millimeters.
+pub data Account { spread: Int, taken: Int, left: Int, coats: Int }
+
+pub fn account(tab: BrowserTab) -> Account {
+  numbers = says(tab, "#account").replace(",", "").words().list().filter_map(word => word.to_int())
+  [spread, taken, left, coats] = numbers else panic("the caption has no account")
+  Account { spread, taken, left, coats }
+}
+
+// Returns how full a wall's bar is, from 0 to 1.
+pub fn bar(tab: BrowserTab, wall: Wall) -> F64 {
+  value = tab.attribute(css(".walls > :nth-child({Int(wall) + 1}) progress"), "value")
+  (value?.to_float() else panic("no bar")) / 180.0
 }

@@ -1,10 +1,11 @@
 import random
-import test_tabs { BrowserTab, becomes_true, css, open_blank_tab, open_tab, wait }
+import test_tabs { BrowserTab, becomes_true, css, open_tab, wait }
 import vectors { vec2 }
 import ./helpers {
-  figure_one, open_plate, pass_decades, reads, reload, says, slide_to, years_credited,
+  Account, account, bar, begin_again, blank_tab, figure_one, open_plate, pass_decades, reload, says,
+  slide_to, years_credited,
 }
-import ./rules/season
+import ./rules/season { Wall }
 
 with test_tabs
 
@@ -21,15 +22,8 @@ fn kept_text(tab: BrowserTab) -> Text { tab.stored(:local, "town") else panic("n
 fn kept_bookmark(tab: BrowserTab) -> Bookmark { json.decode<Entry>(kept_text(tab)).bookmark }
 
 // All that the page says, with the day of the year and the work on each wall.
-fn showing(tab: BrowserTab) -> (Text, Text?, List<Text?>) {
-  work =
-    List.filled_by(7, at => tab.attribute(css(".walls > :nth-child({at + 1}) progress"), "value"))
-  (tab.screen(), tab.attribute(css(".today"), "style"), work)
-}
-
-fn begin_again(tab: BrowserTab) {
-  tab.click("Begin again from bare brick")
-  tab.click("Begin")
+fn showing(tab: BrowserTab) -> (Text, Text?, List<F64>) {
+  (tab.screen(), tab.attribute(css(".today"), "style"), Wall.all.map(wall => bar(tab, wall)))
 }
 
 test "a paused town comes back exactly, and goes on as it would have" {
@@ -175,8 +169,7 @@ test "if what's kept can't be read or makes no sense, a new town opens and the p
 
 test "if the browser refuses to keep the town, the page says so and works, until it relents" {
   set_time_limit(2m)
-  tab = open_blank_tab()
-  tab.set_frame_rate(4)
+  tab = blank_tab()
   tab.set_storage_full(true)
   tab.visit("/")
   expect says(tab, "#keeping") == "This town isn’t being kept, since the browser won’t store it."
@@ -236,9 +229,10 @@ test "a town that was kept for two hundred years can be looked back on, and is l
   tab.click("First stop")
   expect says(tab, "#account") == "The brick is waiting for its first coat."
   slide_to(tab, 100, "before")
-  expect reads(tab) == [919, 409, 510, 89]
+  expect account(tab) == Account { spread: 919, taken: 409, left: 510, coats: 89 }
   tab.click("Latest stop")
-  expect says(tab, "#year") == "Year 212, after the rains" and reads(tab) == [1417, 901, 516, 93]
+  expect says(tab, "#year") == "Year 212, after the rains"
+  expect account(tab) == Account { spread: 1417, taken: 901, left: 516, coats: 93 }
   tab.click("west wall")
   tab.click("south tower")
   wait(3s)
@@ -325,8 +319,7 @@ test "an overtaken tab says so in sight, even if it had been scrolled to its foo
 
 test "an overtaken tab writes nothing, however soon it's used" {
   set_time_limit(3m)
-  (first, second) = (open_plate(address: "/"), open_blank_tab())
-  second.set_frame_rate(4)
+  (first, second) = (open_plate(address: "/"), blank_tab())
   second.visit("/")
   if first.is_visible("west wall") { first.click("west wall") }
   wait(2s)
@@ -401,22 +394,11 @@ test "a tab goes on when the storage is emptied, and its next use keeps its town
 
 type Deed = open | reopen | close | call | hurry | use | idle | hide | begin_again | empty
 
-// A town goes on from another if it has the same people, a date that's no earlier, and every one of
-// its handprints.
-fn goes_on_from(earlier: Text, later: Text) -> Bool {
-  was = json.decode<Entry>(earlier).bookmark.town
-  now = json.decode<Entry>(later).bookmark.town
-  prints = earlier.cut_text(`"helped":[`).1?.cut('}').0.split_text("],") else panic("no prints")
-  now.seed == was.seed
-    and (now.season.year, now.season.tick) >= (was.season.year, was.season.tick)
-    and prints.all(print => later.contains(print.replace("]", "")))
-}
-
 test "whatever is done in several tabs, the kept town goes on until one begins again" {
   set_time_limit(10m)
   var dice = random.new(each(1..=4))
   var tabs: List<BrowserTab> = [open_plate(address: "/"), open_plate(address: "/")]
-  var kept = kept_text(tabs[0]), was_empty = false
+  var kept = kept_bookmark(tabs[0]).town, was_empty = false
   for _ in 0..20 {
     at = dice.below(tabs.size)
     (tab, deed) = (tabs[at], Deed.all[dice.below(Deed.all.size)])
@@ -426,7 +408,7 @@ test "whatever is done in several tabs, the kept town goes on until one begins a
       :open if tabs.size < 3 => tabs.push(open_plate(address: "/"))
       :close if tabs.size > 1 => tabs.remove(at).close()
       :reopen => if has_figures { reload(tab) } else { bring_it_here(tab) }
-      :call if has_figures => tab.click(season.Wall.all[dice.below(season.wall_count)].title)
+      :call if has_figures => tab.click(Wall.all[dice.below(season.wall_count)].title)
       :hurry if has_figures => tab.click("Next year")
       :idle => wait(2s)
       :hide => tab.hide()
@@ -441,33 +423,23 @@ test "whatever is done in several tabs, the kept town goes on until one begins a
     // Only a page that opens with nothing kept has a new town without being asked.
     is_new = deed == :begin_again or (deed is :open | :reopen and was_empty)
     was_empty = now is none
-    later = now else continue
-    expect is_new or goes_on_from(kept, later)
+    later = json.decode<Entry>(now else continue).bookmark.town
+    expect is_new or town.goes_on_from(kept, later)
     kept = later
   }
 }
 
 fn set_aside(tab: BrowserTab) -> Text? { tab.stored(:local, "town.unread") }
 
-// Opens the page in a browser that has kept this text, and no other tab.
-fn open_on(text: Str) -> BrowserTab {
-  tab = open_blank_tab()
-  tab.set_frame_rate(4)
-  tab.store(:local, "town", text)
-  tab.visit("/")
-  wait(500ms)
-  tab
-}
-
 test "a kept town that can't be read is set aside, and opens once it's mended and put back" {
   set_time_limit(5m)
   first = open_plate(address: "/")
   pass_decades(first, 1)
-  (text, account) = (kept_text(first), says(first, "#account"))
+  (text, caption) = (kept_text(first), says(first, "#account"))
   cut = text.first_bytes(text.size - 1)
   first.close()
 
-  second = open_on(cut)
+  second = open_plate(address: "/", kept: cut)
   expect (says(second, "#year"), says(second, "#lost")) == ("Year 13", was_lost)
   pass_decades(second, 1)
   reload(second)
@@ -475,8 +447,8 @@ test "a kept town that can't be read is set aside, and opens once it's mended an
   expect set_aside(second) == cut
   second.close()
 
-  third = open_on("{cut}}")
-  expect (says(third, "#year"), says(third, "#account")) == ("Year 23", account)
+  third = open_plate(address: "/", kept: "{cut}}")
+  expect (says(third, "#year"), says(third, "#account")) == ("Year 23", caption)
 }
 
 test "what's damaged under an open page is set aside at its next use, or by beginning again" {

@@ -1,6 +1,6 @@
-import test_tabs { BrowserTab, css, wait }
+import test_tabs { css, wait }
 import ./drawing/wet
-import ./helpers { open_plate, says }
+import ./helpers { bar, open_plate, says }
 import ./mosque/mosque { Mosque }
 import ./rules/town { Spot }
 
@@ -16,20 +16,16 @@ test "on the day that stops are drawn, the work is done and every wall is dry" {
   expect Mosque().places.all(place => wet.wetness(Spot { place }, day_of_rest) == 0.0)
 }
 
-fn bars(tab: BrowserTab) -> List<Text?> {
-  List.filled_by(7, at => tab.attribute(css(".walls > :nth-child({at + 1}) progress"), "value"))
-}
-
 test "hurried years show no work and no pause, and a paused town is paused again after them" {
   set_time_limit(3m)
   tab = open_plate(address: "/?town=21")
   wait(10500ms)
   tab.click("Pause")
-  expect bars(tab)[0] == "180"
+  expect bar(tab, :south_tower) == 1.0
   tab.click("Next year")
   tab.click("Let ten years pass")
   for _ in 0..14 {
-    expect bars(tab).all(bar => bar == "0") and says(tab, "[aria-current=true]") == ""
+    expect Wall.all.all(wall => bar(tab, wall) == 0.0) and says(tab, "[aria-current=true]") == ""
     expect says(tab, ".happening") == "The years go by, each with its coat and its rains."
     expect says(tab, ".pause") == "Pause"
     wait(250ms)

@@ -2,8 +2,8 @@ import test_tabs { BrowserTab, becomes_true, css, wait }
 import vectors { vec2 }
 import ./drawing/rings { Wedge }
 import ./helpers {
-  figure_one, figure_two, measure_of, open_plate, pass_decades, reads, reload, says, slide_to,
-  years_credited,
+  Account, account, begin_again, figure_one, figure_two, measure_of, open_plate, pass_decades,
+  reload, says, slide_to, years_credited,
 }
 
 with test_tabs
@@ -26,14 +26,17 @@ test "the timeline opens at the latest stop, and each stop has its own day's sli
   set_time_limit(3m)
   tab = open_paused(6)
   tab.click("Look back")
-  expect says(tab, "#year") == "Year 72, after the rains" and reads(tab) == [753, 302, 451, 68]
+  expect says(tab, "#year") == "Year 72, after the rains"
+  expect account(tab) == Account { spread: 753, taken: 302, left: 451, coats: 68 }
   expect tab.is_disabled("Later stop") and tab.is_disabled("Latest stop")
   slide_to(tab, 40, "before")
-  expect reads(tab) == [471, 180, 291, 38] and says(tab, "#coat") == "The coat of year 40"
+  expect account(tab) == Account { spread: 471, taken: 180, left: 291, coats: 38 }
+  expect says(tab, "#coat") == "The coat of year 40"
   slide_to(tab, 13, "before")
-  expect reads(tab) == [150, 73, 77, 11]
+  expect account(tab) == Account { spread: 150, taken: 73, left: 77, coats: 11 }
   tab.click("Later stop")
-  expect says(tab, "#year") == "Year 13, after the rains" and reads(tab) == [150, 84, 66, 11]
+  expect says(tab, "#year") == "Year 13, after the rains"
+  expect account(tab) == Account { spread: 150, taken: 84, left: 66, coats: 11 }
   tab.click("First stop")
   expect (says(tab, "#year"), says(tab, "#coat")) == ("Bare brick", "")
   expect says(tab, "#account") == "The brick is waiting for its first coat."
@@ -41,7 +44,8 @@ test "the timeline opens at the latest stop, and each stop has its own day's sli
 
   // A stop's note knows nothing of later years.
   slide_to(tab, 2, "after")
-  expect reads(tab) == [24, 14, 10, 1] and says(tab, "#coat") == "The coat of year 2"
+  expect account(tab) == Account { spread: 24, taken: 14, left: 10, coats: 1 }
+  expect says(tab, "#coat") == "The coat of year 2"
   expect says(tab, "#child").ends_with("Salif is 7 now, and takes over as mason here in year 17.")
   expect tab.count(css("#child button")) == 0 and tab.is_disabled("Newer coat")
   expect not has_arrow(tab)
@@ -54,10 +58,11 @@ test "the timeline opens at the latest stop, and each stop has its own day's sli
   tab.click("south wall")
   tab.click("Look back")
   slide_to(tab, 53, "after")
-  expect reads(tab) == [748, 471, 277, 39]
+  expect account(tab) == Account { spread: 748, taken: 471, left: 277, coats: 39 }
   expect measure_of(tab, 49) == "It went on 12 mm thick, and the rains left 4."
   slide_to(tab, 54, "after")
-  expect reads(tab) == [753, 481, 272, 37] and says(tab, "#coat") == "The coat of year 54"
+  expect account(tab) == Account { spread: 753, taken: 481, left: 272, coats: 37 }
+  expect says(tab, "#coat") == "The coat of year 54"
   expect measure_of(tab, 49)
     == "It went on 12 mm thick, and the rains of year 54 took the last of it."
 }
@@ -115,7 +120,8 @@ test "time stands still, and a touch only moves the slice" {
   wait(12s)
   left = (tab.attribute(css(".today"), "style"), says(tab, "#happening"))
   tab.click("Look back")
-  expect says(tab, "#year") == "Year 12, after the rains" and reads(tab) == [137, 73, 64, 10]
+  expect says(tab, "#year") == "Year 12, after the rains"
+  expect account(tab) == Account { spread: 137, taken: 73, left: 64, coats: 10 }
   expect says(tab, ".stage .hint").contains("calls nobody and promises nothing")
   for control in ["Pause", "Next year", "Let ten years pass"] { expect not tab.is_visible(control) }
   figure_one.click(tab, vec2(690.0, 380.0))
@@ -123,7 +129,7 @@ test "time stands still, and a touch only moves the slice" {
   tab.click("south tower")
   tab.click("west wall")
   slide_to(tab, 5, "before")
-  expect reads(tab) == [92, 25, 67, 5]
+  expect account(tab) == Account { spread: 92, taken: 25, left: 67, coats: 5 }
   tab.set_frame_rate(1)
   wait(2m)
   tab.set_frame_rate(4)
@@ -158,7 +164,8 @@ test "both figures show a stop dry, whether today is wet with mud or with rain" 
   expect figure_one.color_at(tab, cloud).a == 255
   tab.click("Look back")
   wait(500ms)
-  expect says(tab, "#year") == "Year 13, before the rains" and reads(tab) == [150, 73, 77, 11]
+  expect says(tab, "#year") == "Year 13, before the rains"
+  expect account(tab) == Account { spread: 150, taken: 73, left: 77, coats: 11 }
   expect figure_one.color_at(tab, cloud).a == 0
 }
 
@@ -176,8 +183,7 @@ test "looking back ends a hurry and answers its touch, and a reload or a new tow
   expect (says(tab, "#year"), says(tab, "[aria-current=true]")) == ("Year 15", "north wall")
 
   tab.click("Look back")
-  tab.click("Begin again from bare brick")
-  tab.click("Begin")
+  begin_again(tab)
   expect says(tab, "#year") == "Year 1" and tab.is_visible("Pause")
   tab.click("Look back")
   expect (says(tab, "#year"), tab.attribute(css("#stops"), "max")) == ("Bare brick", "0")
@@ -189,11 +195,13 @@ test "a lost coat can be seen new, and is still the one that's chosen back in to
   tab = open_paused(0)
   figure_two.click(tab, vec2(134.0, 205.5))
   tab.click("See it new")
-  expect says(tab, "#year") == "Year 6, before the rains" and reads(tab) == [62, 27, 35, 5]
+  expect says(tab, "#year") == "Year 6, before the rains"
+  expect account(tab) == Account { spread: 62, taken: 27, left: 35, coats: 5 }
   expect says(tab, "#measure") == "It went on 9 mm thick, and the rains have taken none of it."
   expect not tab.is_visible("See it new")
   tab.click("Later stop")
-  expect reads(tab) == [62, 37, 25, 4] and says(tab, "#coat") == "The coat of year 6"
+  expect account(tab) == Account { spread: 62, taken: 37, left: 25, coats: 4 }
+  expect says(tab, "#coat") == "The coat of year 6"
   tab.click("Older coat")
   tab.click("See it new")
   expect says(tab, "#year") == "Year 5, before the rains"
@@ -226,9 +234,11 @@ test "a handprint that the rains took is seen again at its own stop, and at no o
   _ = measure_of(tab, 13)
   expect says(tab, "#visitor") != "" and not has_handprint(tab, 13, 180.0)
   tab.click("See it new")
-  expect reads(tab) == [241, 142, 99, 8] and has_handprint(tab, 13, 120.0)
+  expect account(tab) == Account { spread: 241, taken: 142, left: 99, coats: 8 }
+  expect has_handprint(tab, 13, 120.0)
   tab.click("Later stop")
-  expect reads(tab) == [241, 163, 78, 7] and not has_handprint(tab, 13, 100.0)
+  expect account(tab) == Account { spread: 241, taken: 163, left: 78, coats: 7 }
+  expect not has_handprint(tab, 13, 100.0)
   expect says(tab, "#visitor") != ""
   slide_to(tab, 12, "after")
   expect says(tab, "#visitor") == "" and not has_handprint(tab, 13, 100.0)

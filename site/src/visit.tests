@@ -1,7 +1,9 @@
 import test_tabs { BrowserTab, css, wait }
 import vectors { vec2 }
 import ./drawing/rings { Wedge }
-import ./helpers { figure_two, open_plate, pass_decades, reads, reload, says, years_credited }
+import ./helpers {
+  Account, account, bar, figure_two, open_plate, pass_decades, reload, says, years_credited,
+}
 
 with test_tabs
 
@@ -13,11 +15,6 @@ fn seconds(tab: BrowserTab) -> F64 {
 
 fn wait_until(tab: BrowserTab, second: F64) {
   while seconds(tab) < second - 0.1 { wait(250ms) }
-}
-
-fn bar(tab: BrowserTab, wall: Wall) -> F64 {
-  value = tab.attribute(css(".walls > :nth-child({Int(wall) + 1}) progress"), "value")
-  (value?.to_float() else panic("no bar")) / 180.0
 }
 
 // Watches until a wall's bar is full, and returns what the line said meanwhile, without repeats.
@@ -53,9 +50,9 @@ test "the town takes twelve seconds over the wall that's pressed, and six over t
   wait_until(tab, 3.2)
   expect says(tab, "#happening") == lingers("west wall")
   wait_until(tab, 7.5)
-  expect reads(tab) == [183, 75, 108, 12]
+  expect account(tab) == Account { spread: 183, taken: 75, left: 108, coats: 12 }
   wait_until(tab, 8.5)
-  expect reads(tab) == [194, 75, 119, 13]
+  expect account(tab) == Account { spread: 194, taken: 75, left: 119, coats: 13 }
   wait_until(tab, 9.0)
   expect bar(tab, :west).is_near(0.5, 0.02)
   wedge = Wedge { span: 140.0 }
@@ -121,7 +118,7 @@ test "a touch while looking back slows nothing, and a slow coat is as thick as a
   tab = open_plate(address: "/?town=21")
   tab.click("west wall")
   pass_decades(tab, 1)
-  expect reads(tab) == [310, 122, 188, 21]
+  expect account(tab) == Account { spread: 310, taken: 122, left: 188, coats: 21 }
 
   reload(tab)
   for control in ["Look back", "west wall", "Back to today"] { tab.click(control) }
@@ -129,7 +126,7 @@ test "a touch while looking back slows nothing, and a slow coat is as thick as a
   wait_until(tab, 45.0)
   expect watch(tab, :west, 50.7) == [climbs("west wall")]
   pass_decades(tab, 1)
-  expect reads(tab) == [310, 122, 188, 21]
+  expect account(tab) == Account { spread: 310, taken: 122, left: 188, coats: 21 }
 }
 
 test "the bar of a slow wall moves at every tick" {

@@ -161,6 +161,14 @@ test "a year's stops come just as its rains begin, and as it ends" {
   expect offered == [0, 0, 1, 1, 2]
 }
 
+// A town goes on from another if it has the same people, a date that's no earlier, and every one of
+// its handprints. The page's tests use this, since they can't see a keepsake's handprints.
+pub fn goes_on_from(was: Keepsake, now: Keepsake) -> Bool {
+  now.seed == was.seed
+    and (now.season.year, now.season.tick) >= (was.season.year, was.season.tick)
+    and was.helped.all(handprint => now.helped.has(handprint))
+}
+
 fn brought_back(town: Town, years_at_a_time: Int) -> Town {
   kept = json.decode<Keepsake>(json.encode(town.keepsake()))
   var back = Town(kept.seed, town.spots.map(spot => spot.place))
