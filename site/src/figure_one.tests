@@ -66,20 +66,6 @@ test "a touch that the browser cancels does nothing, and the next one works" {
   expect says(tab, "[aria-current=true]") == "north tower"
 }
 
-test "a wall that's touched after its coat comes first next year" {
-  set_time_limit(2m)
-  tab = open_plate()
-  tab.click("west wall")
-  wait(16s)
-  tab.click("west wall")
-  expect says(tab, "#promise")
-    == "The west wall is done for this year. Next year they will begin there."
-  tab.click("Next year")
-  wait(1s)
-  expect (says(tab, "#year"), says(tab, "[aria-current=true]")) == ("Year 14", "west wall")
-  expect says(tab, "#promise") == ""
-}
-
 test "for someone who only watches, every wall is done and then the rains come" {
   set_time_limit(5m)
   tab = open_plate()

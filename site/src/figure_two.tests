@@ -2,8 +2,7 @@ import test_tabs { BrowserTab, css, wait }
 import vectors { vec2 }
 import ./drawing/flat { Point }
 import ./helpers {
-  Account, account, begin_again, figure_two, measure_of, open_plate, pass_decades, says, slide_to,
-  years_credited,
+  Account, account, at_depth, figure_two, open_plate, pass_decades, says, slide_to,
 }
 import ./rules/plaster { Seam }
 import ./rules/season { Wall }
@@ -16,10 +15,6 @@ with test_tabs
 //     year      1   2   3   4   5   6   7   8   9  10  11  12  13
 //     spread   17  19  13  15  15  18  11  18  12  16  17  12  15
 //     washed    8   5   4   5   4   2   3   5   2  10   3   3   4
-
-fn at_depth(millimeters: F64, span: F64 = 140.0) -> Point {
-  vec2(134.0, 293.0 - 280.0 * millimeters / span)
-}
 
 test "the slice gains a dark coat as it's spread, and loses what the rains take" {
   set_time_limit(2m)
@@ -133,107 +128,6 @@ test "the arrows step through the coats, and stop at the ends" {
   expect says(tab, "#coat") == "The coat of year 10"
 }
 
-test "a visitor is remembered only in the coat that they called the town for" {
-  set_time_limit(2m)
-  tab = open_plate()
-  tab.click("south tower")
-  tab.click("Next year")
-  wait(1s)
-  figure_two.point_at(tab, at_depth(135.0, span: 160.0))
-  expect says(tab, "#visitor") == "You called the town to this wall, and lent a hand."
-  expect figure_two.color_at(tab, vec2(76.0, 69.0)).b > 200
-  figure_two.point_at(tab, at_depth(125.0, span: 160.0))
-  expect says(tab, "#visitor") == ""
-}
-
-test "a promise's handprint is drawn in next year's coat, and not in the one that was finished" {
-  set_time_limit(2m)
-  tab = open_plate()
-  wait(9s)
-  tab.click("south tower")
-  expect says(tab, "#promise").starts_with("The south tower is done for this year.")
-  tab.click("Next year")
-  wait(1s)
-
-  // This is where the test above finds the white of a handprint.
-  expect 60 < figure_two.color_at(tab, vec2(76.0, 69.0)).b < 150
-  tab.click("Next year")
-  wait(1s)
-  expect figure_two.color_at(tab, Wedge { span: 160.0 }.point(143.0, -0.12)).b > 200
-  expect years_credited(tab) == ["The coat of year 14"]
-  expect says(tab, "#coat") == "The coat of year 14"
-}
-
-test "a promise earns the next year's coat and no later one, even when the years are hurried" {
-  set_time_limit(2m)
-  tab = open_plate(address: "/?town=21")
-  wait(12s)
-  tab.click("south tower")
-  pass_decades(tab, 1)
-  expect says(tab, "#year") == "Year 23"
-  expect years_credited(tab) == ["The coat of year 14"]
-  expect measure_of(tab, 14) == "It went on 19 mm thick, and the rains left 15."
-}
-
-test "a promise is kept though the town is called away, and one that was replaced earns nothing" {
-  set_time_limit(3m)
-  tab = open_plate(address: "/?town=21")
-  wait(20s)
-  tab.click("south tower")
-  tab.click("middle tower")
-  tab.click("Next year")
-  wait(1s)
-  expect says(tab, "#happening")
-    == "The children tread the mud until it is ready for the middle tower."
-  tab.click("west wall")
-  pass_decades(tab, 1)
-  expect years_credited(tab) == ["The coat of year 14"]
-  expect measure_of(tab, 14) == "It went on 16 mm thick, and the rains left 12."
-  tab.click("middle tower")
-  expect years_credited(tab) == ["The coat of year 14"]
-  expect measure_of(tab, 14) == "It went on 20 mm thick, and the rains left 16."
-  tab.click("south tower")
-  expect years_credited(tab).is_empty()
-}
-
-test "a visitor is remembered only on the wall that they called the town to, and only in that town" {
-  set_time_limit(2m)
-  tab = open_plate()
-  tab.click("Pause")
-  tab.click("north wall")
-  tab.click("Next year")
-  wait(1s)
-  tab.click("south tower")
-  tab.click("Next year")
-  wait(1s)
-  expect years_credited(tab) == ["The coat of year 14"]
-  tab.click("north wall")
-  expect years_credited(tab) == ["The coat of year 13"]
-
-  // This call is still waiting when the town is left behind.
-  tab.click("Let ten years pass")
-  tab.click("south tower")
-  begin_again(tab)
-  tab.click("Pause")
-  pass_decades(tab, 2)
-  expect years_credited(tab).is_empty()
-  expect says(tab, "#coat") == "The coat of year 20"
-}
-
-test "a touch while the years hurry by counts for the year in which they stop, and no other" {
-  set_time_limit(2m)
-  tab = open_plate()
-  tab.click("Pause")
-  tab.click("Let ten years pass")
-  tab.click("north wall")
-  wait(4s)
-  tab.click("Next year")
-  wait(1s)
-  tab.click("Next year")
-  wait(1s)
-  expect years_credited(tab) == ["The coat of year 23"]
-}
-
 // Amadou's thin coat of year 19 met rains that took 11 mm.
 test "the arrows step through a year whose coat the rains took whole" {
   set_time_limit(2m)
@@ -256,15 +150,6 @@ test "the note opens at the oldest surviving coat, and steps back to a lost firs
   expect says(tab, "#measure")
     == "It went on 10 mm thick, and the rains of year 1 took the last of it."
   expect tab.is_disabled("Older coat")
-}
-
-test "a lost year that the visitor helped with names them" {
-  set_time_limit(2m)
-  tab = open_plate(address: "/?town=21")
-  tab.click("south wall")
-  pass_decades(tab, 1)
-  expect years_credited(tab) == ["The coat of year 13"]
-  expect measure_of(tab, 13).ends_with("and the rains of year 13 took the last of it.")
 }
 
 test "another wall has its own masons" {

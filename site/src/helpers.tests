@@ -1,4 +1,5 @@
 import test_tabs { BrowserTab, TestColor, becomes_true, css, open_blank_tab, wait }
+import vectors { vec2 }
 import ./drawing/flat { Point }
 import ./rules/season { Wall }
 
@@ -53,6 +54,11 @@ pub fn Figure.click(self, tab: BrowserTab, point: Point) {
   @point_at(tab, point)
   tab.pointer_down()
   tab.pointer_up()
+}
+
+// Returns the point of Figure 2 that's so far from the brick, down the middle of the wedge.
+pub fn at_depth(millimeters: F64, span: F64 = 140.0) -> Point {
+  vec2(134.0, 293.0 - 280.0 * millimeters / span)
 }
 
 pub fn says(tab: BrowserTab, selector: Str) -> Text { tab.texts(css(selector)).join(" | ") }

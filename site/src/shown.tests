@@ -1,6 +1,7 @@
-import test_tabs { css, wait }
+import test_tabs { BrowserTab, TestColor, becomes_true, css, wait }
+import vectors { vec2 }
 import ./drawing/wet
-import ./helpers { bar, open_plate, says }
+import ./helpers { Account, account, bar, figure_one, figure_two, open_plate, says }
 import ./mosque/mosque { Mosque }
 import ./rules/town { Spot }
 
@@ -56,4 +57,51 @@ test "a stop shows neither the bars nor the promise, which stands until its year
   expect says(tab, "#promise") == promised and tab.is_visible(css("progress"))
   tab.click("Next year")
   expect says(tab, "#promise") == promised
+}
+
+// In year 13 of town 21, these are the south wall and its newest coat, once it has been chosen.
+fn south_walls_colors(tab: BrowserTab) -> (TestColor, TestColor) {
+  (figure_one.color_at(tab, vec2(520.0, 425.0)), figure_two.color_at(tab, vec2(134.0, 76.0)))
+}
+
+// The wall has this color before it's plastered, and the coat has this one when it's long dry.
+const dry_colors =
+  (TestColor { r: 198, g: 145, b: 82, a: 255 }, TestColor { r: 224, g: 183, b: 118, a: 255 })
+
+fn pause_as_the_rains_begin(tab: BrowserTab) {
+  expect becomes_true(80s, () => says(tab, "#happening").starts_with("The rains"))
+  tab.click("Pause")
+}
+
+test "in a year that's only watched, the last wall is pale in both figures as the rains begin" {
+  set_time_limit(5m)
+  tab = open_plate(address: "/?town=21")
+  pause_as_the_rains_begin(tab)
+  expect says(tab, "#account")
+    == "Of 150 mm spread here, the rains have taken 73, leaving 77 in 11 coats."
+  tab.click("south wall")
+  wait(2s)
+  expect south_walls_colors(tab) == dry_colors
+}
+
+test "both figures show a stop dry, whether today is wet with mud or with rain" {
+  set_time_limit(5m)
+  tab = open_plate(address: "/?town=21")
+  (cone, cloud, over_slice) = (vec2(384.0, 203.0), vec2(760.0, 60.0), vec2(134.0, 76.0))
+  wait(9s)
+  expect figure_one.color_at(tab, cone).r < 130
+  tab.click("Look back")
+  wait(500ms)
+  expect figure_one.color_at(tab, cone).r > 190 and says(tab, "[aria-current=true]") == ""
+  expect figure_two.color_at(tab, over_slice).r > 190
+
+  tab.click("Back to today")
+  tab.set_frame_rate(4)
+  expect becomes_true(80s, () => says(tab, "#happening").starts_with("The rains"))
+  expect figure_one.color_at(tab, cloud).a == 255
+  tab.click("Look back")
+  wait(500ms)
+  expect says(tab, "#year") == "Year 13, before the rains"
+  expect account(tab) == Account { spread: 150, taken: 73, left: 77, coats: 11 }
+  expect figure_one.color_at(tab, cloud).a == 0
 }

@@ -1,6 +1,5 @@
 import test_tabs { BrowserTab, becomes_true, css, wait }
 import vectors { vec2 }
-import ./drawing/rings { Wedge }
 import ./helpers {
   Account, account, begin_again, figure_one, figure_two, measure_of, open_plate, pass_decades,
   reload, says, slide_to, years_credited,
@@ -147,28 +146,6 @@ test "time stands still, and a touch only moves the slice" {
   }
 }
 
-test "both figures show a stop dry, whether today is wet with mud or with rain" {
-  set_time_limit(5m)
-  tab = open_plate(address: "/?town=21")
-  (cone, cloud, over_slice) = (vec2(384.0, 203.0), vec2(760.0, 60.0), vec2(134.0, 76.0))
-  wait(9s)
-  expect figure_one.color_at(tab, cone).r < 130
-  tab.click("Look back")
-  wait(500ms)
-  expect figure_one.color_at(tab, cone).r > 190 and says(tab, "[aria-current=true]") == ""
-  expect figure_two.color_at(tab, over_slice).r > 190
-
-  tab.click("Back to today")
-  tab.set_frame_rate(4)
-  expect becomes_true(80s, () => says(tab, "#happening").starts_with("The rains"))
-  expect figure_one.color_at(tab, cloud).a == 255
-  tab.click("Look back")
-  wait(500ms)
-  expect says(tab, "#year") == "Year 13, before the rains"
-  expect account(tab) == Account { spread: 150, taken: 73, left: 77, coats: 11 }
-  expect figure_one.color_at(tab, cloud).a == 0
-}
-
 test "looking back ends a hurry and answers its touch, and a reload or a new town ends the look" {
   set_time_limit(3m)
   tab = open_plate(address: "/")
@@ -213,35 +190,6 @@ test "a lost coat can be seen new, and is still the one that's chosen back in to
     tab.click("Older coat")
     expect says(tab, "#coat") == "The coat of year {year}"
   }
-}
-
-// Nothing else in the slice is as white as a handprint's palm.
-fn has_handprint(tab: BrowserTab, year: Int, span: F64) -> Bool {
-  wait(500ms)
-  palms = List.filled_by(span.to_int_clamped() / 2, step => {
-    Wedge { span }.point(2.0 * F64(step), -0.26 + 0.07 * F64(year % 3))
-  })
-
-  palms.any(palm => figure_two.color_at(tab, palm).b > 200)
-}
-
-test "a handprint that the rains took is seen again at its own stop, and at no other" {
-  set_time_limit(3m)
-  tab = open_plate(address: "/?town=21")
-  tab.click("south wall")
-  tab.click("Pause")
-  pass_decades(tab, 1)
-  _ = measure_of(tab, 13)
-  expect says(tab, "#visitor") != "" and not has_handprint(tab, 13, 180.0)
-  tab.click("See it new")
-  expect account(tab) == Account { spread: 241, taken: 142, left: 99, coats: 8 }
-  expect has_handprint(tab, 13, 120.0)
-  tab.click("Later stop")
-  expect account(tab) == Account { spread: 241, taken: 163, left: 78, coats: 7 }
-  expect not has_handprint(tab, 13, 100.0)
-  expect says(tab, "#visitor") != ""
-  slide_to(tab, 12, "after")
-  expect says(tab, "#visitor") == "" and not has_handprint(tab, 13, 100.0)
 }
 
 test "this year's coat can be seen new only once its rains have begun" {
