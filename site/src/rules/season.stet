@@ -2,6 +2,8 @@
 // that the work is done by then, wherever a visitor sends the town and however often.
 import json { Json }
 
+part season/calls, season/pace
+
 // The walls are in the order in which the town goes round them when it's left alone.
 pub table Wall | title: Str {
   south_tower  | "south tower"
@@ -90,12 +92,6 @@ fn start_of(year: Int, promised: Wall?) -> Season {
 pub spec fn Season.date(self) -> Int { @year * year_length + @tick }
 
 pub fn Season.work_done(self, wall: Wall) -> Int { work_per_wall - @work_left[Int(wall)] }
-
-spec fn Season.half_strokes(self, wall: Wall) -> Int {
-  2 * @work_done(wall) + (if @is_mid_stroke[Int(wall)] { 1 } else { 0 })
-}
-
-pub spec fn Season.slows_for(self, wall: Wall) -> Bool { @is_visitors[Int(wall)] }
 
 // The page draws this, so that slow work is seen to move at every tick.
 pub fn Season.progress(self, wall: Wall) -> F64 {
@@ -213,110 +209,6 @@ pub fn Season.step(edit self) {
 fn next_unfinished(work_left: [Work; wall_count], from: Wall) -> Wall? {
   ahead = Wall.all.first_where(wall => Int(wall) > Int(from) and work_left[Int(wall)] > 0)
   if ahead is none { Wall.all.first_where(wall => work_left[Int(wall)] > 0) } else { ahead }
-}
-
-pub spec fn is_only_slowed(was: Season, now: Season) -> Bool {
-  identical(now, Season { ..was, is_visitors: now.is_visitors })
-}
-
-spec fn time_for_work(was: Season, now: Season) -> Int {
-  max(now.tick, plastering_starts) - max(was.tick, plastering_starts)
-}
-
-// Between calls, the town stays at a wall until it's finished, and touches no other. Once the mud
-// is ready, every tick goes to that wall, apart from what's left of the walk there. It works at no
-// less than half pace on the visitor's wall, and at full pace on any other.
-pub spec fn sees_the_wall_through(was: Season, now: Season) -> Bool {
-  if now.year != was.year or now.is_finished(was.at) { return true }
-
-  time = time_for_work(was, now) - (was.walk_left - now.walk_left)
-  work = now.half_strokes(was.at) - was.half_strokes(was.at)
-  now.at == was.at
-    and now.slows_for(was.at) == was.slows_for(was.at)
-    and work >= (if was.slows_for(was.at) { time } else { 2 * time })
-    and every wall: Wall {
-      wall == was.at or now.half_strokes(wall) == was.half_strokes(wall)
-    }
-}
-
-// The page moves time a frame at a time, so what's true of each frame has to be true of them all.
-pub proof fn many_frames_lose_only_one_walk(called: Season, then: Season, now: Season) {
-  require called.year == then.year == now.year and not then.is_finished(called.at)
-  require sees_the_wall_through(called, then) and sees_the_wall_through(then, now)
-  claim sees_the_wall_through(called, now)
-}
-
-// This is how much longer a wall will take at half pace than at full pace.
-spec fn Season.delay_at(self, wall: Wall) -> Int {
-  if @slows_for(wall) { (2 * work_per_wall - @half_strokes(wall)) / 2 } else { 0 }
-}
-
-spec fn Season.can_afford(self, delay: Int) -> Bool {
-  @work_left.sum() + delay <= working_time_after(@tick)
-}
-
-spec fn Season.has_time_for_every_wall(self) -> Bool {
-  @can_afford(Wall.all.sum(wall => @delay_at(wall)))
-}
-
-// If the town is at the visitor's wall or on its way, and could do the rest of it at half pace and
-// still be done in time, then it goes no faster there.
-pub spec fn takes_its_time(was: Season, now: Season) -> Bool {
-  wall = was.at
-  if now.year != was.year or not was.slows_for(wall) { return true }
-  if not was.can_afford(was.delay_at(wall)) { return true }
-
-  now.half_strokes(wall) - was.half_strokes(wall) <= time_for_work(was, now)
-    and now.can_afford(now.delay_at(wall))
-}
-
-pub proof fn many_frames_are_as_slow_as_one(called: Season, then: Season, now: Season) {
-  require called.year == then.year == now.year and not then.is_finished(called.at)
-  require sees_the_wall_through(called, then)
-  require takes_its_time(called, then) and takes_its_time(then, now)
-  claim takes_its_time(called, now)
-}
-
-// A wall stays the visitor's until the year ends. In the next year only the promised one is.
-pub spec fn remembers_the_visitors_walls(was: Season, now: Season) -> Bool {
-  every wall: Wall {
-    is_promised = now.year == was.year + 1 and was.promised == wall
-    now.slows_for(wall) == (if now.year == was.year { was.slows_for(wall) } else { is_promised })
-  }
-}
-
-// The first wall is begun at 3 s. Each takes 6 s, and the next is begun 2⅓ s later.
-pub spec fn Season.is_on_the_usual_timetable(self) -> Bool {
-  Int(@at) == ((@tick - 20) / 250).clamp(0, 6)
-    and @walk_left == (if @at == :south_tower { 0 } else { max(90 + 250 * Int(@at) - @tick, 0) })
-    and every wall: Wall {
-      begun = 90 + 250 * Int(wall)
-      not @slows_for(wall)
-        and @work_done(wall) == (@tick - begun).clamp(0, 180)
-        and every stroke in 0..@work_done(wall) {
-          @worked_at[Int(wall)][stroke] == begun + stroke + 1
-        }
-    }
-}
-
-// A year that begins with no promise keeps to the timetable for as long as nobody calls.
-pub spec fn is_as_usual_if_left_alone(was: Season, now: Season) -> Bool {
-  is_left_alone = if now.year == was.year {
-    was.is_on_the_usual_timetable()
-  } else {
-    was.promised is none or now.year > was.year + 1
-  }
-
-  if is_left_alone { now.is_on_the_usual_timetable() } else { true }
-}
-
-// A promise stands for the rest of its year. In the next, no wall is begun until that one is done.
-pub spec fn keeps_its_promise(was: Season, now: Season) -> Bool {
-  if now.year == was.year { return now.promised == was.promised }
-  first = was.promised else return true
-  if now.year != was.year + 1 or now.is_finished(first) { return true }
-
-  now.at == first and every wall: Wall { wall == first or now.work_done(wall) == 0 }
 }
 
 pub proof fn every_wall_is_finished_before_the_rains(season: Season, wall: Wall) {
