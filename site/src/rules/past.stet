@@ -60,7 +60,8 @@ pub fn plaster_at(seed: Int, place: Place, stop: Stop) -> Plaster {
   plaster
 }
 
-fn spread_next_coat(edit plaster: Plaster, seed: Int, place: Place) {
+// The town spreads each of its coats by this too.
+pub fn spread_next_coat(edit plaster: Plaster, seed: Int, place: Place) {
   proved require history.agrees(plaster, seed, place, weather.storms_per_year)
   claim plaster.years == old plaster.years + 1 and history.agrees(plaster, seed, place, 0)
 

@@ -6,7 +6,6 @@ import ./past
 import ./place { Place }
 import ./plaster { Coat, Plaster }
 import ./season { Season, Wall }
-import ./spreading
 import ./stops { Stop }
 import ./weather { Storm }
 

@@ -58,26 +58,29 @@ fn spread_due_coats(edit spots: [Spot], now: Season, seed: Int) {
     invariant every i in index..spots.size { identical(spots[i], (old spots)[i]) }
 
     if spots[index].plaster.years >= coats_due(now, spots[index].place) { continue }
-    spots[index].coat(now, seed)
+    edit spot = spots[index]
+    past.spread_next_coat(edit spot.plaster, seed, spot.place)
   }
 }
 
-fn Spot.coat(edit self, now: Season, seed: Int) {
-  proved require @plaster.years == now.year - 1
-  proved require history.agrees(@plaster, seed, @place, weather.storms_per_year)
-  claim @plaster.years == now.year and identical(@place, old @place)
-  claim history.agrees(@plaster, seed, @place, 0)
+// However two visitors have called their town, on any one day a spot has the very same coats for
+// both, unless this year's has reached it for only one of them. By the rains, it has for both.
+pub proof fn helping_never_changes_a_coat(one: Town, other: Town, spot: Int) {
+  require are_one_town(one, other) and one.season.date() == other.season.date()
+  require 0 <= spot < one.spots.size
 
-  amount = spreading.coat_thickness(seed, now.year, @place, @plaster.depth())
-  @plaster.spread(amount)
-  prove amount == history.coat_in(seed, @place, now.year)
-}
+  spec place = one.spots[spot].place
+  spec are_level = coats_due(one.season, place) == coats_due(other.season, place)
+  claim if one.season.phase() == :rains { are_level }
+  claim if are_level { one.spots[spot].plaster == other.spots[spot].plaster }
 
-pub proof fn helping_never_changes_the_amount_of_mud(helped: Town, watched: Town, spot: Int) {
-  require are_one_town(helped, watched) and 0 <= spot < helped.spots.size
-  require helped.season.date() == watched.season.date() and helped.season.phase() == :rains
-
-  spec one = helped.spots[spot].plaster
-  spec other = watched.spots[spot].plaster
-  claim one.total_spread == other.total_spread and one.total_washed == other.total_washed
+  if are_level {
+    history.only_one_record_agrees(
+      one.spots[spot].plaster,
+      other.spots[spot].plaster,
+      one.seed,
+      place,
+      storms_since_coat(one.spots[spot], one.season),
+    )
+  }
 }

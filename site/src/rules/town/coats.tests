@@ -1,3 +1,5 @@
+import ../spreading
+
 test "a spot is coated on the very tick that its mason gets to it" {
   var town = small_town(1)
   town.advance(90 + 39)

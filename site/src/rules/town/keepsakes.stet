@@ -51,12 +51,5 @@ pub proof fn the_season_decides_every_coat(kept: Town, back: Town, spot: Int) {
   require 0 <= spot < kept.spots.size
   claim kept.spots[spot].plaster == back.spots[spot].plaster
 
-  spec one = kept.spots[spot]
-  history.only_one_record_agrees(
-    one.plaster,
-    back.spots[spot].plaster,
-    kept.seed,
-    one.place,
-    storms_since_coat(one, kept.season),
-  )
+  helping_never_changes_a_coat(kept, back, spot)
 }
