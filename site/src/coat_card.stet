@@ -35,7 +35,7 @@ pub view CoatCard() {
       </p>
       <p id="mason"><CreditLine credit={told.mason}/></p>
       <p id="child"><CreditLine credit={told.child}/></p>
-      if reading.was_helped {
+      if reading.has_earned_handprint {
         <p id="visitor"><b>"You"</b>" called the town to this wall, and lent a hand."</p>
       }
     </div>

@@ -27,7 +27,7 @@ fn draw(sheet: Press) {
     slice.mark_year(sheet, shown.spot, told.year, visit.town.seed, @wedge)
   }
 
-  for coat in reading.helped_coats { slice.draw_handprint(sheet, coat, @wedge) }
+  for coat in reading.coats_with_handprints { slice.draw_handprint(sheet, coat, @wedge) }
 }
 
 fn ease_scale(seconds: F64) {

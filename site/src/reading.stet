@@ -31,8 +31,10 @@ fn year_of(choice: Choice?) -> Int? {
 pub live told: Story? =
   @year.map(it => story.tell(it, shown.spot.plaster, shown.spot.place, visit.town.seed, shown.year))
 
-pub live helped_coats = visit.town.helped_coats(shown.spot)
-pub live was_helped = @year is some(it) and visit.town.was_helped(shown.spot.place.wall, it)
+pub live coats_with_handprints = visit.town.coats_with_handprints(shown.spot)
+
+pub live has_earned_handprint =
+  @year is some(it) and visit.town.has_earned_handprint(shown.spot.place.wall, it)
 
 pub live older: Int? = if @year is some(it) and it > 1 { it - 1 } else { none }
 

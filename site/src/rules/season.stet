@@ -40,7 +40,8 @@ pub type Season {
   pub readonly work_left: [Work; wall_count],
   walk_left: Int,
   worked_at: [[Int; work_per_wall]; wall_count],
-  is_visitors: [Bool; wall_count] = [false; wall_count],    // It was called for or promised.
+  // It was called for or promised this year.
+  is_visitors: [Bool; wall_count] = [false; wall_count],
   is_mid_stroke: [Bool; wall_count] = [false; wall_count],  // A slow stroke is half made there.
 }
   claim @year >= 1 and 0 <= @tick < year_length and 0 <= @walk_left <= walk_length
@@ -147,7 +148,7 @@ pub fn Season.is_taking_its_time(self) -> Bool {
 pub fn Season.call_to(edit self, wall: Wall) {
   // The call makes this wall the visitor's, unless it's done. It changes nothing else of the pace.
   claim every other: Wall {
-    @slows_for(other) == (old @slows_for(other) or (other == wall and not @is_finished(wall)))
+    @is_visitors(other) == (old @is_visitors(other) or (other == wall and not @is_finished(wall)))
       and @half_strokes(other) == old @half_strokes(other)
   }
 
@@ -174,14 +175,14 @@ pub fn Season.step(edit self) {
   // The work goes by half strokes while the town is said to take its time, and otherwise doesn't.
   claim if old @working_on() is some(wall) {
     if old @is_taking_its_time() {
-      @half_strokes(wall) == old @half_strokes(wall) + 1 and @slows_for(wall)
+      @half_strokes(wall) == old @half_strokes(wall) + 1 and @is_visitors(wall)
     } else {
       @work_done(wall) == old @work_done(wall) + 1
     }
   }
 
   // Going round the other walls never uses up the time for the visitor's.
-  claim if @year == old @year and not @slows_for(old @at) and old @has_time_for_every_wall() {
+  claim if @year == old @year and not @is_visitors(old @at) and old @has_time_for_every_wall() {
     @has_time_for_every_wall()
   }
 

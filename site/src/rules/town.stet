@@ -22,19 +22,19 @@ pub type Town {
   pub readonly seed: Int,
   pub readonly season: Season,
   pub readonly spots: List<Spot>,
-  helped: Set<(Wall, Int)> = Set(),  // The visitor had a hand in these walls, in these years.
-  surveys: List<List<Int>>,          // Each has every spot's depth as a decade began.
+  handprints: Set<(Wall, Int)> = Set(),  // Each is a wall, and the year of a coat that earned one.
+  surveys: List<List<Int>>,              // Each has every spot's depth as a decade began.
 }
   // Every spot has had one coat in each past year, and has this year's just if a mason has got
   // to it.
   claim every spot in @spots { spot.plaster.years == coats_due(@season, spot.place) }
   // Every spot holds just what its masons have spread, less what the storms so far have taken.
   claim every spot in @spots { is_true_to_history(spot, @season, @seed) }
-  claim every credit in @helped { 1 <= credit.1 <= @season.year }
+  claim every handprint in @handprints { 1 <= handprint.1 <= @season.year }
   claim are_true_surveys(@surveys, @spots, @season, @seed)
 
 pub fn Town.new(seed: Int, places: [Place]) -> Town {
-  claim result.helped.is_empty() and result.slows_just_for_handprints()
+  claim result.handprints.is_empty() and result.visitors_walls_match_handprints()
   claim result.seed == seed and result.season == Season() and result.spots.size == places.size
   claim every i in 0..places.size { identical(result.spots[i].place, places[i]) }
 
@@ -55,12 +55,12 @@ pub fn Town.call_to(edit self, wall: Wall) {
   // Calling the town to where it's already working doesn't hold it up, and slows it only once.
   claim if wall == old @season.at and not old @season.is_finished(wall) {
     season.is_only_slowed(old @season, @season)
-      and (not old @season.slows_for(wall) or identical(@season, old @season))
+      and (not old @season.is_visitors(wall) or identical(@season, old @season))
   }
 
-  claim if old @slows_just_for_handprints() { @slows_just_for_handprints() }
+  claim if old @visitors_walls_match_handprints() { @visitors_walls_match_handprints() }
   claim earns_just_the_called_coat(old self, self, wall)
-  claim keeps_past_credits(old self, self)
+  claim leaves_past_handprints(old self, self)
   claim @season.date() == old @season.date() and @season.work_left == old @season.work_left
   claim identical(@spots, old @spots) and @seed == old @seed
 
@@ -78,12 +78,12 @@ pub fn Town.advance(edit self, ticks: Int) {
   claim season.takes_its_time(old @season, @season)
   claim season.remembers_the_visitors_walls(old @season, @season)
   claim season.is_as_usual_if_left_alone(old @season, @season)
-  claim if old @slows_just_for_handprints() or @season.year > old @season.year {
-    @slows_just_for_handprints()
+  claim if old @visitors_walls_match_handprints() or @season.year > old @season.year {
+    @visitors_walls_match_handprints()
   }
 
   claim earns_just_the_promised_coat(old self, self)
-  claim keeps_past_credits(old self, self)
+  claim leaves_past_handprints(old self, self)
   claim have_same_places(@spots, old @spots) and @seed == old @seed
 
   (promised, first_year) = (@season.promised, @season.year)

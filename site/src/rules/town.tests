@@ -16,7 +16,7 @@ fn small_town(seed: Int) -> Town {
 pub fn goes_on_from(was: Keepsake, now: Keepsake) -> Bool {
   now.seed == was.seed
     and (now.season.year, now.season.tick) >= (was.season.year, was.season.tick)
-    and was.helped.all(handprint => now.helped.has(handprint))
+    and was.handprints.all(handprint => now.handprints.has(handprint))
 }
 
 fn brought_back(town: Town, years_at_a_time: Int) -> Town {

@@ -22,8 +22,8 @@ pub spec fn sees_the_wall_through(was: Season, now: Season) -> Bool {
   time = time_for_work(was, now) - (was.walk_left - now.walk_left)
   work = now.half_strokes(was.at) - was.half_strokes(was.at)
   now.at == was.at
-    and now.slows_for(was.at) == was.slows_for(was.at)
-    and work >= (if was.slows_for(was.at) { time } else { 2 * time })
+    and now.is_visitors(was.at) == was.is_visitors(was.at)
+    and work >= (if was.is_visitors(was.at) { time } else { 2 * time })
     and every wall: Wall {
       wall == was.at or now.half_strokes(wall) == was.half_strokes(wall)
     }

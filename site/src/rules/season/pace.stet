@@ -2,11 +2,11 @@
 // runs.
 part of season
 
-pub spec fn Season.slows_for(self, wall: Wall) -> Bool { @is_visitors[Int(wall)] }
+pub spec fn Season.is_visitors(self, wall: Wall) -> Bool { @is_visitors[Int(wall)] }
 
 // This is how much longer a wall will take at half pace than at full pace.
 spec fn Season.delay_at(self, wall: Wall) -> Int {
-  if @slows_for(wall) { (2 * work_per_wall - @half_strokes(wall)) / 2 } else { 0 }
+  if @is_visitors(wall) { (2 * work_per_wall - @half_strokes(wall)) / 2 } else { 0 }
 }
 
 spec fn Season.can_afford(self, delay: Int) -> Bool {
@@ -21,7 +21,7 @@ spec fn Season.has_time_for_every_wall(self) -> Bool {
 // still be done in time, then it goes no faster there.
 pub spec fn takes_its_time(was: Season, now: Season) -> Bool {
   wall = was.at
-  if now.year != was.year or not was.slows_for(wall) { return true }
+  if now.year != was.year or not was.is_visitors(wall) { return true }
   if not was.can_afford(was.delay_at(wall)) { return true }
 
   now.half_strokes(wall) - was.half_strokes(wall) <= time_for_work(was, now)
@@ -39,7 +39,8 @@ pub proof fn many_frames_are_as_slow_as_one(called: Season, then: Season, now: S
 pub spec fn remembers_the_visitors_walls(was: Season, now: Season) -> Bool {
   every wall: Wall {
     is_promised = now.year == was.year + 1 and was.promised == wall
-    now.slows_for(wall) == (if now.year == was.year { was.slows_for(wall) } else { is_promised })
+    now.is_visitors(wall)
+      == (if now.year == was.year { was.is_visitors(wall) } else { is_promised })
   }
 }
 
@@ -49,7 +50,7 @@ pub spec fn Season.is_on_the_usual_timetable(self) -> Bool {
     and @walk_left == (if @at == :south_tower { 0 } else { max(90 + 250 * Int(@at) - @tick, 0) })
     and every wall: Wall {
       begun = 90 + 250 * Int(wall)
-      not @slows_for(wall)
+      not @is_visitors(wall)
         and @work_done(wall) == (@tick - begun).clamp(0, 180)
         and every stroke in 0..@work_done(wall) {
           @worked_at[Int(wall)][stroke] == begun + stroke + 1

@@ -23,7 +23,7 @@ test "handprints are in the surviving coats that were called for or promised, an
   town.advance(3 * season.year_length)
   for year, wall in promise_of_year { earned.add((wall, year + 1)) }
   for spot in town.spots {
-    expect town.helped_coats(spot)
+    expect town.coats_with_handprints(spot)
       == spot.plaster.coats.filter(coat => earned.has((spot.place.wall, coat.year)))
   }
 }

@@ -2,16 +2,21 @@
 part of town
 
 // All that has to be kept of a town. Its plaster follows from this, and is worked out again.
-pub type Keepsake { pub readonly seed: Int, pub readonly season: Season, helped: Set<(Wall, Int)> }
-  claim every credit in @helped { 1 <= credit.1 <= @season.year }
+pub type Keepsake {
+  pub readonly seed: Int,
+  pub readonly season: Season,
+  handprints: Set<(Wall, Int)>,
+}
+  claim every handprint in @handprints { 1 <= handprint.1 <= @season.year }
 
-pub Keepsake is Json
+// The stored text has its older name for the handprints.
+pub Keepsake is Json { handprints as "helped" }
 
 pub fn Town.keepsake(self) -> Keepsake {
   claim result.seed == @seed
-  claim identical(result.season, @season) and identical(result.helped, @helped)
+  claim identical(result.season, @season) and identical(result.handprints, @handprints)
 
-  Keepsake { seed: @seed, season: @season, helped: @helped }
+  Keepsake { seed: @seed, season: @season, handprints: @handprints }
 }
 
 // Takes a new town up to `years` nearer to the one that was kept, so that the page can answer
@@ -21,7 +26,7 @@ pub fn Town.grow_into(edit self, kept: Keepsake, years: Int) -> Bool {
   require years >= 1
   claim result == (kept.season.year <= old @season.year + years)
   claim if result {
-    identical(@season, kept.season) and identical(@helped, kept.helped)
+    identical(@season, kept.season) and identical(@handprints, kept.handprints)
   } else {
     @season.year == old @season.year + years and @season.tick == 0
   }
@@ -40,7 +45,7 @@ pub fn Town.grow_into(edit self, kept: Keepsake, years: Int) -> Bool {
   }
 
   @season = kept.season
-  @helped = kept.helped
+  @handprints = kept.handprints
   spread_due_coats(edit @spots, @season, @seed)
   true
 }

@@ -39,7 +39,7 @@ fn older_keepsake() -> Keepsake {
 
 test "a town that was kept before walls could be slow comes back at its pace, until it's called" {
   var town = small_town(21)
-  expect town.grow_into(older_keepsake(), 12) and town.was_helped(:west, 13)
+  expect town.grow_into(older_keepsake(), 12) and town.has_earned_handprint(:west, 13)
   town.advance(10)
   expect town.season.work_done(:west) == 13
   town.call_to(:west)

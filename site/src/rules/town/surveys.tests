@@ -25,7 +25,8 @@ test "every stop shows the coats, depths and handprints that the town had then" 
     expect today.patches_at(stop) == then.patches()
     for index, spot in then.spots {
       expect today.spot_at(stop, index) == spot
-      expect today.helped_coats(today.spot_at(stop, index)) == then.helped_coats(spot)
+      expect today.coats_with_handprints(today.spot_at(stop, index))
+        == then.coats_with_handprints(spot)
     }
   }
 }
