@@ -36,7 +36,7 @@ fn draw(sheet: Press) {
   }
 
   framing = scene.Framing { bearing: @table.bearing, sliced_spot: visit.sliced_spot }
-  scene.draw(sheet, visit.building, sight, framing)
+  scene.draw(sheet, visit.mosque, sight, framing)
 }
 
 // This moves the whole town on, and then the turntable.
@@ -50,7 +50,7 @@ fn pass_time(seconds: F64) {
 }
 
 fn spot_under(event: PointerEvent) -> Int? {
-  picture = Picture(visit.building.parts, shown.patches, Camera(@table.bearing))
+  picture = Picture(visit.mosque.parts, shown.patches, Camera(@table.bearing))
   picture.spot_at(vec2(event.x, event.y) * (camera.sheet.x / event.width))
 }
 
@@ -86,12 +86,12 @@ fn move_slice(event: KeyEvent) {
 
   event.prevent_default()
   @table.hold()
-  picture = Picture(visit.building.parts, shown.patches, Camera(@table.bearing))
+  picture = Picture(visit.mosque.parts, shown.patches, Camera(@table.bearing))
   if picture.spot_beyond(visit.sliced_spot, direction) is some(spot) { visit.slice_at(spot) }
 }
 
 fn choose(wall: Wall) {
-  visit.touch(visit.building.middle_of(wall))
+  visit.touch(visit.mosque.middle_of(wall))
   @table.show(wall)
 }
 

@@ -9,9 +9,14 @@ const aside_key = "town.unread"
 // Where a visit was left.
 pub data Bookmark { town: Keepsake, sliced_spot: Int, is_paused: Bool }
 
-// A tab begins a new turn each time it takes the town, so two tabs never write the same text.
-data Entry { turn: Text, bookmark: Bookmark }
-Entry is Json { is_saved = true }
+// A tab begins a new tenure each time it takes the town, so two tabs never write the same text. The
+// stored text has its older name for that.
+data Entry { tenure: Text, bookmark: Bookmark }
+
+Entry is Json {
+  is_saved = true
+  tenure as "turn"
+}
 
 pub type Finding = nothing | unreadable | bookmark(Bookmark)
 
@@ -32,8 +37,8 @@ pub type Keeper {
   pub readonly standing: Standing,
   pub readonly found: Finding = :nothing,  // This is what was kept as the tab opened.
   bounds: Bounds,
-  turn: Text,
-  overtaken_turns: Set<Text> = Set(),
+  tenure: Text,
+  overtaken_tenures: Set<Text> = Set(),
   last_seen: Text? = none,  // This is what was stored as it opened, or last tried to write.
 }
 
@@ -42,7 +47,7 @@ pub fn Keeper.new(bounds: Bounds, is_numbered: Bool) -> Keeper {
   var keeper = Keeper {
     standing: if is_numbered { :numbered } else { :kept },
     bounds,
-    turn: page.uuid(),
+    tenure: page.uuid(),
   }
 
   if is_numbered { return keeper }
@@ -65,7 +70,7 @@ pub fn Keeper.forget_found(edit self) { @found = :nothing }
 // Keeps this tab's town in place of any other.
 pub fn Keeper.take_over(edit self, bookmark: Bookmark) {
   if @standing == :numbered { return }
-  @turn = page.uuid()
+  @tenure = page.uuid()
   @write(bookmark)
 }
 
@@ -87,7 +92,7 @@ pub fn Keeper.update(edit self, bookmark: Bookmark, may_restore: Bool = false) {
   } else if @entry_in(stored) is not none {
     @standing = :overtaken
   } else if may_restore {
-    @turn = page.uuid()
+    @tenure = page.uuid()
     @write(bookmark)
   } else {
     @standing = :dropped
@@ -104,12 +109,14 @@ pub fn Keeper.come_back(edit self) {
 }
 
 spec fn Keeper.may_replace(self, stored: Text?) -> Bool {
-  if @entry_in(stored) is some(entry) { stored == @last_seen or @overtaken_turns.has(entry.turn) }
+  if @entry_in(stored) is some(entry) {
+    stored == @last_seen or @overtaken_tenures.has(entry.tenure)
+  }
 }
 
 // Storage has no lock, so a tab's last update can land just after this one has overtaken it.
 fn Keeper.is_late_write(self, stored: Text?) -> Bool {
-  @entry_in(stored) is some(entry) and @overtaken_turns.has(entry.turn)
+  @entry_in(stored) is some(entry) and @overtaken_tenures.has(entry.tenure)
 }
 
 fn Keeper.entry_in(self, stored: Text?) -> Entry? {
@@ -138,13 +145,13 @@ fn Keeper.write(edit self, bookmark: Bookmark) {
     if not was_set_aside { return @note_refusal(stored) }
   }
 
-  text = json.encode(Entry { turn: @turn, bookmark })
+  text = json.encode(Entry { tenure: @tenure, bookmark })
   was_written = Storage.set(:local, storage_key, text)
   if not was_written { return @note_refusal(stored) }
 
   @standing = :kept
   @last_seen = text
-  if replaced is some(entry) and entry.turn != @turn { @overtaken_turns.add(entry.turn) }
+  if replaced is some(entry) and entry.tenure != @tenure { @overtaken_tenures.add(entry.tenure) }
 }
 
 fn Keeper.note_refusal(edit self, still_stored: Text?) {

@@ -30,6 +30,13 @@ fn bring_it_here(tab: BrowserTab) {
   expect becomes_true(1s, () => says(tab, "#year") != "")
 }
 
+test "the stored text has the names that older pages wrote" {
+  text = kept_text(open_plate(address: "/"))
+  for name in ["turn", "bookmark", "town", "seed", "season", "is_visitors", "helped"] {
+    expect text.contains("\"{name}\":")
+  }
+}
+
 test "if the browser refuses to keep the town, the page says so and works, until it relents" {
   set_time_limit(2m)
   tab = blank_tab()

@@ -9,7 +9,7 @@ import ./visit
 const time_between_saves = 1s
 
 var keeper = Keeper(
-  Bounds { town_count: visit.town_count, spot_count: visit.building.places.size },
+  Bounds { town_count: visit.town_count, spot_count: visit.mosque.places.size },
   router.query("town") is not none,
 )
 

@@ -69,7 +69,7 @@ pub fn choose(year: Int?) {
 }
 
 // Each stop opens at its own year's coat.
-pub fn turn_to(stop: Stop) {
+pub fn open_stop(stop: Stop) {
   @chosen_at_stop = none
   @hovered = none
   visit.look_at(stop)

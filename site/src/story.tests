@@ -29,8 +29,8 @@ test "a coat is measured as it is now" {
 }
 
 test "a lost coat is measured as it went on, and dated by the rains that finished it" {
-  building = Mosque()
-  place = building.places[building.middle_of(:south)]
+  mosque = Mosque()
+  place = mosque.places[mosque.middle_of(:south)]
   var town = Town(21, [place])
   town.advance(53 * season.year_length)
   expect measure(49, town.spots[0].plaster, place, 21)

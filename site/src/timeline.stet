@@ -7,7 +7,7 @@ import ./visit
 
 // The slider takes the focus, since the control that was pressed may go or be disabled.
 pub fn jump_to(stop: Stop) {
-  reading.turn_to(stop)
+  reading.open_stop(stop)
   Window.focus("stops")
 }
 
@@ -18,7 +18,7 @@ fn step(steps: Int) {
   if number == 0 or number == last {
     jump_to(Stop { number })
   } else {
-    reading.turn_to(Stop { number })
+    reading.open_stop(Stop { number })
   }
 }
 
@@ -60,7 +60,7 @@ pub view Timeline(stop: Stop) {
         min="0"
         max={visit.latest_stop.number}
         value={stop.number}
-        on.input={reading.turn_to(Stop { number: value })}
+        on.input={reading.open_stop(Stop { number: value })}
       />
       <button aria-label="Later stop" disabled={is_last} on.click={step(1)}>
         <Icon name={icons.chevron_right}/>

@@ -41,12 +41,12 @@ fn view_after_choosing(wall: Wall) -> Camera {
 }
 
 test "choosing the east wall doesn't put the mark on the south tower" {
-  building = Mosque()
-  var town = Town(7, building.places)
+  mosque = Mosque()
+  var town = Town(7, mosque.places)
   town.advance(12 * season.year_length)
-  picture = Picture(building.parts, town.patches(), view_after_choosing(:east))
-  marked = picture.spot_at(picture.point_of(building.middle_of(:east)))
-  expect marked.map(spot => building.places[spot].wall) == :east
+  picture = Picture(mosque.parts, town.patches(), view_after_choosing(:east))
+  marked = picture.spot_at(picture.point_of(mosque.middle_of(:east)))
+  expect marked.map(spot => mosque.places[spot].wall) == :east
 }
 
 // The walls have all but stopped thickening by then.
@@ -57,12 +57,12 @@ test "a wall that's chosen by name is sliced in plain view, in any town and at a
   years: Age,
 ) {
   set_time_limit(3m)
-  building = Mosque()
-  var town = Town(seed, building.places)
+  mosque = Mosque()
+  var town = Town(seed, mosque.places)
   town.advance(years * season.year_length)
   hidden = Wall.all.filter(wall => {
-    picture = Picture(building.parts, town.patches(), view_after_choosing(wall))
-    not picture.shows(building.middle_of(wall))
+    picture = Picture(mosque.parts, town.patches(), view_after_choosing(wall))
+    not picture.shows(mosque.middle_of(wall))
   })
 
   expect hidden == []

@@ -13,10 +13,10 @@ pub const town_count = 100_000
 // These take about a tenth of a second, and the page can answer only in between.
 const years_brought_back_at_once = 12
 
-pub live building = Mosque()
+pub live mosque = Mosque()
 
 // These first values are never seen, since keeping.stet opens a town before anything is drawn.
-pub var town = Town(0, @building.places)
+pub var town = Town(0, @mosque.places)
 pub var crowd = Crowd { villagers: [] }
 pub var sliced_spot = 0
 pub var is_paused = false
@@ -38,9 +38,9 @@ var spare_time = 0.0
 
 // Leaves the town that was being watched for another, which is bare brick.
 pub fn begin_town(seed: Int, sliced_spot: Int? = none, is_paused: Bool = false) {
-  @town = Town(seed, @building.places)
+  @town = Town(seed, @mosque.places)
   @crowd = Crowd(@town.season)
-  @sliced_spot = sliced_spot else @building.middle_of(:south_tower)
+  @sliced_spot = sliced_spot else @mosque.middle_of(:south_tower)
   @is_paused = is_paused
   @stop = none
   @waiting_call = none
@@ -81,7 +81,7 @@ pub fn slice_at(spot: Int) { @sliced_spot = spot }
 pub fn touch(spot: Int) {
   slice_at(spot)
   if @is_looking_back { return }
-  wall = @building.places[spot].wall
+  wall = @mosque.places[spot].wall
   if @is_hurrying { @waiting_call = wall } else { @town.call_to(wall) }
 }
 

@@ -17,7 +17,7 @@ const drying_time = F64(season.drying_time)
 const ticks_per_shade = drying_time / F64(shade_count)
 
 // Returns the ticks since this year's coat was spread here, or none if it hasn't been yet.
-fn coat_age(place: Place, now: Season) -> Int? { now.time_since(place.wall, place.turn) }
+fn coat_age(place: Place, now: Season) -> Int? { now.time_since(place.wall, place.work_needed) }
 
 // This falls from 1, when the spot gets its coat, to 0.
 pub fn wetness(spot: Spot, now: Season) -> F64 {
@@ -44,7 +44,7 @@ pub fn draw_coat(
   var by_shade = List.filled_by(shade_count, _ => List<Shape>())
   for index, facet in part.facets {
     if not eye.faces(seen.normals[index]) { continue }
-    corners = facet.corners.map(corner => (seen.points[corner], F64(own[corner].place.turn)))
+    corners = facet.corners.map(corner => (seen.points[corner], F64(own[corner].place.work_needed)))
     coated = coated_piece(corners, wall, now)
     for (shade, shape) in shades_of(coated) { by_shade[shade].push(shape) }
   }
@@ -84,12 +84,12 @@ fn runnel(facet: Shape, across: F64, tick: Int) -> Shape {
   [top.mix(bottom, max(run - 0.6, 0.0)), top.mix(bottom, min(run, 1.0))]
 }
 
-// Given each corner's turn, returns the piece of a facet that the work has reached, with the age at
-// each of its corners. The edge goes by the work and not by the ages, so that it crosses the facet
-// evenly at any pace.
+// Given the work that each corner needs, returns the piece of a facet that the work has reached,
+// with the age at each of its corners. The edge goes by the work and not by the ages, so that it
+// crosses the facet evenly at any pace.
 fn coated_piece(corners: [(Point, F64)], wall: Wall, now: Season) -> List<(Point, F64)> {
-  cut(corners, now.progress(wall), -1.0).map(((point, turn)) => {
-    age = now.time_since(wall, turn.floor().to_int_clamped()) else panic("the work has got here")
+  cut(corners, now.progress(wall), -1.0).map(((point, work)) => {
+    age = now.time_since(wall, work.floor().to_int_clamped()) else panic("the work has got here")
     (point, F64(age))
   })
 }

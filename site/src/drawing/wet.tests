@@ -8,8 +8,8 @@ fn square(left: F64, right: F64) -> List<(Point, F64)> {
 }
 
 // This is a facet of the south tower, whose sides get their coats after so much work.
-fn shades_between(left_turn: F64, right_turn: F64, now: Season) -> List<(Int, Shape)> {
-  shades_of(coated_piece(square(left_turn, right_turn), :south_tower, now))
+fn shades_between(left_work: F64, right_work: F64, now: Season) -> List<(Int, Shape)> {
+  shades_of(coated_piece(square(left_work, right_work), :south_tower, now))
 }
 
 test "a coat's edge lies between the spot that it has reached and the one that it hasn't" {

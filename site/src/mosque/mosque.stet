@@ -62,7 +62,7 @@ pub fn Mosque.new() -> Mosque {
     }
   }
 
-  for wall in Wall.all { set_turns(edit mosque.places, wall) }
+  for wall in Wall.all { set_work_needed(edit mosque.places, wall) }
   mosque
 }
 
@@ -130,7 +130,7 @@ fn place_at(point: Point, wall: Wall) -> Place {
   Place {
     wall,
     bay: nearest else panic("a wall has climbs"),
-    turn: 1,
+    work_needed: 1,
     position: point.position,
     normal: point.normal,
     is_corner: point.is_corner,
@@ -142,11 +142,12 @@ fn distance_from_climb(position: Vec3<F64>, bay: Int) -> F64 {
 }
 
 // A coat spreads upward and outward from each mason, with a slightly ragged edge.
-fn set_turns(edit places: [Place], wall: Wall) {
+fn set_work_needed(edit places: [Place], wall: Wall) {
   farthest = places.filter(place => place.wall == wall).map(reach).max() else return
   for edit place in places {
     if place.wall != wall { continue }
-    place.turn = (F64(work_per_wall) * reach(place) / farthest).to_int_clamped(1, work_per_wall)
+    place.work_needed =
+      (F64(work_per_wall) * reach(place) / farthest).to_int_clamped(1, work_per_wall)
   }
 }
 

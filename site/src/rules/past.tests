@@ -11,7 +11,7 @@ test "what's said of a lost coat is what a watcher saw, even in the middle of th
   southward: Southward,
 ) {
   normal = vec3(0.0, 0.0, F64(southward) / 10.0)
-  place = sample(wall: :south, bay: 13, turn: 90, normal: normal)
+  place = sample(wall: :south, bay: 13, work_needed: 90, normal: normal)
   var town = Town(seed, [place]), spread = Map<Int, Int>(), seen_lost = Map<Int, Loss>()
   while town.season.year <= 40 {
     town.advance(if town.season.tick == 0 { season.rains_start } else { 72 })

@@ -217,9 +217,9 @@ pub proof fn every_wall_is_finished_before_the_rains(season: Season, wall: Wall)
   claim if season.phase() == :rains { season.is_finished(wall) }
 }
 
-pub proof fn every_coat_is_dry_before_the_rains(season: Season, wall: Wall, turn: Work) {
-  require turn >= 1 and season.phase() == :rains
-  claim season.time_since(wall, turn) is some(age) and age >= drying_time
+pub proof fn every_coat_is_dry_before_the_rains(season: Season, wall: Wall, work: Work) {
+  require work >= 1 and season.phase() == :rains
+  claim season.time_since(wall, work) is some(age) and age >= drying_time
 }
 
 claim drying_time >= 8 * ticks_per_second and year_length <= 90 * ticks_per_second

@@ -5,9 +5,9 @@ type Calls = List<(Wall, Pause)> where it.size <= 20
 
 fn small_town(seed: Int) -> Town {
   Town(seed, [
-    place.sample(wall: :south, turn: 180, normal: vec3(0.0, 0.0, 1.0)),
-    place.sample(wall: :north, turn: 1, normal: vec3(0.0, 0.0, -1.0)),
-    place.sample(wall: :south_tower, turn: 40, normal: vec3(1.0, 0.0, 0.0)),
+    place.sample(wall: :south, work_needed: 180, normal: vec3(0.0, 0.0, 1.0)),
+    place.sample(wall: :north, work_needed: 1, normal: vec3(0.0, 0.0, -1.0)),
+    place.sample(wall: :south_tower, work_needed: 40, normal: vec3(1.0, 0.0, 0.0)),
   ])
 }
 

@@ -2,7 +2,7 @@
 part of town
 
 fn coats_due(now: Season, place: Place) -> Int {
-  if now.work_done(place.wall) >= place.turn { now.year } else { now.year - 1 }
+  if now.work_done(place.wall) >= place.work_needed { now.year } else { now.year - 1 }
 }
 
 spec fn is_true_to_history(spot: Spot, now: Season, seed: Int) -> Bool {

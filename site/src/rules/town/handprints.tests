@@ -5,7 +5,8 @@ test "handprints are in the surviving coats that were called for or promised, an
   seed: u16,
   calls: Calls,
 ) {
-  places = Wall.all.map(wall => place.sample(wall: wall, turn: 90, normal: vec3(0.0, 0.0, 1.0)))
+  places =
+    Wall.all.map(wall => place.sample(wall: wall, work_needed: 90, normal: vec3(0.0, 0.0, 1.0)))
   var town = Town(seed, places)
   var earned = Set<(Wall, Int)>(), promise_of_year = Map<Int, Wall>()
   for (wall, pause) in calls {
