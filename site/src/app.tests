@@ -3,6 +3,16 @@ import ./helpers { blank_tab, open_plate, says }
 
 with test_tabs
 
+test "the example in README.md goes as it says" {
+  set_time_limit(2m)
+  tab = open_plate(address: "/?town=21")
+  for control in ["Pause", "west wall", "Let ten years pass"] { tab.click(control) }
+  wait(4s)
+  expect says(tab, "#year") == "Year 23"
+  expect says(tab, "#account")
+    == "Of 310 mm spread here, the rains have taken 122, leaving 188 in 21 coats."
+}
+
 test "the page fits a phone" {
   tab = open_plate()
   tab.resize(340, 700)
