@@ -28,7 +28,7 @@ fn animate(canvas: HTMLCanvasElement) {
 
 fn draw(sheet: Press) {
   sight = scene.Sight {
-    patches: shown.patches,
+    patches: shown.patches(),
     season: shown.day,
     seed: visit.town.seed,
     crowd: shown.people,
@@ -50,7 +50,7 @@ fn pass_time(seconds: F64) {
 }
 
 fn spot_under(event: PointerEvent) -> Int? {
-  picture = Picture(visit.mosque.parts, shown.patches, Camera(@table.bearing))
+  picture = Picture(visit.mosque.parts, shown.patches(), Camera(@table.bearing))
   picture.spot_at(vec2(event.x, event.y) * (camera.sheet.x / event.width))
 }
 
@@ -86,7 +86,7 @@ fn move_slice(event: KeyEvent) {
 
   event.prevent_default()
   @table.hold()
-  picture = Picture(visit.mosque.parts, shown.patches, Camera(@table.bearing))
+  picture = Picture(visit.mosque.parts, shown.patches(), Camera(@table.bearing))
   if picture.spot_beyond(visit.sliced_spot, direction) is some(spot) { visit.slice_at(spot) }
 }
 

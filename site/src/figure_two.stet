@@ -7,17 +7,18 @@ import ./drawing/rings { Wedge }
 import ./drawing/slice
 import ./frames
 import ./reading
+import ./rules/plaster { Plaster }
 import ./shown
 import ./visit
 
-var wedge = Wedge.fitting(shown.spot.plaster)
+var wedge = Wedge.fitting(Plaster())
 
 // The browser cuts a click's position to whole pixels, which can move it to the next ring. So a
 // click chooses the coat that the pointer was lifted from.
 var year_lifted_from: Int? = none
 
 fn animate(canvas: HTMLCanvasElement) {
-  @wedge = Wedge.fitting(shown.spot.plaster)  // The town was bare when the page opened.
+  @wedge = Wedge.fitting(shown.spot.plaster)
   await frames.animate(canvas, rings.sheet, ease_scale, () => (@wedge, reading.told?.year), draw)
 }
 

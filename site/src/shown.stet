@@ -39,11 +39,15 @@ pub live day = match @viewing {
 pub live people = if @viewing == :today { visit.crowd } else { Crowd(@day) }
 pub live year = if @viewing is :stop(stop) { stop.year() } else { visit.town.season.year }
 
-pub live patches = if @viewing is :stop(stop) {
-  visit.town.patches_at(stop)
-} else {
-  visit.town.patches()
+// These are remembered only while time stands still. While it runs, working them out afresh is
+// quicker than the page's finding whether they've changed.
+live still_patches: Frozen<List<Patch>>? = match @viewing {
+  :stop(stop) => Frozen.of(visit.town.patches_at(stop))
+  :today if visit.is_paused => Frozen.of(visit.town.patches())
+  else => none
 }
+
+pub fn patches() -> Frozen<List<Patch>> { @still_patches else Frozen.of(visit.town.patches()) }
 
 // Today's shape is traced over a stop's.
 pub live traced: List<Patch>? = if @viewing is :stop(_) { visit.town.patches() } else { none }

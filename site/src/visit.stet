@@ -16,7 +16,7 @@ const years_brought_back_at_once = 12
 pub live mosque = Mosque()
 
 // These first values are never seen, since keeping.stet opens a town before anything is drawn.
-pub var town = Town(0, @mosque.places)
+pub var town = Town(0, [])
 pub var crowd = Crowd { villagers: [] }
 pub var sliced_spot = 0
 pub var is_paused = false
