@@ -97,10 +97,11 @@ shows your handprint in each surviving coat that earned one, and the note names 
 
 - Proved: a wall becomes yours by a call while it has work left, or by the promise that stood as the year began,
   and in no other way. It stays yours until the year ends.
-- Proved: your walls are just those whose coats earn your handprint that year, except in the year in which an older
-  kept town comes back. A promise earns one even if the year is hurried or the town is called away first, and a
-  promise that was replaced earns none. A new town has none, and none is ever canceled. The coats that are listed as
-  yours at a spot are just those that you've earned and that survive there.
+- Proved: each such call or promise earns your handprint in that wall's coat of that year, even if the year is hurried
+  or the town is called away first. Nothing else earns one, not even a promise that was replaced. So this year's
+  handprints are on just your walls, except in the year in which an older kept town comes back.
+- Proved: a new town has no handprints, and none is ever canceled. The coats that are listed as yours at a spot are
+  just those that you've earned and that survive there.
 
 The town takes its time over your walls, so a whole one takes twelve seconds in place of six. That begins with the
 call, and holds when the town comes back from elsewhere. The line under Figure 1 says that the masons take their
@@ -181,9 +182,9 @@ found where they were heading. An older town, which was kept with no record of s
 that it had. Its promise, and any new call, slow it like any other town.
 
 - Proved: a town that's rebuilt from what was kept has the same number, date, work, pace, whereabouts, promise and
-  handprints, and at every spot the very same coats, so it goes on as it would have. That holds only while the mosque's
-  plan and the formulas stay as they were. No real town fails the checks on a kept town's date, work and handprints.
-  It's only tested that a town is written to the browser and read back, and that one that makes no sense is refused.
+  handprints, and at every spot the very same coats. That holds only while the mosque's plan and the formulas stay as
+  they were. No real town fails the checks on a kept town's date, work and handprints. It's only tested that a town is
+  written to the browser and read back, that it then goes on as it would have, and that nonsense is refused.
 
 The kept town never goes back to an older copy or gives way to another, unless you begin again, it can't be read, or
 the browser crashes.
